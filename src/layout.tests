@@ -1,0 +1,18 @@
+fn word(left: Pixel, top: Pixel, height: Int = 30) -> Word {
+  Word { label: "word", left, top, right: left + 80, bottom: top + height }
+}
+
+test "words form lines, even if their boxes differ in height" {
+  layout = Layout([word(100, 100), word(190, 108, height: 20), word(100, 160)])
+  expect layout.lines == [
+    Line { middle: 115, first_word: 0, end_word: 2 },
+    Line { middle: 175, first_word: 2, end_word: 3 },
+  ]
+}
+
+test "words have to come in reading order, and not overlap" {
+  expect Layout([]) fails :layout
+  expect Layout([word(190, 100), word(100, 100)]) fails :layout
+  expect Layout([word(100, 100), word(179, 100)]) fails :layout
+  expect Layout([word(100, 160), word(190, 100)]) fails :layout
+}

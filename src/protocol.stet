@@ -1,0 +1,45 @@
+// Parses the lines that the experiment and the researchers send. README.md lists the commands.
+import ./layout { Label, Word }
+import ./rejection { Rejection }
+import ./units { Name, Pixel }
+
+pub type Request =
+  | text(name: Name, word_count: Size)  // A line for each word follows.
+
+pub fn parse_request(line: [u8]) -> Request fails Rejection {
+  text = line.utf8() else fail :unknown
+  match text.words().list() {
+    ["TEXT", name, count] => :text(parse_name(name), parse_int(count, 1, layout.max_words))
+    ["TEXT", ..] => fail :bad
+    else => fail :unknown
+  }
+}
+
+// Reads "LEFT TOP RIGHT BOTTOM WORD".
+pub fn parse_word(line: [u8]) -> Word fails Rejection {
+  text = line.utf8() else fail :bad
+  [left_text, top_text, right_text, bottom_text, label] = text.words().list()[..] else fail :bad
+  (left, right) = (parse_edge(left_text), parse_edge(right_text))
+  (top, bottom) = (parse_edge(top_text), parse_edge(bottom_text))
+  if left >= right or top >= bottom { fail :bad }
+  Word { label: Label.of(label) else fail :bad, left, top, right, bottom }
+}
+
+fn parse_name(text: Str) -> Name fails Rejection { Name.of(text) else fail :bad }
+
+fn parse_edge(text: Str) -> Pixel fails Rejection { units.parse_pixel(text) else fail :bad }
+
+fn parse_int(text: Str, low: Int, high: Int) -> Int fails Rejection {
+  number = text.parse_digits(10) else fail :bad
+  if not low <= number <= high { fail :bad }
+  number
+}
+
+test "no line makes a parser panic" (line: List<u8>) {
+  _ = parse_request(line) catch _ {}
+  _ = parse_word(line) catch _ {}
+}
+
+expect parse_request(each("TEXT a 0", "TEXT a 2001", "TEXT a/b 1", "TEXT a")) fails :bad
+expect parse_word("10 20 50.4 40 café").right == 50
+expect parse_word(each("10 20 10 40 a", "10 40 50 20 a", "10 20 50 40", "1 2 3 4 \0")) fails :bad

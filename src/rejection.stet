@@ -1,0 +1,8 @@
+// Why a request was rejected. The client gets "ERR", the case's name and its explanation.
+pub table Rejection | explanation: Str {
+  unknown           | "there's no such command"
+  bad               | "an argument is missing, extra, malformed or out of range"
+  layout            | "the words aren't in reading order, or they overlap"
+  exists            | "that name is already used for something different"
+  full              | "there's no room for more of these"
+}

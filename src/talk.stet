@@ -1,0 +1,61 @@
+// Handles one TCP connection. A write gets its reply only once it's safely on disk.
+import error
+import net
+import server/listener
+import server/rules
+import ./layout { Layout }
+import ./protocol { Request }
+import ./rejection { Rejection }
+import ./state { database, State }
+import ./units { Name }
+
+const max_line_size = 512
+
+pub const options: listener.Options = listener.Options {
+  idle_timeout: 1h,  // The experiment is silent while a volunteer takes a break.
+  read_timeout: 30s,
+  request_read_timeout: 30s,
+  shutdown_timeout: 5s,
+}
+
+pub fn handle_connection(edit connection: listener.Connection) {
+  loop {
+    connection.mark_idle()  // A shutdown doesn't wait for a connection that is between requests.
+    line = connection.read_line(max_line_size)
+    reply = respond(edit connection, protocol.parse_request(line)) catch e {
+      match e {
+        // The client may be speaking another protocol, so its later lines mustn't run as commands.
+        Rejection(:unknown) => return connection.send(refusal(:unknown))
+        Rejection(reason) => refusal(reason)
+        listener.EndReason(reason) => fail reason
+        error.Error(failure) => {
+          Log.line("can't save a change: {failure}")
+          return connection.send("ERR down it may not have been saved, so send it again\n")
+        }
+      }
+    }
+
+    connection.send(reply)
+  }
+}
+
+// The protocol has no message for the end of a connection.
+pub fn send_goodbye(_socket: net.Conn, _reason: listener.EndReason) {}
+
+fn refusal(reason: Rejection) -> Text { "ERR {reason.name} {reason.explanation}\n" }
+
+fn respond(edit connection: listener.Connection, request: Request) -> Text {
+  match request {
+    :text(name, word_count) => add_text(edit connection, name, word_count)
+  }
+}
+
+fn add_text(edit connection: listener.Connection, name: Name, word_count: Size) -> Text {
+  // Every line is read before any is parsed, so that a bad one doesn't leave the rest unread.
+  var lines = List<List<u8>>()
+  for _ in 0..word_count { lines.push(connection.read_line(max_line_size)) }
+
+  text = Layout(lines.map(line => protocol.parse_word(line)))
+  database.change(rules.no_caller(), (state, _) => state.add_text(name, text))
+  "OK {text.lines.size}\n"
+}
