@@ -1,4 +1,4 @@
-// gaze --listen HOST:PORT [--data FOLDER]
+// TOKENS=NAME:TOKEN,… gaze --listen HOST:PORT [--data FOLDER]
 //
 // Collects eye tracker samples, and works out which word was being read. README.md has the
 // protocol.
@@ -6,6 +6,7 @@ import cli
 import net
 import system
 import tasks
+import server/config
 import server/listener
 import server/saved_state
 import ./state { database }
@@ -16,14 +17,14 @@ data Options is cli.Cli {
   data: cli.File?,      // the folder that holds the results (data by default)
 }
 
-fn serve(options: Options) {
+fn serve(options: Options, tokens: config.Tokens) {
   address = options.listen
   has_listened = listener.serve(
     address.host,
     address.port,
     talk.options,
     port => Console.line("listening on {address.line_with_port(port)}"),
-    connection => talk.handle_connection(edit connection),
+    connection => talk.handle_connection(edit connection, tokens),
     talk.send_goodbye,
   )
   if not has_listened { tasks.quit(1) }
@@ -34,8 +35,9 @@ fn serve(options: Options) {
 fn main() {
   system.private_file_modes()  // so that this machine's other users can't read what it saves
   options = cli.read<Options>("gaze")
+  tokens = config.tokens_from_env("TOKENS")
   data: Path = options.data?.path() else "data"
   with saved_state.Store = database.open_in(data, saved_state.Options {}) {
-    database.upkeep().run(() => serve(options))
+    database.upkeep().run(() => serve(options, tokens))
   }
 }

@@ -3,9 +3,17 @@ import server/scenarios { power_loss, start, write_bytes }
 
 with scenarios
 
+const lab_token = "the-token-of-the-lab"
+
+// Starts the server, and signs in on the connection named "lab".
 fn with_server(scenario: fn()) {
-  scenarios.run(main, settings: ["--listen", "127.0.0.1:8090"], scenario)
+  scenarios.run(main, settings: ["--listen", "127.0.0.1:8090", "TOKENS=lab:{lab_token}"], () => {
+    log_in("lab")
+    scenario()
+  })
 }
+
+fn log_in(connection: Str) { expect send(connection, "LOGIN {lab_token}") == "OK" }
 
 // Sends a request on the named connection, which stays open. Returns the reply, which is empty if
 // there wasn't one.
@@ -26,9 +34,10 @@ const garden_path = """
 
 test "a text can be sent again, but not changed, even after a power failure" {
   with_server(() => {
-    expect send("before", garden_path) == "OK 2"
+    expect send("lab", garden_path) == "OK 2"
     power_loss()
     start([])
+    log_in("after")
     expect send("after", garden_path.replace("barn", "farm")).starts_with("ERR exists")
     expect send("after", garden_path) == "OK 2"
   })
@@ -44,8 +53,17 @@ test "a bad word rejects its whole text, and the connection stays in step" {
 
 test "a line that isn't a command closes the connection" {
   with_server(() => {
-    reply = write_bytes("stranger", "HELLO\n{garden_path}\n", 1s)
+    reply = write_bytes("lab", "HELLO\n{garden_path}\n", 1s)
     expect reply.bytes() == "ERR unknown there's no such command\n"
+    expect reply.is_closed()
+  })
+}
+
+test "nothing runs without a valid token" {
+  with_server(() => {
+    first_line = each("", "LOGIN\n", "LOGIN not-the-token-of-the-lab\n")
+    reply = write_bytes("stranger", "{first_line}{garden_path}\n", 1s)
+    expect reply.bytes() == "ERR login begin with LOGIN and a valid token\n"
     expect reply.is_closed()
   })
 }

@@ -6,6 +6,12 @@ import ./units { Name, Pixel }
 pub type Request =
   | text(name: Name, word_count: Size)  // A line for each word follows.
 
+// Returns the token in a connection's first line.
+pub fn parse_login(line: [u8]) -> Text? {
+  ["LOGIN", token] = (try line.utf8()).words().list()[..] else return none
+  token
+}
+
 pub fn parse_request(line: [u8]) -> Request fails Rejection {
   text = line.utf8() else fail :unknown
   match text.words().list() {
@@ -36,6 +42,7 @@ fn parse_int(text: Str, low: Int, high: Int) -> Int fails Rejection {
 }
 
 test "no line makes a parser panic" (line: List<u8>) {
+  _ = parse_login(line)
   _ = parse_request(line) catch _ {}
   _ = parse_word(line) catch _ {}
 }

@@ -5,4 +5,5 @@ pub table Rejection | explanation: Str {
   layout            | "the words aren't in reading order, or they overlap"
   exists            | "that name is already used for something different"
   full              | "there's no room for more of these"
+  login             | "begin with LOGIN and a valid token"
 }

@@ -1,6 +1,8 @@
 // Handles one TCP connection. A write gets its reply only once it's safely on disk.
 import error
 import net
+import server/auth_throttle
+import server/config
 import server/listener
 import server/rules
 import ./layout { Layout }
@@ -18,7 +20,10 @@ pub const options: listener.Options = listener.Options {
   shutdown_timeout: 5s,
 }
 
-pub fn handle_connection(edit connection: listener.Connection) {
+pub fn handle_connection(edit connection: listener.Connection, tokens: config.Tokens) {
+  if not read_login(edit connection, tokens) { return connection.send(refusal(:login)) }
+  connection.send("OK\n")
+
   loop {
     connection.mark_idle()  // A shutdown doesn't wait for a connection that is between requests.
     line = connection.read_line(max_line_size)
@@ -41,6 +46,11 @@ pub fn handle_connection(edit connection: listener.Connection) {
 
 // The protocol has no message for the end of a connection.
 pub fn send_goodbye(_socket: net.Conn, _reason: listener.EndReason) {}
+
+fn read_login(edit connection: listener.Connection, tokens: config.Tokens) -> Bool {
+  token = protocol.parse_login(connection.read_line(max_line_size)) else return false
+  auth_throttle.verify_token_text(connection.socket, token, tokens) is :valid(_)
+}
 
 fn refusal(reason: Rejection) -> Text { "ERR {reason.name} {reason.explanation}\n" }
 
