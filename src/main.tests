@@ -1,4 +1,5 @@
 // These tests run the real main on a simulated network, disk and clock.
+import tasks
 import server/scenarios { power_loss, start, write_bytes }
 
 with scenarios
@@ -65,5 +66,43 @@ test "nothing runs without a valid token" {
     reply = write_bytes("stranger", "{first_line}{garden_path}\n", 1s)
     expect reply.bytes() == "ERR login begin with LOGIN and a valid token\n"
     expect reply.is_closed()
+  })
+}
+
+// ## Sessions and trials
+
+// Opens Ann's session on the booth's tracker, and begins its first trial at 1000 ms.
+fn begin_first_trial() {
+  expect send("lab", garden_path) == "OK 2"
+  expect send("lab", "OPEN ann booth 250") == "OK"
+  expect send("lab", "BEGIN ann horse 1000") == "OK 1"
+}
+
+test "a tracker has one session at a time" {
+  with_server(() => {
+    begin_first_trial()
+    expect send("lab", "OPEN ann booth 250") == "OK"
+    expect send("lab", "OPEN ann booth 500").starts_with("ERR exists")
+    expect send("lab", "OPEN bo booth 250").starts_with("ERR running")
+    expect send("lab", "END ann 2000.5") == "OK 1"
+    expect send("lab", "OPEN bo booth 500") == "OK"
+    expect send("lab", "BEGIN ann horse 3000").starts_with("ERR closed")
+    expect send("lab", "OPEN ann booth 250").starts_with("ERR closed")
+    expect send("lab", "BEGIN bo pony 0").starts_with("ERR missing")
+    expect send("lab", "BEGIN bo horse 0") == "OK 1"
+    expect send("lab", "SESSIONS") == "OK 2\nann booth 250 1 idle\nbo booth 500 0 running"
+    expect send("lab", "TRIALS ann") == "OK 1\n1 horse 1000 2000.5"
+  })
+}
+
+test "when two clients end a trial at different times, only one succeeds" {
+  with_server(() => {
+    begin_first_trial()
+    for name in ["2000", "2100"] { log_in(name) }
+    replies =
+      simulate(only: [], () => tasks.map(["2000", "2100"], end => send(end, "END ann {end}")))
+    expect replies.count(reply => reply.starts_with("OK 1")) == 1
+    expect replies.count(reply => reply.starts_with("ERR idle")) == 1
+    expect send("lab", "SESSIONS") == "OK 1\nann booth 250 1 idle"
   })
 }

@@ -1,10 +1,19 @@
 // Parses the lines that the experiment and the researchers send. README.md lists the commands.
 import ./layout { Label, Word }
 import ./rejection { Rejection }
+import ./reports { Query }
+import ./sessions { Running }
+import ./timing { Rate, Time }
 import ./units { Name, Pixel }
 
 pub type Request =
   | text(name: Name, word_count: Size)  // A line for each word follows.
+  | open(session: Name, tracker: Name, rate: Rate)
+  | begin(session: Name, trial: Running)
+  | end(session: Name, time: Time)
+  | query(Query)
+
+const commands: List<Text> = ["TEXT", "OPEN", "BEGIN", "END", "SESSIONS", "TRIALS"]
 
 // Returns the token in a connection's first line.
 pub fn parse_login(line: [u8]) -> Text? {
@@ -16,7 +25,14 @@ pub fn parse_request(line: [u8]) -> Request fails Rejection {
   text = line.utf8() else fail :unknown
   match text.words().list() {
     ["TEXT", name, count] => :text(parse_name(name), parse_int(count, 1, layout.max_words))
-    ["TEXT", ..] => fail :bad
+    ["OPEN", session, tracker, rate] =>
+      :open(parse_name(session), parse_name(tracker), parse_rate(rate))
+    ["BEGIN", session, name, time] =>
+      :begin(parse_name(session), Running { text: parse_name(name), start: parse_time(time) })
+    ["END", session, time] => :end(parse_name(session), parse_time(time))
+    ["SESSIONS"] => :query(:sessions)
+    ["TRIALS", session] => :query(:trials(parse_name(session)))
+    [command, ..] if commands.has(command) => fail :bad
     else => fail :unknown
   }
 }
@@ -35,6 +51,12 @@ fn parse_name(text: Str) -> Name fails Rejection { Name.of(text) else fail :bad 
 
 fn parse_edge(text: Str) -> Pixel fails Rejection { units.parse_pixel(text) else fail :bad }
 
+fn parse_time(text: Str) -> Time fails Rejection { timing.parse(text) else fail :bad }
+
+fn parse_rate(text: Str) -> Rate fails Rejection {
+  Rate.of(text.parse_digits(10) else fail :bad) else fail :bad
+}
+
 fn parse_int(text: Str, low: Int, high: Int) -> Int fails Rejection {
   number = text.parse_digits(10) else fail :bad
   if not low <= number <= high { fail :bad }
@@ -48,5 +70,6 @@ test "no line makes a parser panic" (line: List<u8>) {
 }
 
 expect parse_request(each("TEXT a 0", "TEXT a 2001", "TEXT a/b 1", "TEXT a")) fails :bad
+expect parse_request(each("OPEN s t 29", "BEGIN s a -1", "END s", "SESSIONS s")) fails :bad
 expect parse_word("10 20 50.4 40 café").right == 50
 expect parse_word(each("10 20 10 40 a", "10 40 50 20 a", "10 20 50 40", "1 2 3 4 \0")) fails :bad

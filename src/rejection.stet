@@ -6,4 +6,9 @@ pub table Rejection | explanation: Str {
   exists            | "that name is already used for something different"
   full              | "there's no room for more of these"
   login             | "begin with LOGIN and a valid token"
+  missing           | "there's no such tracker, text, session or ended trial"
+  running           | "a trial is running on that tracker, so end it first"
+  idle              | "no such trial is running"
+  order             | "that time is too early, so if the clock was reset, open a new session"
+  closed            | "a later session has taken over the tracker"
 }

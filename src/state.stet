@@ -3,11 +3,20 @@ import server/saved_state
 import server/store
 import ./layout { Layout }
 import ./rejection { Rejection }
+import ./sessions { Running, Session, Trial }
+import ./timing { Rate }
 import ./units { Name }
 
 const max_texts = 100_000
+const max_sessions = 10_000
 
-pub type State { texts: store.Table<Name, Layout> = store.Table(max_rows: max_texts) }
+data Tracker { session: Name }  // The session that was opened on it last.
+
+pub type State {
+  texts: store.Table<Name, Layout> = store.Table(max_rows: max_texts),
+  trackers: store.Table<Name, Tracker> = store.Table(),
+  pub readonly sessions: store.Table<Name, Session> = store.Table(max_rows: max_sessions),
+}
 
 pub State is store.Tables
 
@@ -19,6 +28,8 @@ pub State is saved_state.Stored {
   }
 }
 
+// ## Texts
+
 // Adding the same text again does nothing, so an experiment can send its texts at every start.
 pub fn State.add_text(edit self, name: Name, layout: Layout) fails Rejection {
   if @texts.get(name) is some(known) {
@@ -28,4 +39,44 @@ pub fn State.add_text(edit self, name: Name, layout: Layout) fails Rejection {
 
   if @texts.size() >= max_texts { fail :full }
   @texts.insert(name, layout)
+}
+
+// ## Sessions
+
+pub fn State.session(self, name: Name) -> Session fails Rejection {
+  @sessions.get(name) else fail :missing
+}
+
+pub fn State.session_on(self, tracker: Name) -> Name? { @trackers.get(tracker)?.session }
+
+// A tracker has one session at a time, so this closes its last one. Opening the same session again
+// does nothing.
+pub fn State.open_session(edit self, name: Name, tracker: Name, rate: Rate) fails Rejection {
+  if @sessions.get(name) is some(known) {
+    if known.tracker != tracker or known.rate != rate { fail :exists }
+    if @session_on(tracker) != name { fail :closed }
+    return
+  }
+
+  if @session_on(tracker) is some(last) and @session(last).running is not none { fail :running }
+  if @sessions.size() >= max_sessions { fail :full }
+  @sessions.insert(name, Session(tracker, rate))
+  @trackers.put(tracker, Tracker { session: name })
+}
+
+// ## Trials
+
+// Returns the trial's number.
+pub fn State.begin_trial(edit self, name: Name, trial: Running) -> Int fails Rejection {
+  var session = @session(name)
+  if @session_on(session.tracker) != name { fail :closed }
+  if not @texts.has(trial.text) { fail :missing }
+  number = session.begin(trial)
+  @sessions.put(name, session)
+  number
+}
+
+pub fn State.end_trial(edit self, name: Name, trial: Trial) fails Rejection {
+  var session = @session(name)
+  if session.end(trial) { @sessions.put(name, session) }
 }

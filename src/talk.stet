@@ -8,7 +8,9 @@ import server/rules
 import ./layout { Layout }
 import ./protocol { Request }
 import ./rejection { Rejection }
-import ./state { database, State }
+import ./reports
+import ./state { database }
+import ./timing { Time }
 import ./units { Name }
 
 const max_line_size = 512
@@ -57,6 +59,16 @@ fn refusal(reason: Rejection) -> Text { "ERR {reason.name} {reason.explanation}\
 fn respond(edit connection: listener.Connection, request: Request) -> Text {
   match request {
     :text(name, word_count) => add_text(edit connection, name, word_count)
+    :open(session, tracker, rate) => {
+      database.change(rules.no_caller(), (state, _) => state.open_session(session, tracker, rate))
+      "OK\n"
+    }
+    :begin(session, trial) => {
+      number = database.change(rules.no_caller(), (state, _) => state.begin_trial(session, trial))
+      "OK {number}\n"
+    }
+    :end(session, time) => end_trial(session, time)
+    :query(query) => reports.answer(database.state(), query)
   }
 }
 
@@ -68,4 +80,10 @@ fn add_text(edit connection: listener.Connection, name: Name, word_count: Size) 
   text = Layout(lines.map(line => protocol.parse_word(line)))
   database.change(rules.no_caller(), (state, _) => state.add_text(name, text))
   "OK {text.lines.size}\n"
+}
+
+fn end_trial(name: Name, end: Time) -> Text {
+  (number, trial) = database.state().session(name).trial_ending_at(end)
+  database.change(rules.no_caller(), (state, _) => state.end_trial(name, trial))
+  "OK {number}\n"
 }

@@ -1,0 +1,42 @@
+// The replies that researchers read. Each is "OK", a count, and then that many lines.
+import ./state { State }
+import ./timing { Span }
+import ./units { Name }
+
+pub type Query = sessions | trials(session: Name)
+
+pub fn answer(state: State, query: Query) -> Text {
+  match query {
+    :sessions => list_sessions(state)
+    :trials(session) => list_trials(state, session)
+  }
+}
+
+fn listing(rows: [Text]) -> Text {
+  var reply = "OK {rows.size}\n"
+  for row in rows { reply.add("{row}\n") }
+
+  reply
+}
+
+fn show_span(span: Span) -> Text { "{timing.show(span.start)} {timing.show(span.end)}" }
+
+fn list_sessions(state: State) -> Text {
+  var rows = List<Text>()
+  for row in state.sessions.all() {
+    session = row.value()
+    stage = if session.running is none { "idle" } else { "running" }
+    rows.push("{row.key()} {session.tracker} {session.rate} {session.trials.size} {stage}")
+  }
+
+  listing(rows)
+}
+
+fn list_trials(state: State, session: Name) -> Text {
+  var rows = List<Text>()
+  for index, trial in state.session(session).trials {
+    rows.push("{index + 1} {trial.text} {show_span(trial.span)}")
+  }
+
+  listing(rows)
+}
