@@ -1,4 +1,4 @@
-// TOKENS=NAME:TOKEN,… gaze --listen HOST:PORT [--data FOLDER]
+// TOKENS=NAME:TOKEN,… TRACKERS=NAME:TOKEN,… gaze --listen HOST:PORT --udp HOST:PORT [--data FOLDER]
 //
 // Collects eye tracker samples, and works out which word was being read. README.md has the
 // protocol.
@@ -9,23 +9,28 @@ import tasks
 import server/config
 import server/listener
 import server/saved_state
+import ./collector
+import ./feeds { Buffers, Feeds }
 import ./state { database }
-import ./talk
+import ./talk { Setup }
 
 data Options is cli.Cli {
   listen: net.Address,  // where the experiment and the researchers connect
+  udp: net.Address,     // where the trackers send their samples
   data: cli.File?,      // the folder that holds the results (data by default)
 }
 
-fn serve(options: Options, tokens: config.Tokens) {
+fn serve(options: Options, setup: Setup) {
+  socket = net.listen_udp(options.udp.host, options.udp.port)
   address = options.listen
   has_listened = listener.serve(
     address.host,
     address.port,
     talk.options,
     port => Console.line("listening on {address.line_with_port(port)}"),
-    connection => talk.handle_connection(edit connection, tokens),
+    connection => talk.handle_connection(edit connection, setup),
     talk.send_goodbye,
+    background: () => collector.collect(socket, setup.trackers),
   )
   if not has_listened { tasks.quit(1) }
 }
@@ -35,9 +40,13 @@ fn serve(options: Options, tokens: config.Tokens) {
 fn main() {
   system.private_file_modes()  // so that this machine's other users can't read what it saves
   options = cli.read<Options>("gaze")
-  tokens = config.tokens_from_env("TOKENS")
+  setup = Setup {
+    people: config.tokens_from_env("TOKENS"),
+    trackers: config.tokens_from_env("TRACKERS"),
+  }
+
   data: Path = options.data?.path() else "data"
-  with saved_state.Store = database.open_in(data, saved_state.Options {}) {
-    database.upkeep().run(() => serve(options, tokens))
+  with saved_state.Store = database.open_in(data, saved_state.Options {}), Feeds = Buffers() {
+    database.upkeep().run(() => serve(options, setup))
   }
 }

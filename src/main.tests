@@ -1,14 +1,24 @@
 // These tests run the real main on a simulated network, disk and clock.
 import tasks
-import server/scenarios { power_loss, start, write_bytes }
+import server/scenarios { power_loss, start, udp_connect_to, write_bytes }
 
 with scenarios
 
 const lab_token = "the-token-of-the-lab"
+const booth_token = "the-token-of-the-booth"
+const annex_token = "the-token-of-the-annex"
 
 // Starts the server, and signs in on the connection named "lab".
 fn with_server(scenario: fn()) {
-  scenarios.run(main, settings: ["--listen", "127.0.0.1:8090", "TOKENS=lab:{lab_token}"], () => {
+  settings: List<Text> = [
+    "--listen=127.0.0.1:8090",
+    "--udp=127.0.0.1:8091",
+    "TOKENS=lab:{lab_token}",
+    "TRACKERS=booth:{booth_token},annex:{annex_token}",
+  ]
+
+  scenarios.run(main, settings: settings, () => {
+    udp_connect_to("tracker", 8091)
     log_in("lab")
     scenario()
   })
@@ -62,7 +72,7 @@ test "a line that isn't a command closes the connection" {
 
 test "nothing runs without a valid token" {
   with_server(() => {
-    first_line = each("", "LOGIN\n", "LOGIN not-the-token-of-the-lab\n")
+    first_line = each("", "LOGIN\n", "LOGIN not-the-token-of-the-lab\n", "LOGIN {booth_token}\n")
     reply = write_bytes("stranger", "{first_line}{garden_path}\n", 1s)
     expect reply.bytes() == "ERR login begin with LOGIN and a valid token\n"
     expect reply.is_closed()
@@ -82,6 +92,7 @@ test "a tracker has one session at a time" {
   with_server(() => {
     begin_first_trial()
     expect send("lab", "OPEN ann booth 250") == "OK"
+    expect send("lab", "OPEN bo attic 250").starts_with("ERR missing")
     expect send("lab", "OPEN ann booth 500").starts_with("ERR exists")
     expect send("lab", "OPEN bo booth 250").starts_with("ERR running")
     expect send("lab", "END ann 2000.5") == "OK 1"
@@ -104,5 +115,22 @@ test "when two clients end a trial at different times, only one succeeds" {
     expect replies.count(reply => reply.starts_with("OK 1")) == 1
     expect replies.count(reply => reply.starts_with("ERR idle")) == 1
     expect send("lab", "SESSIONS") == "OK 1\nann booth 250 1 idle"
+  })
+}
+
+// ## Samples
+
+fn send_samples(lines: Str, token: Str = booth_token) {
+  expect write_bytes("tracker", "{token}\n{lines}", 1ms).bytes().is_empty()
+}
+
+test "samples are kept only from the session's own tracker, once it's open" {
+  with_server(() => {
+    send_samples("0 10 10")
+    begin_first_trial()
+    send_samples("4 10 10", token: each(annex_token, lab_token, ""))
+    expect send("lab", "STATUS ann") == "OK 0 -"
+    send_samples("8 10 10\n12.5 . .")
+    expect send("lab", "STATUS ann") == "OK 2 12.5"
   })
 }

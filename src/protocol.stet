@@ -11,9 +11,10 @@ pub type Request =
   | open(session: Name, tracker: Name, rate: Rate)
   | begin(session: Name, trial: Running)
   | end(session: Name, time: Time)
+  | status(session: Name)
   | query(Query)
 
-const commands: List<Text> = ["TEXT", "OPEN", "BEGIN", "END", "SESSIONS", "TRIALS"]
+const commands: List<Text> = ["TEXT", "OPEN", "BEGIN", "END", "STATUS", "SESSIONS", "TRIALS"]
 
 // Returns the token in a connection's first line.
 pub fn parse_login(line: [u8]) -> Text? {
@@ -30,6 +31,7 @@ pub fn parse_request(line: [u8]) -> Request fails Rejection {
     ["BEGIN", session, name, time] =>
       :begin(parse_name(session), Running { text: parse_name(name), start: parse_time(time) })
     ["END", session, time] => :end(parse_name(session), parse_time(time))
+    ["STATUS", session] => :status(parse_name(session))
     ["SESSIONS"] => :query(:sessions)
     ["TRIALS", session] => :query(:trials(parse_name(session)))
     [command, ..] if commands.has(command) => fail :bad

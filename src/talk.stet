@@ -5,6 +5,7 @@ import server/auth_throttle
 import server/config
 import server/listener
 import server/rules
+import ./feeds { Feeds }
 import ./layout { Layout }
 import ./protocol { Request }
 import ./rejection { Rejection }
@@ -22,14 +23,17 @@ pub const options: listener.Options = listener.Options {
   shutdown_timeout: 5s,
 }
 
-pub fn handle_connection(edit connection: listener.Connection, tokens: config.Tokens) {
-  if not read_login(edit connection, tokens) { return connection.send(refusal(:login)) }
+// `people` may connect, and `trackers` may only send samples.
+pub data Setup { people: config.Tokens, trackers: config.Tokens }
+
+pub fn handle_connection(edit connection: listener.Connection, setup: Setup) {
+  if not read_login(edit connection, setup.people) { return connection.send(refusal(:login)) }
   connection.send("OK\n")
 
   loop {
     connection.mark_idle()  // A shutdown doesn't wait for a connection that is between requests.
     line = connection.read_line(max_line_size)
-    reply = respond(edit connection, protocol.parse_request(line)) catch e {
+    reply = respond(edit connection, setup, protocol.parse_request(line)) catch e {
       match e {
         // The client may be speaking another protocol, so its later lines mustn't run as commands.
         Rejection(:unknown) => return connection.send(refusal(:unknown))
@@ -56,10 +60,11 @@ fn read_login(edit connection: listener.Connection, tokens: config.Tokens) -> Bo
 
 fn refusal(reason: Rejection) -> Text { "ERR {reason.name} {reason.explanation}\n" }
 
-fn respond(edit connection: listener.Connection, request: Request) -> Text {
+fn respond(edit connection: listener.Connection, setup: Setup, request: Request) -> Text {
   match request {
     :text(name, word_count) => add_text(edit connection, name, word_count)
     :open(session, tracker, rate) => {
+      if not setup.trackers.has(tracker) { fail Rejection.missing }
       database.change(rules.no_caller(), (state, _) => state.open_session(session, tracker, rate))
       "OK\n"
     }
@@ -68,6 +73,7 @@ fn respond(edit connection: listener.Connection, request: Request) -> Text {
       "OK {number}\n"
     }
     :end(session, time) => end_trial(session, time)
+    :status(session) => report_status(session)
     :query(query) => reports.answer(database.state(), query)
   }
 }
@@ -86,4 +92,9 @@ fn end_trial(name: Name, end: Time) -> Text {
   (number, trial) = database.state().session(name).trial_ending_at(end)
   database.change(rules.no_caller(), (state, _) => state.end_trial(name, trial))
   "OK {number}\n"
+}
+
+fn report_status(name: Name) -> Text {
+  status = Feeds.status(database.state().session(name).tracker, name)
+  "OK {status.sample_count} {status.latest.map(time => timing.show(time)) else "-"}\n"
 }

@@ -13,6 +13,8 @@ pub data Span { start: Time, end: Time } where start < end
 
 pub fn Span.duration(self) -> Time { @end - @start }
 
+pub fn Span.has(self, time: Int) -> Bool { @start <= time < @end }
+
 type Milliseconds = Decimal(3)
 
 // Reads a number of milliseconds, and rounds it to a whole microsecond.

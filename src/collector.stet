@@ -1,0 +1,39 @@
+// Receives the trackers' datagrams. It never replies, so a forged sender can't be flooded.
+import net
+import tasks
+import server/auth
+import server/config
+import ./feeds { Feeds }
+import ./samples
+import ./state { database }
+import ./units { Name }
+
+const max_datagram_size = 65_535
+
+// Runs until it's canceled.
+pub fn collect(socket: net.Socket, trackers: config.Tokens) {
+  var bytes = List<u8>()
+  bytes.reserve(max_datagram_size + 1)
+  loop {
+    bytes.clear()
+    match Udp.receive(socket, edit bytes, max_datagram_size) {
+      :ok(_, _) => file_datagram(bytes, trackers)
+      :refused | :timed_out => {}
+      :canceled => return
+      :closed | :malformed => {
+        // Carrying on would let the lab run whole sessions with no gaze.
+        Log.line("the trackers' socket failed")
+        tasks.quit(1)
+      }
+    }
+  }
+}
+
+// Drops the datagram unless it's from a known tracker that has a session.
+fn file_datagram(bytes: [u8], trackers: config.Tokens) {
+  datagram = samples.parse_datagram(bytes) else return
+  proof_of_sender = auth.verify_token_text(datagram.token, trackers) else return
+  tracker = Name.of(proof_of_sender.subject) else return
+  session = database.state().session_on(tracker) else return
+  Feeds.add(tracker, session, datagram.samples)
+}

@@ -1,0 +1,41 @@
+// What a tracker sends: datagrams with its token on the first line, and a sample on each other.
+import ./timing { Time }
+import ./units { Pixel }
+
+pub data Point { x: Pixel, y: Pixel }
+
+// `gaze` is none if the tracker couldn't see the eye.
+pub data Sample { time: Time, gaze: Point? }
+
+pub data Datagram { token: Text, samples: List<Sample> }
+
+// A line that can't be read is left out, so it counts as lost tracking like any missing sample.
+pub fn parse_datagram(bytes: [u8]) -> Datagram? {
+  (token, rest) = (try bytes.utf8()).cut('\n')
+  Datagram { token: token.trim(), samples: (try rest).lines().filter_map(parse_sample) }
+}
+
+// Reads "TIME X Y". Trackers mark a lost eye in many ways, such as ".", "nan" or 1e8, so anything
+// that isn't a position means that.
+fn parse_sample(line: Str) -> Sample? {
+  [time, x, y] = line.words().list()[..] else return none
+  Sample { time: try timing.parse(time), gaze: parse_point(x, y) }
+}
+
+fn parse_point(x: Str, y: Str) -> Point? {
+  Point { x: try units.parse_pixel(x), y: try units.parse_pixel(y) }
+}
+
+test "a datagram's samples are read, whether or not they have a position" {
+  datagram = parse_datagram("key\r\n4 10.4 -2\r\n8 . .\nnonsense\n12.5 1e8 7\n16 10")
+  expect datagram == Datagram {
+    token: "key",
+    samples: [
+      Sample { time: 4_000, gaze: Point { x: 10, y: -2 } },
+      Sample { time: 8_000, gaze: none },
+      Sample { time: 12_500, gaze: none },
+    ],
+  }
+}
+
+test "no datagram makes the parser panic" (bytes: List<u8>) { _ = parse_datagram(bytes) }
