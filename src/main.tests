@@ -1,6 +1,6 @@
 // These tests run the real main on a simulated network, disk and clock.
 import tasks
-import server/scenarios { power_loss, start, udp_connect_to, write_bytes }
+import server/scenarios { power_loss, start, udp_connect_to, wait, write_bytes }
 
 with scenarios
 
@@ -132,5 +132,50 @@ test "samples are kept only from the session's own tracker, once it's open" {
     expect send("lab", "STATUS ann") == "OK 0 -"
     send_samples("8 10 10\n12.5 . .")
     expect send("lab", "STATUS ann") == "OK 2 12.5"
+  })
+}
+
+// Returns a sample every 4 ms, from one time up to another. `position` is "X Y".
+fn stare(from: Int, to: Int, position: Str) -> Text {
+  List.filled_by((to - from) / 4, i => "{from + 4 * i} {position}\n").join("")
+}
+
+test "blinks and missing datagrams are listed as gaps" {
+  with_server(() => {
+    begin_first_trial()
+    send_samples(stare(1_400, 1_600, "150 115"))
+    send_samples(stare(900, 1_100, "150 115") + stare(1_100, 1_200, ". ."))
+    send_samples(stare(1_200, 1_300, "150 115"))
+    expect send("lab", "GAPS ann 1").starts_with("ERR missing")
+    expect send("lab", "END ann 1500") == "OK 1"
+    expect send("lab", "GAPS ann 1") == "OK 2\n1100 1200 blink\n1300 1400 lost"
+  })
+}
+
+test "an end marker waits for the samples that it overtook" {
+  with_server(() => {
+    begin_first_trial()
+    (reply, _) = tasks.all(
+      () => send("lab", "END ann 1500"),
+      () => {
+        wait(1s)
+        send_samples(stare(1_000, 1_600, "150 115"))
+      },
+    )
+    expect reply.starts_with("OK 1")
+    expect send("lab", "GAPS ann 1") == "OK 0"
+  })
+}
+
+test "after the tracker's clock is reset, the next volunteer gets none of the last one's gaze" {
+  with_server(() => {
+    begin_first_trial()
+    send_samples(stare(1_000, 1_600, "150 115"))
+    expect send("lab", "END ann 1500").starts_with("OK 1")
+    expect send("lab", "OPEN bo booth 250") == "OK"
+    expect send("lab", "BEGIN bo horse 1000") == "OK 1"
+    if each(false, true) { send_samples(stare(1_500, 1_600, "150 115")) }
+    expect send("lab", "END bo 1500").starts_with("OK 1")
+    expect send("lab", "GAPS bo 1") == "OK 1\n1000 1500 lost"
   })
 }

@@ -1,7 +1,7 @@
 // Parses the lines that the experiment and the researchers send. README.md lists the commands.
 import ./layout { Label, Word }
 import ./rejection { Rejection }
-import ./reports { Query }
+import ./reports { Query, TrialId }
 import ./sessions { Running }
 import ./timing { Rate, Time }
 import ./units { Name, Pixel }
@@ -14,7 +14,9 @@ pub type Request =
   | status(session: Name)
   | query(Query)
 
-const commands: List<Text> = ["TEXT", "OPEN", "BEGIN", "END", "STATUS", "SESSIONS", "TRIALS"]
+const commands: List<Text> = [
+  "TEXT", "OPEN", "BEGIN", "END", "STATUS", "SESSIONS", "TRIALS", "GAPS",
+]
 
 // Returns the token in a connection's first line.
 pub fn parse_login(line: [u8]) -> Text? {
@@ -34,6 +36,7 @@ pub fn parse_request(line: [u8]) -> Request fails Rejection {
     ["STATUS", session] => :status(parse_name(session))
     ["SESSIONS"] => :query(:sessions)
     ["TRIALS", session] => :query(:trials(parse_name(session)))
+    ["GAPS", session, number] => :query(:gaps(parse_trial(session, number)))
     [command, ..] if commands.has(command) => fail :bad
     else => fail :unknown
   }
@@ -50,6 +53,10 @@ pub fn parse_word(line: [u8]) -> Word fails Rejection {
 }
 
 fn parse_name(text: Str) -> Name fails Rejection { Name.of(text) else fail :bad }
+
+fn parse_trial(session: Str, number: Str) -> TrialId fails Rejection {
+  TrialId { session: parse_name(session), number: parse_int(number, 1, sessions.max_trials) }
+}
 
 fn parse_edge(text: Str) -> Pixel fails Rejection { units.parse_pixel(text) else fail :bad }
 

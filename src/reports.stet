@@ -1,14 +1,17 @@
 // The replies that researchers read. Each is "OK", a count, and then that many lines.
+import ./analysis { Analysis }
 import ./state { State }
 import ./timing { Span }
 import ./units { Name }
 
-pub type Query = sessions | trials(session: Name)
+pub data TrialId { session: Name, number: Int }
+pub type Query = sessions | trials(session: Name) | gaps(TrialId)
 
 pub fn answer(state: State, query: Query) -> Text {
   match query {
     :sessions => list_sessions(state)
     :trials(session) => list_trials(state, session)
+    :gaps(id) => list_gaps(state.analysis(id.session, id.number))
   }
 }
 
@@ -39,4 +42,8 @@ fn list_trials(state: State, session: Name) -> Text {
   }
 
   listing(rows)
+}
+
+fn list_gaps(analysis: Analysis) -> Text {
+  listing(analysis.gaps.map(gap => "{show_span(gap.span)} {gap.kind.name}"))
 }

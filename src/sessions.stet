@@ -7,7 +7,7 @@ import ./rejection { Rejection }
 import ./timing { Rate, Span, Time }
 import ./units { Name }
 
-const max_trials = 2_000
+pub const max_trials = 2_000
 
 pub data Trial { text: Name, span: Span }
 pub data Running { text: Name, start: Time }

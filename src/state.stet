@@ -1,6 +1,7 @@
 // The stored data, and the rules that every change to it has to follow.
 import server/saved_state
 import server/store
+import ./analysis { Analysis }
 import ./layout { Layout }
 import ./rejection { Rejection }
 import ./sessions { Running, Session, Trial }
@@ -16,6 +17,7 @@ pub type State {
   texts: store.Table<Name, Layout> = store.Table(max_rows: max_texts),
   trackers: store.Table<Name, Tracker> = store.Table(),
   pub readonly sessions: store.Table<Name, Session> = store.Table(max_rows: max_sessions),
+  analyses: store.Table<(Name, Int), Analysis> = store.Table(),  // By session and trial number.
 }
 
 pub State is store.Tables
@@ -25,6 +27,10 @@ pub const database = saved_state.Database<State>.new()
 pub State is saved_state.Stored {
   fn rules(before: State, after: State, edit tx: saved_state.Tx) {
     tx.guard_rule("a text never changes", after.texts.all_old_rows(before.texts, _ => false))
+
+    // **Rule 6.**
+    analyses_are_fixed = after.analyses.all_old_rows(before.analyses, _ => false)
+    tx.guard_rule("a trial's analysis is never changed or removed", analyses_are_fixed)
   }
 }
 
@@ -76,7 +82,14 @@ pub fn State.begin_trial(edit self, name: Name, trial: Running) -> Int fails Rej
   number
 }
 
-pub fn State.end_trial(edit self, name: Name, trial: Trial) fails Rejection {
+// If the trial has already ended in the same way, its first analysis stands.
+pub fn State.end_trial(edit self, name: Name, trial: Trial, analysis: Analysis) fails Rejection {
   var session = @session(name)
-  if session.end(trial) { @sessions.put(name, session) }
+  if not session.end(trial) { return }
+  @analyses.insert((name, session.trials.size), analysis)
+  @sessions.put(name, session)
+}
+
+pub fn State.analysis(self, session: Name, number: Int) -> Analysis fails Rejection {
+  @analyses.get((session, number)) else fail :missing
 }

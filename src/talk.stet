@@ -5,13 +5,14 @@ import server/auth_throttle
 import server/config
 import server/listener
 import server/rules
+import ./ending
 import ./feeds { Feeds }
 import ./layout { Layout }
 import ./protocol { Request }
 import ./rejection { Rejection }
 import ./reports
 import ./state { database }
-import ./timing { Time }
+import ./timing
 import ./units { Name }
 
 const max_line_size = 512
@@ -72,7 +73,10 @@ fn respond(edit connection: listener.Connection, setup: Setup, request: Request)
       number = database.change(rules.no_caller(), (state, _) => state.begin_trial(session, trial))
       "OK {number}\n"
     }
-    :end(session, time) => end_trial(session, time)
+    :end(session, time) => {
+      connection.flush()
+      "OK {ending.end_trial(session, time)}\n"
+    }
     :status(session) => report_status(session)
     :query(query) => reports.answer(database.state(), query)
   }
@@ -86,12 +90,6 @@ fn add_text(edit connection: listener.Connection, name: Name, word_count: Size) 
   text = Layout(lines.map(line => protocol.parse_word(line)))
   database.change(rules.no_caller(), (state, _) => state.add_text(name, text))
   "OK {text.lines.size}\n"
-}
-
-fn end_trial(name: Name, end: Time) -> Text {
-  (number, trial) = database.state().session(name).trial_ending_at(end)
-  database.change(rules.no_caller(), (state, _) => state.end_trial(name, trial))
-  "OK {number}\n"
 }
 
 fn report_status(name: Name) -> Text {

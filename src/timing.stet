@@ -15,6 +15,8 @@ pub fn Span.duration(self) -> Time { @end - @start }
 
 pub fn Span.has(self, time: Int) -> Bool { @start <= time < @end }
 
+pub fn Span.covers(self, other: Span) -> Bool { @start <= other.start and other.end <= @end }
+
 type Milliseconds = Decimal(3)
 
 // Reads a number of milliseconds, and rounds it to a whole microsecond.

@@ -1,0 +1,48 @@
+// Ends a trial: waits for its last samples, analyzes them and saves the result.
+import cores
+import tasks
+import server/listener
+import server/rules
+import ./analysis
+import ./feeds { Feeds }
+import ./recording { Recording }
+import ./state { database }
+import ./timing { Time }
+import ./units { Name }
+
+const wait_for_stream = 2s
+const wait_for_stragglers = 50ms
+const poll_interval = 10ms
+
+// Returns the trial's number. If a shutdown cuts this short, the trial is left running, and isn't
+// saved with some of its samples missing.
+pub fn end_trial(name: Name, end: Time) -> Int {
+  session = database.state().session(name)
+  (number, trial) = session.trial_ending_at(end)
+  if number <= session.trials.size { return number }
+
+  wait_for_samples(session.tracker, name, end)
+  samples = Feeds.samples_in(session.tracker, name, trial.span)
+
+  // This runs on another thread, so that datagrams are still received meanwhile.
+  result = cores.compute(() => analysis.analyze(Recording(trial.span, session.rate, samples)))
+    else fail listener.EndReason.aborted
+
+  database.change(rules.no_caller(), (state, _) => state.end_trial(name, trial, result))
+  number
+}
+
+// The marker can overtake the samples, and datagrams can overtake each other.
+fn wait_for_samples(tracker: Name, session: Name, end: Time) {
+  deadline = Clock.monotonic() + wait_for_stream
+  while Clock.monotonic() < deadline {
+    if Feeds.status(tracker, session).latest is some(latest) and latest >= end { break }
+    pause(poll_interval)
+  }
+
+  pause(wait_for_stragglers)
+}
+
+fn pause(time: Duration) {
+  if tasks.sleep(time) is not :woke { fail listener.EndReason.aborted }
+}
