@@ -1,6 +1,9 @@
 // Turns a trial's samples into what researchers read. Nothing here waits or saves.
+import ./looks { Look, Radius }
 import ./recording { Gap, Recording }
 
-pub data Analysis { gaps: List<Gap> }
+pub data Analysis { looks: List<Look>, gaps: List<Gap> }
 
-pub fn analyze(recording: Recording) -> Analysis { Analysis { gaps: recording.gaps() } }
+pub fn analyze(recording: Recording, radius: Radius) -> Analysis {
+  Analysis { looks: looks.find(recording, radius), gaps: recording.gaps() }
+}

@@ -5,6 +5,7 @@ import server/listener
 import server/rules
 import ./analysis
 import ./feeds { Feeds }
+import ./looks { Radius }
 import ./recording { Recording }
 import ./state { database }
 import ./timing { Time }
@@ -16,7 +17,7 @@ const poll_interval = 10ms
 
 // Returns the trial's number. If a shutdown cuts this short, the trial is left running, and isn't
 // saved with some of its samples missing.
-pub fn end_trial(name: Name, end: Time) -> Int {
+pub fn end_trial(name: Name, end: Time, radius: Radius) -> Int {
   session = database.state().session(name)
   (number, trial) = session.trial_ending_at(end)
   if number <= session.trials.size { return number }
@@ -25,8 +26,9 @@ pub fn end_trial(name: Name, end: Time) -> Int {
   samples = Feeds.samples_in(session.tracker, name, trial.span)
 
   // This runs on another thread, so that datagrams are still received meanwhile.
-  result = cores.compute(() => analysis.analyze(Recording(trial.span, session.rate, samples)))
-    else fail listener.EndReason.aborted
+  result = cores.compute(
+    () => analysis.analyze(Recording(trial.span, session.rate, samples), radius)
+  ) else fail listener.EndReason.aborted
 
   database.change(rules.no_caller(), (state, _) => state.end_trial(name, trial, result))
   number

@@ -1,4 +1,5 @@
 // TOKENS=NAME:TOKEN,… TRACKERS=NAME:TOKEN,… gaze --listen HOST:PORT --udp HOST:PORT [--data FOLDER]
+//     [--radius PIXELS]
 //
 // Collects eye tracker samples, and works out which word was being read. README.md has the
 // protocol.
@@ -11,6 +12,7 @@ import server/listener
 import server/saved_state
 import ./collector
 import ./feeds { Buffers, Feeds }
+import ./looks { Radius }
 import ./state { database }
 import ./talk { Setup }
 
@@ -18,6 +20,7 @@ data Options is cli.Cli {
   listen: net.Address,  // where the experiment and the researchers connect
   udp: net.Address,     // where the trackers send their samples
   data: cli.File?,      // the folder that holds the results (data by default)
+  radius: Radius = 15,  // how many pixels gaze may stray within a steady look
 }
 
 fn serve(options: Options, setup: Setup) {
@@ -43,6 +46,7 @@ fn main() {
   setup = Setup {
     people: config.tokens_from_env("TOKENS"),
     trackers: config.tokens_from_env("TRACKERS"),
+    radius: options.radius,
   }
 
   data: Path = options.data?.path() else "data"

@@ -179,3 +179,15 @@ test "after the tracker's clock is reset, the next volunteer gets none of the la
     expect send("lab", "GAPS bo 1") == "OK 1\n1000 1500 lost"
   })
 }
+
+test "a look that goes on into the next trial is cut at the marker" {
+  with_server(() => {
+    begin_first_trial()
+    send_samples(stare(1_000, 1_600, "150 115"))
+    expect send("lab", "END ann 1202").starts_with("OK 1")
+    expect send("lab", "BEGIN ann horse 1202") == "OK 2"
+    expect send("lab", "END ann 1500").starts_with("OK 2")
+    expect send("lab", "LOOKS ann 1") == "OK 1\n1000 1202 150 115"
+    expect send("lab", "LOOKS ann 2") == "OK 1\n1202 1500 150 115"
+  })
+}

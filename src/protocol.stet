@@ -14,9 +14,7 @@ pub type Request =
   | status(session: Name)
   | query(Query)
 
-const commands: List<Text> = [
-  "TEXT", "OPEN", "BEGIN", "END", "STATUS", "SESSIONS", "TRIALS", "GAPS",
-]
+const commands = "TEXT OPEN BEGIN END STATUS SESSIONS TRIALS GAPS LOOKS"
 
 // Returns the token in a connection's first line.
 pub fn parse_login(line: [u8]) -> Text? {
@@ -37,7 +35,8 @@ pub fn parse_request(line: [u8]) -> Request fails Rejection {
     ["SESSIONS"] => :query(:sessions)
     ["TRIALS", session] => :query(:trials(parse_name(session)))
     ["GAPS", session, number] => :query(:gaps(parse_trial(session, number)))
-    [command, ..] if commands.has(command) => fail :bad
+    ["LOOKS", session, number] => :query(:looks(parse_trial(session, number)))
+    [command, ..] if commands.words().has(command) => fail :bad
     else => fail :unknown
   }
 }

@@ -5,13 +5,14 @@ import ./timing { Span }
 import ./units { Name }
 
 pub data TrialId { session: Name, number: Int }
-pub type Query = sessions | trials(session: Name) | gaps(TrialId)
+pub type Query = sessions | trials(session: Name) | gaps(TrialId) | looks(TrialId)
 
 pub fn answer(state: State, query: Query) -> Text {
   match query {
     :sessions => list_sessions(state)
     :trials(session) => list_trials(state, session)
     :gaps(id) => list_gaps(state.analysis(id.session, id.number))
+    :looks(id) => list_looks(state.analysis(id.session, id.number))
   }
 }
 
@@ -46,4 +47,8 @@ fn list_trials(state: State, session: Name) -> Text {
 
 fn list_gaps(analysis: Analysis) -> Text {
   listing(analysis.gaps.map(gap => "{show_span(gap.span)} {gap.kind.name}"))
+}
+
+fn list_looks(analysis: Analysis) -> Text {
+  listing(analysis.looks.map(look => "{show_span(look.span)} {look.at.x} {look.at.y}"))
 }

@@ -8,6 +8,7 @@ import server/rules
 import ./ending
 import ./feeds { Feeds }
 import ./layout { Layout }
+import ./looks { Radius }
 import ./protocol { Request }
 import ./rejection { Rejection }
 import ./reports
@@ -25,7 +26,7 @@ pub const options: listener.Options = listener.Options {
 }
 
 // `people` may connect, and `trackers` may only send samples.
-pub data Setup { people: config.Tokens, trackers: config.Tokens }
+pub data Setup { people: config.Tokens, trackers: config.Tokens, radius: Radius }
 
 pub fn handle_connection(edit connection: listener.Connection, setup: Setup) {
   if not read_login(edit connection, setup.people) { return connection.send(refusal(:login)) }
@@ -75,7 +76,7 @@ fn respond(edit connection: listener.Connection, setup: Setup, request: Request)
     }
     :end(session, time) => {
       connection.flush()
-      "OK {ending.end_trial(session, time)}\n"
+      "OK {ending.end_trial(session, time, setup.radius)}\n"
     }
     :status(session) => report_status(session)
     :query(query) => reports.answer(database.state(), query)

@@ -1,0 +1,80 @@
+// Separates steady looks (fixations) from the jumps and gaps between them.
+import ./recording { Recording, Tick }
+import ./samples { Point }
+import ./timing { ms, Span }
+
+const shortest_look = 50 * ms
+
+// A look carries on through a dropout this long, which is too short to hide a blink or another
+// look.
+const longest_dropout = 40 * ms
+
+// How far gaze may stray from the middle of a look, in pixels.
+pub type Radius = Int where 1 <= it <= 1_000
+
+// `at` is the mean of the look's samples.
+pub data Look { span: Span, at: Point }
+
+// Samples that lie close together. It's a look if it lasts long enough, and otherwise part of a
+// jump.
+type Cluster { span: Span, x_total: Int, y_total: Int, count: Int } where count > 0
+
+fn Cluster.new(span: Span, point: Point) -> Cluster {
+  Cluster { span, x_total: point.x, y_total: point.y, count: 1 }
+}
+
+fn Cluster.middle(self) -> Point { Point { x: @x_total / @count, y: @y_total / @count } }
+
+fn Cluster.accepts(self, tick: Tick, radius: Radius) -> Bool {
+  point = tick.gaze else return false
+  middle = @middle()
+  (dx, dy) = (point.x - middle.x, point.y - middle.y)
+  tick.span.start - @span.end <= longest_dropout and dx * dx + dy * dy <= radius * radius
+}
+
+fn Cluster.add(edit self, span: Span, point: Point) {
+  @span = Span { start: @span.start, end: span.end }
+  @x_total += point.x
+  @y_total += point.y
+  @count += 1
+}
+
+fn keep_if_steady(edit looks: List<Look>, cluster: Cluster) {
+  if cluster.span.duration() >= shortest_look {
+    looks.push(Look { span: cluster.span, at: cluster.middle() })
+  }
+}
+
+// No two of the looks share a moment, and the earliest is first.
+pub spec fn are_in_order(looks: [Look]) -> Bool {
+  every i in 0..looks.size {
+    every j in i + 1..looks.size { looks[i].span.end <= looks[j].span.start }
+  }
+}
+
+pub fn find(recording: Recording, radius: Radius) -> List<Look> {
+  // **Rule 2.** Every look lies inside its trial.
+  claim every look in result { recording.trial.covers(look.span) }
+  claim are_in_order(result)
+
+  ticks = recording.ticks
+  var looks = List<Look>(), current: Cluster? = none
+  for index, tick in ticks {
+    point = tick.gaze else continue
+    if edit current is some(cluster) {
+      if cluster.accepts(tick, radius) {
+        cluster.add(tick.span, point)
+        continue
+      }
+
+      // One stray sample is noise, since the eye can't leave and come back so quickly.
+      if ticks.get(index + 1) is some(next) and cluster.accepts(next, radius) { continue }
+      keep_if_steady(edit looks, cluster)
+    }
+
+    current = Cluster(tick.span, point)
+  }
+
+  if current is some(cluster) { keep_if_steady(edit looks, cluster) }
+  looks
+}
