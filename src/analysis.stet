@@ -1,9 +1,11 @@
 // Turns a trial's samples into what researchers read. Nothing here waits or saves.
-import ./looks { Look, Radius }
+import ./layout { Layout }
+import ./looks { Radius }
+import ./placing { Placed }
 import ./recording { Gap, Recording }
 
-pub data Analysis { looks: List<Look>, gaps: List<Gap> }
+pub data Analysis { looks: List<Placed>, gaps: List<Gap> }
 
-pub fn analyze(recording: Recording, radius: Radius) -> Analysis {
-  Analysis { looks: looks.find(recording, radius), gaps: recording.gaps() }
+pub fn analyze(layout: Layout, recording: Recording, radius: Radius) -> Analysis {
+  Analysis { looks: placing.place(layout, looks.find(recording, radius)), gaps: recording.gaps() }
 }

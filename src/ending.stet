@@ -24,10 +24,11 @@ pub fn end_trial(name: Name, end: Time, radius: Radius) -> Int {
 
   wait_for_samples(session.tracker, name, end)
   samples = Feeds.samples_in(session.tracker, name, trial.span)
+  layout = database.state().text(trial.text)
 
   // This runs on another thread, so that datagrams are still received meanwhile.
   result = cores.compute(
-    () => analysis.analyze(Recording(trial.span, session.rate, samples), radius)
+    () => analysis.analyze(layout, Recording(trial.span, session.rate, samples), radius)
   ) else fail listener.EndReason.aborted
 
   database.change(rules.no_caller(), (state, _) => state.end_trial(name, trial, result))

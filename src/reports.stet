@@ -25,6 +25,9 @@ fn listing(rows: [Text]) -> Text {
 
 fn show_span(span: Span) -> Text { "{timing.show(span.start)} {timing.show(span.end)}" }
 
+// Lines and words are numbered from 1.
+fn show_position(index: Size?) -> Text { index.map(it => "{it + 1}") else "-" }
+
 fn list_sessions(state: State) -> Text {
   var rows = List<Text>()
   for row in state.sessions.all() {
@@ -50,5 +53,8 @@ fn list_gaps(analysis: Analysis) -> Text {
 }
 
 fn list_looks(analysis: Analysis) -> Text {
-  listing(analysis.looks.map(look => "{show_span(look.span)} {look.at.x} {look.at.y}"))
+  listing(analysis.looks.map(placed => {
+    look = placed.look
+    "{show_span(look.span)} {look.at.x} {look.at.y} {show_position(placed.line)}"
+  }))
 }

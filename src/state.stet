@@ -36,6 +36,10 @@ pub State is saved_state.Stored {
 
 // ## Texts
 
+pub fn State.text(self, name: Name) -> Layout fails Rejection {
+  @texts.get(name) else fail :missing
+}
+
 // Adding the same text again does nothing, so an experiment can send its texts at every start.
 pub fn State.add_text(edit self, name: Name, layout: Layout) fails Rejection {
   if @texts.get(name) is some(known) {

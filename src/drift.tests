@@ -1,0 +1,59 @@
+import ./pages { middle_of, page, words_per_line }
+
+// Drift in pixels: at the start, added with each ten looks, and added across the width of a line.
+data Drift { start: Int = 0, growth: Int = 0, slant: Int = 0 }
+
+fn drifted(words: [Int], drift: Drift) -> List<Point> {
+  List.filled_by(words.size, i => {
+    Point { x, y } = middle_of(words[i])
+    column = words[i] % words_per_line
+    Point { x, y: y + drift.start + drift.growth * i / 10 + drift.slant * column / 9 }
+  })
+}
+
+fn lines_of(points: [Point], line_count: Size = 4) -> List<Size?> {
+  assign_lines(page(line_count), points).map(it => it.line)
+}
+
+fn expect_true_lines(words: [Int], drift: Drift) {
+  expect lines_of(drifted(words, drift)) == words.map(word => Size.of(word / words_per_line))
+}
+
+fn through(first: Int, last: Int) -> List<Int> { List.filled_by(last - first + 1, i => first + i) }
+
+test "lines are found though the drift grows to several lines, or slants across each" {
+  amount = each(-45, -20, 0, 20, 45)
+  expect_true_lines(through(0, 39), Drift { growth: amount })
+  expect_true_lines(through(0, 39), Drift { slant: amount })
+  expect_true_lines(through(0, 39), Drift { start: amount, growth: 20, slant: each(-20, 20) })
+}
+
+test "a whole reading is found though it starts up to two lines off" {
+  expect_true_lines(through(0, 39), Drift { start: each(-120, -60, 60, 85, 120) })
+}
+
+test "a sweep can reread the same line, go back up or pass over a line" {
+  drift = each(Drift {}, Drift { growth: 40 }, Drift { slant: 40 }, Drift { slant: -40 })
+  expect_true_lines(through(0, 19) + through(10, 39), drift)
+  expect_true_lines(through(0, 29) + through(0, 39), drift)
+  expect_true_lines(through(0, 9) + through(20, 39), drift)
+}
+
+test "a short jump can go to the line above and back" {
+  expect_true_lines(through(0, 15) + [5, 6] + through(16, 39), Drift { growth: 30 })
+}
+
+test "a reader who is first seen on the second line isn't moved to the first" {
+  expect_true_lines(through(10, each(19, 39)), Drift {})
+}
+
+test "a look away from the text has no line, and doesn't disturb the drift" {
+  away = each(Point { x: 500, y: 700 }, Point { x: 150, y: 20 }, Point { x: 1_500, y: 225 })
+  expect lines_of([away, middle_of(0), away, middle_of(1)]) == [none, 0, none, 0]
+}
+
+test "a text of one line is followed too" {
+  points = drifted(through(0, 9), Drift { start: 50, slant: 80 })
+  expect lines_of(points, line_count: 1).all(line => line == 0)
+  expect lines_of([], line_count: 1).is_empty()
+}
