@@ -7,5 +7,8 @@ import ./recording { Gap, Recording }
 pub data Analysis { looks: List<Placed>, gaps: List<Gap> }
 
 pub fn analyze(layout: Layout, recording: Recording, radius: Radius) -> Analysis {
-  Analysis { looks: placing.place(layout, looks.find(recording, radius)), gaps: recording.gaps() }
+  Analysis {
+    looks: placing.place(layout, recording.trial, looks.find(recording, radius)),
+    gaps: recording.gaps(),
+  }
 }

@@ -21,7 +21,7 @@ fn Page.new(layout: Layout) -> Page {
     layout,
     left: words.map(word => word.left).min() else panic("a layout has a word"),
     right: words.map(word => word.right).max() else panic("a layout has a word"),
-    line_spacing: spacings.min() else (3 * (words[0].bottom - words[0].top)),
+    line_spacing: spacings.min() else (3 * words[0].height()),
   }
 }
 

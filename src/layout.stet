@@ -13,6 +13,8 @@ pub data Word { label: Label, left: Pixel, top: Pixel, right: Pixel, bottom: Pix
 
 fn Word.middle(self) -> Pixel { (@top + @bottom).floor_div(2) }
 
+pub fn Word.height(self) -> Int { @bottom - @top }
+
 // A line holds the words from `first_word` up to, but not including, `end_word`.
 pub data Line { middle: Pixel, first_word: Size, end_word: Size }
 
@@ -38,4 +40,17 @@ pub fn Layout.new(take words: List<Word>) -> Layout fails Rejection {
   }
 
   Layout { words, lines }
+}
+
+// Returns the index of the word at `x` on a line. The space before a word counts as part of it, and
+// so does an overshoot after it if no other word is there, each for as far as the word is tall.
+pub fn Layout.word_at(self, line: Size, x: Pixel) -> Size? {
+  Line { first_word, end_word, .. } = @lines[line]
+  next = first_word + @words[first_word..end_word].partition_point(word => word.right <= x)
+  if next < end_word and x >= @words[next].left - @words[next].height() { return next }
+  if next > first_word and x < @words[next - 1].right + @words[next - 1].height() {
+    return next - 1
+  }
+
+  none
 }

@@ -16,3 +16,9 @@ test "words have to come in reading order, and not overlap" {
   expect Layout([word(100, 100), word(179, 100)]) fails :layout
   expect Layout([word(100, 160), word(190, 100)]) fails :layout
 }
+
+test "a space goes with the next word, and a wide one has a part that goes with neither" {
+  layout = Layout([word(100, 40), word(100, 100), word(190, 100), word(500, 100)])
+  expect [69, 70, 179, 180, 299, 300, 469, 470, 609, 610].map(x => layout.word_at(1, x))
+    == [none, 1, 1, 2, 2, none, none, 3, 3, none]
+}

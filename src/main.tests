@@ -187,7 +187,7 @@ test "a look that goes on into the next trial is cut at the marker" {
     expect send("lab", "END ann 1202").starts_with("OK 1")
     expect send("lab", "BEGIN ann horse 1202") == "OK 2"
     expect send("lab", "END ann 1500").starts_with("OK 2")
-    expect send("lab", "LOOKS ann 1") == "OK 1\n1000 1202 150 115 1"
-    expect send("lab", "LOOKS ann 2") == "OK 1\n1202 1500 150 115 1"
+    expect send("lab", "LOOKS ann 1") == "OK 1\n1000 1202 150 115 1 1"
+    expect send("lab", "LOOKS ann 2") == "OK 1\n1202 1500 150 115 1 1"
   })
 }

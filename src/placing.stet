@@ -1,11 +1,43 @@
 // Decides where in the text each look was.
-import ./drift
+import ./drift { OnLine }
 import ./layout { Layout }
 import ./looks { Look }
+import ./timing { ms, Span }
 
-pub data Placed { look: Look, line: Size? }
+// No reader can respond to a text this soon after it appears.
+const reaction_time = 80 * ms
 
-pub fn place(layout: Layout, looks: [Look]) -> List<Placed> {
+const longest_undershoot = 180 * ms
+
+// **Rule 1.** A look has one word or none.
+pub data Placed { look: Look, line: Size?, word: Size? }
+
+pub fn place(layout: Layout, trial: Span, looks: [Look]) -> List<Placed> {
+  claim result.size == looks.size
+  claim every i in 0..looks.size { result[i].look == looks[i] }
+
   lines = drift.assign_lines(layout, looks.map(look => look.at))
-  List.filled_by(looks.size, i => Placed { look: looks[i], line: lines[i].line })
+  words = List.filled_by(looks.size, i => layout.word_at(try lines[i].line, looks[i].at.x))
+
+  // A look that the eye only made on its way to the start of a line gets no word. Otherwise the
+  // words before it would seem to be skipped, and reading them would seem to be rereading.
+  List.filled_by(looks.size, i => {
+    goes_back = words[i] is some(word) and words.get(i + 1) is some(some(next)) and next < word
+    is_stopover =
+      goes_back and (was_there_at_start(looks[i], trial) or is_undershoot(looks[i], lines, i))
+    Placed { look: looks[i], line: lines[i].line, word: if is_stopover { none } else { words[i] } }
+  })
+}
+
+fn was_there_at_start(look: Look, trial: Span) -> Bool {
+  look.span.start - trial.start < reaction_time
+}
+
+// A sweep to a new line often falls short, and the eye stops briefly before it goes on.
+fn is_undershoot(look: Look, lines: [OnLine], index: Size) -> Bool {
+  line = lines[index].line
+  lines[index].ends_sweep
+    and look.span.duration() <= longest_undershoot
+    and lines.get(index - 1)?.line != line
+    and lines.get(index + 1)?.line == line
 }

@@ -55,6 +55,7 @@ fn list_gaps(analysis: Analysis) -> Text {
 fn list_looks(analysis: Analysis) -> Text {
   listing(analysis.looks.map(placed => {
     look = placed.look
-    "{show_span(look.span)} {look.at.x} {look.at.y} {show_position(placed.line)}"
+    position = "{show_position(placed.line)} {show_position(placed.word)}"
+    "{show_span(look.span)} {look.at.x} {look.at.y} {position}"
   }))
 }

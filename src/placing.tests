@@ -1,0 +1,30 @@
+import ./pages { middle_of, page }
+
+const trial = Span { start: 0, end: 60_000 * ms }
+
+// Each look is at the middle of a word, and they all last as long.
+fn words_of(targets: [Int], duration: Int = 150, first_at: Int = 0) -> List<Size?> {
+  found = List.filled_by(targets.size, i => {
+    start = (first_at + 300 * i) * ms
+    Look { span: Span { start, end: start + duration * ms }, at: middle_of(targets[i]) }
+  })
+
+  place(page(3), trial, found).map(placed => placed.word)
+}
+
+test "a look has the word that it's on, unless it's off the text" {
+  expect words_of([0, 4, 2, 9, 10, 95, 12]) == [0, 4, 2, 9, 10, none, 12]
+}
+
+test "a brief stop where a sweep fell short has no word" {
+  expect words_of([0, 9, 11, 10, 11]) == [0, 9, none, 10, 11]
+  expect words_of([0, 9, 11, 10], duration: 181) == [0, 9, 11, 10]
+  expect words_of([0, 9, 11, 12]) == [0, 9, 11, 12]
+  expect words_of([0, 9, 11, 3]) == [0, 9, 11, 3]
+  expect words_of([0, 9, 1, 0]) == [0, 9, 1, 0]
+}
+
+test "where the eye happened to be when the text appeared has no word" {
+  expect words_of([15, 0, 1]) == [none, 0, 1]
+  expect words_of([15, 0, 1], first_at: 80) == [15, 0, 1]
+}
