@@ -7,7 +7,7 @@ const shortest_look = 50 * ms
 
 // A look carries on through a dropout this long, which is too short to hide a blink or another
 // look.
-const longest_dropout = 40 * ms
+pub const longest_dropout = 40 * ms
 
 // How far gaze may stray from the middle of a look, in pixels.
 pub type Radius = Int where 1 <= it <= 1_000

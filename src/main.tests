@@ -191,3 +191,45 @@ test "a look that goes on into the next trial is cut at the marker" {
     expect send("lab", "LOOKS ann 2") == "OK 1\n1202 1500 150 115 1 1"
   })
 }
+
+// ## Reading
+
+// The volunteer blinks past "raced", skips "the", and goes back from "fell." to "horse". The gaze
+// drifts down by more than half a line.
+fn send_reading() {
+  send_samples(stare(1_000, 1_200, "150 120") + stare(1_200, 1_440, "250 130"))
+  send_samples(stare(1_440, 1_560, ". .") + stare(1_560, 1_760, "450 145"))
+  send_samples(stare(1_760, 2_000, "220 205") + stare(2_000, 2_300, "350 215"))
+  send_samples(stare(2_300, 2_600, "260 152"))
+}
+
+const reading_report = """
+  OK 7
+  1 fixated 200 200 1 0 The
+  2 partial 240 440 2 1 horse
+  3 unknown - 0 0 0 raced
+  4 partial 200 200 1 0 past
+  5 skipped - 0 0 0 the
+  6 fixated 240 240 1 0 barn
+  7 fixated 300 300 1 0 fell.
+  """
+
+test "each word's first pass, skip and returns are reported" {
+  with_server(() => {
+    begin_first_trial()
+    send_reading()
+    expect send("lab", "END ann 2500").starts_with("OK 1")
+    expect send("lab", "WORDS ann 1") == reading_report
+  })
+}
+
+test "a word that was passed while the samples were noise isn't called skipped" {
+  with_server(() => {
+    begin_first_trial()
+    noise = List.filled_by(50, i => stare(1_200 + 4 * i, 1_204 + 4 * i, "250 {60 * (i % 3)}"))
+    send_samples(stare(1_000, 1_200, "150 115") + noise.join("") + stare(1_400, 1_700, "350 115"))
+    expect send("lab", "END ann 1600").starts_with("OK 1")
+    expect send("lab", "GAPS ann 1") == "OK 0"
+    expect send("lab", "WORDS ann 1").lines()[2] == "2 unknown - 0 0 0 horse"
+  })
+}

@@ -2,7 +2,7 @@
 import ./drift { OnLine }
 import ./layout { Layout }
 import ./looks { Look }
-import ./timing { ms, Span }
+import ./timing { ms, Span, Time }
 
 // No reader can respond to a text this soon after it appears.
 const reaction_time = 80 * ms
@@ -11,6 +11,15 @@ const longest_undershoot = 180 * ms
 
 // **Rule 1.** A look has one word or none.
 pub data Placed { look: Look, line: Size?, word: Size? }
+
+// Whether the look is at this word or a later one.
+pub fn Placed.reaches(self, word: Int) -> Bool { @word is some(own) and own >= word }
+
+pub fn Placed.time_on(self, word: Int) -> Time {
+  claim result == if @word == word { @look.span.end - @look.span.start } else { 0 }
+
+  if @word == word { @look.span.duration() } else { 0 }
+}
 
 pub fn place(layout: Layout, trial: Span, looks: [Look]) -> List<Placed> {
   claim result.size == looks.size

@@ -14,7 +14,7 @@ pub type Request =
   | status(session: Name)
   | query(Query)
 
-const commands = "TEXT OPEN BEGIN END STATUS SESSIONS TRIALS GAPS LOOKS"
+const commands = "TEXT OPEN BEGIN END STATUS SESSIONS TRIALS GAPS LOOKS WORDS"
 
 // Returns the token in a connection's first line.
 pub fn parse_login(line: [u8]) -> Text? {
@@ -36,6 +36,7 @@ pub fn parse_request(line: [u8]) -> Request fails Rejection {
     ["TRIALS", session] => :query(:trials(parse_name(session)))
     ["GAPS", session, number] => :query(:gaps(parse_trial(session, number)))
     ["LOOKS", session, number] => :query(:looks(parse_trial(session, number)))
+    ["WORDS", session, number] => :query(:words(parse_trial(session, number)))
     [command, ..] if commands.words().has(command) => fail :bad
     else => fail :unknown
   }

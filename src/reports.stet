@@ -5,7 +5,7 @@ import ./timing { Span }
 import ./units { Name }
 
 pub data TrialId { session: Name, number: Int }
-pub type Query = sessions | trials(session: Name) | gaps(TrialId) | looks(TrialId)
+pub type Query = sessions | trials(session: Name) | gaps(TrialId) | looks(TrialId) | words(TrialId)
 
 pub fn answer(state: State, query: Query) -> Text {
   match query {
@@ -13,6 +13,7 @@ pub fn answer(state: State, query: Query) -> Text {
     :trials(session) => list_trials(state, session)
     :gaps(id) => list_gaps(state.analysis(id.session, id.number))
     :looks(id) => list_looks(state.analysis(id.session, id.number))
+    :words(id) => list_words(state, id)
   }
 }
 
@@ -58,4 +59,24 @@ fn list_looks(analysis: Analysis) -> Text {
     position = "{show_position(placed.line)} {show_position(placed.word)}"
     "{show_span(look.span)} {look.at.x} {look.at.y} {position}"
   }))
+}
+
+// A word with no first pass shows "-" and not 0, so that it can't be averaged in by mistake.
+fn list_words(state: State, id: TrialId) -> Text {
+  analysis = state.analysis(id.session, id.number)
+  layout = state.text(state.session(id.session).trials[id.number - 1].text)
+  var rows = List<Text>()
+  for index, measure in analysis.words {
+    first_pass = if measure.status is :fixated | :partial {
+      timing.show(measure.first_pass)
+    } else {
+      "-"
+    }
+
+    times = "{first_pass} {timing.show(measure.total)}"
+    counts = "{measure.look_count} {measure.returns}"
+    rows.push("{index + 1} {measure.status.name} {times} {counts} {layout.words[index].label}")
+  }
+
+  listing(rows)
 }

@@ -17,6 +17,8 @@ pub fn Span.has(self, time: Int) -> Bool { @start <= time < @end }
 
 pub fn Span.covers(self, other: Span) -> Bool { @start <= other.start and other.end <= @end }
 
+pub fn Span.overlaps(self, from: Time, to: Time) -> Bool { max(@start, from) < min(@end, to) }
+
 type Milliseconds = Decimal(3)
 
 // Reads a number of milliseconds, and rounds it to a whole microsecond.

@@ -1,0 +1,56 @@
+import ./looks { Look }
+import ./samples { Point }
+import ./timing { ms }
+
+// Look i is at `words[i]`, from 250 * i ms for 200 ms. Each doubt is a start and an end in ms.
+fn measure_of(word: Size, words: [Size?], doubts: [(Int, Int)] = []) -> Measure {
+  placed = List.filled_by(words.size, i => {
+    span = Span { start: 250 * i * ms, end: (250 * i + 200) * ms }
+    Placed { look: Look { span, at: Point { x: 0, y: 0 } }, line: 0, word: words[i] }
+  })
+
+  spans = doubts.map(((start, end)) => Span { start: start * ms, end: end * ms })
+  measure(placed, spans, Span { start: 0, end: (250 * words.size + 100) * ms }, word)
+}
+
+test "the first pass ends when the eye leaves the word, and later visits are returns" {
+  expect measure_of(1, [0, 1, 1, each(0, 2), 1, 1, 3, 1]) == Measure {
+    status: :fixated,
+    first_pass: 400 * ms,
+    total: 1_000 * ms,
+    look_count: 5,
+    returns: 2,
+  }
+
+  expect measure_of(1, [1, none, 1]).returns == 1
+}
+
+test "a skipped word has no first pass, even if the reader comes back to it" {
+  expect measure_of(1, [0, 2, 1, 3])
+    == Measure { status: :skipped, first_pass: 0, total: 200 * ms, look_count: 1, returns: 1 }
+  expect measure_of(0, [1]).status is :skipped
+}
+
+test "a word that was passed in doubt is unknown" {
+  expect measure_of(1, [0, 2], [(each(200, 220), 221)]).status is :unknown
+  expect measure_of(1, [none, 2], [(0, 10)]).status is :unknown
+  expect measure_of(2, [1, 0, 1, 3], [(210, 240)]).status is :unknown
+}
+
+test "a doubt before or after the passing leaves a skip a skip" {
+  expect measure_of(2, [0, 1, 3, 4], [(200, 250), (700, 750)]).status is :skipped
+  expect measure_of(1, [0, 2], [(190, 200), (250, 260)]).status is :skipped
+}
+
+test "a word beyond the last one read is unreached, unless tracking was then lost" {
+  expect measure_of(2, [0, 1], [(200, 250)]).status is :unreached
+  expect measure_of(2, [0, 1], [(450, 600)]).status is :unknown
+  expect measure_of(0, [], [(0, 100)]).status is :unknown
+}
+
+test "a first pass is partial if more than a dropout touches it" {
+  words: List<Size?> = [0, 1, 1, 2, 1]
+  start = each(200, 450, 700)
+  expect measure_of(1, words, [(start, start + 50)]).status is :partial
+  expect measure_of(1, words, [(start, start + 40), (950, 1_000)]).status is :fixated
+}
