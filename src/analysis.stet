@@ -3,13 +3,14 @@ import ./layout { Layout }
 import ./looks { Look, Radius }
 import ./measures { Measure, was_passing }
 import ./placing { Placed }
+import ./quality { Quality }
 import ./recording { Gap, Recording }
 import ./timing { ms, Span, Time }
 
 const longest_jump = 120 * ms
 
 // `words` has a measure for each word of the text.
-pub data Analysis { looks: List<Placed>, gaps: List<Gap>, words: List<Measure> }
+pub data Analysis { looks: List<Placed>, gaps: List<Gap>, words: List<Measure>, quality: Quality }
 
 pub fn analyze(layout: Layout, recording: Recording, radius: Radius) -> Analysis {
   claim result.words.size == layout.words.size
@@ -46,7 +47,7 @@ pub fn analyze(layout: Layout, recording: Recording, radius: Radius) -> Analysis
   gaps = recording.gaps()
   doubts = gaps.map(gap => gap.span) + unsteady_stretches(steady, trial)
   words = List.filled_by(layout.words.size, word => measures.measure(placed, doubts, trial, word))
-  Analysis { looks: placed, gaps, words }
+  Analysis { looks: placed, gaps, words, quality: quality.judge(trial, placed, gaps) }
 }
 
 // Returns the stretches between looks that are too long to be jumps. Even if the tracker sent

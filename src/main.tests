@@ -95,14 +95,14 @@ test "a tracker has one session at a time" {
     expect send("lab", "OPEN bo attic 250").starts_with("ERR missing")
     expect send("lab", "OPEN ann booth 500").starts_with("ERR exists")
     expect send("lab", "OPEN bo booth 250").starts_with("ERR running")
-    expect send("lab", "END ann 2000.5") == "OK 1"
+    expect send("lab", "END ann 2000.5") == "OK 1 lost 0"
     expect send("lab", "OPEN bo booth 500") == "OK"
     expect send("lab", "BEGIN ann horse 3000").starts_with("ERR closed")
     expect send("lab", "OPEN ann booth 250").starts_with("ERR closed")
     expect send("lab", "BEGIN bo pony 0").starts_with("ERR missing")
     expect send("lab", "BEGIN bo horse 0") == "OK 1"
     expect send("lab", "SESSIONS") == "OK 2\nann booth 250 1 idle\nbo booth 500 0 running"
-    expect send("lab", "TRIALS ann") == "OK 1\n1 horse 1000 2000.5"
+    expect send("lab", "TRIALS ann") == "OK 1\n1 horse 1000 2000.5 lost 0"
   })
 }
 
@@ -147,7 +147,7 @@ test "blinks and missing datagrams are listed as gaps" {
     send_samples(stare(900, 1_100, "150 115") + stare(1_100, 1_200, ". ."))
     send_samples(stare(1_200, 1_300, "150 115"))
     expect send("lab", "GAPS ann 1").starts_with("ERR missing")
-    expect send("lab", "END ann 1500") == "OK 1"
+    expect send("lab", "END ann 1500") == "OK 1 lost 60"
     expect send("lab", "GAPS ann 1") == "OK 2\n1100 1200 blink\n1300 1400 lost"
   })
 }
@@ -204,7 +204,7 @@ fn send_reading() {
 }
 
 const reading_report = """
-  OK 7
+  OK 7 usable 92
   1 fixated 200 200 1 0 The
   2 partial 240 440 2 1 horse
   3 unknown - 0 0 0 raced
@@ -218,7 +218,7 @@ test "each word's first pass, skip and returns are reported" {
   with_server(() => {
     begin_first_trial()
     send_reading()
-    expect send("lab", "END ann 2500").starts_with("OK 1")
+    expect send("lab", "END ann 2500") == "OK 1 usable 92"
     expect send("lab", "WORDS ann 1") == reading_report
   })
 }
@@ -231,5 +231,20 @@ test "a word that was passed while the samples were noise isn't called skipped" 
     expect send("lab", "END ann 1600").starts_with("OK 1")
     expect send("lab", "GAPS ann 1") == "OK 0"
     expect send("lab", "WORDS ann 1").lines()[2] == "2 unknown - 0 0 0 horse"
+  })
+}
+
+test "the trials that were too poorly tracked are listed, with the reason" {
+  with_server(() => {
+    begin_first_trial()
+    send_reading()
+    expect send("lab", "END ann 2500") == "OK 1 usable 92"
+    expect send("lab", "BEGIN ann horse 3000") == "OK 2"
+    send_samples(stare(3_000, 3_600, "900 700"))
+    expect send("lab", "END ann 3500") == "OK 2 off_text 100"
+    expect send("lab", "OPEN al annex 250") == "OK"
+    expect send("lab", "BEGIN al horse 0") == "OK 1"
+    expect send("lab", "END al 500") == "OK 1 lost 0"
+    expect send("lab", "UNUSABLE") == "OK 2\nal 1 lost 0\nann 2 off_text 100"
   })
 }

@@ -14,7 +14,7 @@ pub type Request =
   | status(session: Name)
   | query(Query)
 
-const commands = "TEXT OPEN BEGIN END STATUS SESSIONS TRIALS GAPS LOOKS WORDS"
+const commands = "TEXT OPEN BEGIN END STATUS SESSIONS TRIALS UNUSABLE GAPS LOOKS WORDS"
 
 // Returns the token in a connection's first line.
 pub fn parse_login(line: [u8]) -> Text? {
@@ -34,6 +34,7 @@ pub fn parse_request(line: [u8]) -> Request fails Rejection {
     ["STATUS", session] => :status(parse_name(session))
     ["SESSIONS"] => :query(:sessions)
     ["TRIALS", session] => :query(:trials(parse_name(session)))
+    ["UNUSABLE"] => :query(:unusable)
     ["GAPS", session, number] => :query(:gaps(parse_trial(session, number)))
     ["LOOKS", session, number] => :query(:looks(parse_trial(session, number)))
     ["WORDS", session, number] => :query(:words(parse_trial(session, number)))

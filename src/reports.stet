@@ -1,30 +1,41 @@
 // The replies that researchers read. Each is "OK", a count, and then that many lines.
 import ./analysis { Analysis }
+import ./quality { Quality }
 import ./state { State }
 import ./timing { Span }
 import ./units { Name }
 
 pub data TrialId { session: Name, number: Int }
-pub type Query = sessions | trials(session: Name) | gaps(TrialId) | looks(TrialId) | words(TrialId)
+
+pub type Query =
+  | sessions
+  | trials(session: Name)
+  | unusable
+  | gaps(TrialId)
+  | looks(TrialId)
+  | words(TrialId)
 
 pub fn answer(state: State, query: Query) -> Text {
   match query {
     :sessions => list_sessions(state)
     :trials(session) => list_trials(state, session)
+    :unusable => list_unusable(state)
     :gaps(id) => list_gaps(state.analysis(id.session, id.number))
     :looks(id) => list_looks(state.analysis(id.session, id.number))
     :words(id) => list_words(state, id)
   }
 }
 
-fn listing(rows: [Text]) -> Text {
-  var reply = "OK {rows.size}\n"
+fn listing(rows: [Text], remark: Str = "") -> Text {
+  var reply = "OK {rows.size}{remark}\n"
   for row in rows { reply.add("{row}\n") }
 
   reply
 }
 
 fn show_span(span: Span) -> Text { "{timing.show(span.start)} {timing.show(span.end)}" }
+
+pub fn show_quality(quality: Quality) -> Text { "{quality.verdict.name} {quality.tracked_percent}" }
 
 // Lines and words are numbered from 1.
 fn show_position(index: Size?) -> Text { index.map(it => "{it + 1}") else "-" }
@@ -43,10 +54,17 @@ fn list_sessions(state: State) -> Text {
 fn list_trials(state: State, session: Name) -> Text {
   var rows = List<Text>()
   for index, trial in state.session(session).trials {
-    rows.push("{index + 1} {trial.text} {show_span(trial.span)}")
+    quality = show_quality(state.quality(session, index + 1))
+    rows.push("{index + 1} {trial.text} {show_span(trial.span)} {quality}")
   }
 
   listing(rows)
+}
+
+fn list_unusable(state: State) -> Text {
+  listing(state.unusable_trials().map(((session, number)) => {
+    "{session} {number} {show_quality(state.quality(session, number))}"
+  }))
 }
 
 fn list_gaps(analysis: Analysis) -> Text {
@@ -78,5 +96,5 @@ fn list_words(state: State, id: TrialId) -> Text {
     rows.push("{index + 1} {measure.status.name} {times} {counts} {layout.words[index].label}")
   }
 
-  listing(rows)
+  listing(rows, remark: " {show_quality(analysis.quality)}")
 }

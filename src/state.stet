@@ -3,6 +3,7 @@ import server/saved_state
 import server/store
 import ./analysis { Analysis }
 import ./layout { Layout }
+import ./quality { Quality }
 import ./rejection { Rejection }
 import ./sessions { Running, Session, Trial }
 import ./timing { Rate }
@@ -13,11 +14,20 @@ const max_sessions = 10_000
 
 data Tracker { session: Name }  // The session that was opened on it last.
 
+// An analysis is kept under its session's name and its trial's number.
+data AnalysisIndexes { unusable: store.Index<(Name, Int)> }
+
+AnalysisIndexes is store.Indexes<(Name, Int), Analysis> {
+  fn add_keys(edit self, id: (Name, Int), analysis: Analysis) {
+    if analysis.quality.verdict is not :usable { @unusable.add(id) }
+  }
+}
+
 pub type State {
   texts: store.Table<Name, Layout> = store.Table(max_rows: max_texts),
   trackers: store.Table<Name, Tracker> = store.Table(),
   pub readonly sessions: store.Table<Name, Session> = store.Table(max_rows: max_sessions),
-  analyses: store.Table<(Name, Int), Analysis> = store.Table(),  // By session and trial number.
+  analyses: store.Table<(Name, Int), Analysis, store.InMemory, AnalysisIndexes> = store.Table(),
 }
 
 pub State is store.Tables
@@ -96,4 +106,12 @@ pub fn State.end_trial(edit self, name: Name, trial: Trial, analysis: Analysis) 
 
 pub fn State.analysis(self, session: Name, number: Int) -> Analysis fails Rejection {
   @analyses.get((session, number)) else fail :missing
+}
+
+pub fn State.quality(self, session: Name, number: Int) -> Quality fails Rejection {
+  @analyses.read((session, number), analysis => analysis.quality) else fail :missing
+}
+
+pub fn State.unusable_trials(self) -> List<(Name, Int)> {
+  @analyses.all_by(it => it.unusable).keys()
 }

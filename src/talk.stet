@@ -76,7 +76,8 @@ fn respond(edit connection: listener.Connection, setup: Setup, request: Request)
     }
     :end(session, time) => {
       connection.flush()
-      "OK {ending.end_trial(session, time, setup.radius)}\n"
+      number = ending.end_trial(session, time, setup.radius)
+      "OK {number} {reports.show_quality(database.state().quality(session, number))}\n"
     }
     :status(session) => report_status(session)
     :query(query) => reports.answer(database.state(), query)

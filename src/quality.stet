@@ -1,0 +1,36 @@
+// Decides whether a trial was tracked well enough to use.
+import ./placing { Placed }
+import ./recording { Gap }
+import ./timing { Span }
+
+pub type Verdict =
+  | usable
+  | lost      // Over a quarter of its time was gaps.
+  | unsteady  // Under half of its time was steady looks.
+  | off_text  // Over a quarter of its looks were off the text.
+
+// The percentage is rounded down, so 100 means that there was no gap at all.
+pub data Quality { verdict: Verdict, tracked_percent: Int }
+
+pub fn judge(trial: Span, looks: [Placed], gaps: [Gap]) -> Quality {
+  // A trial in which nothing was seen is never usable.
+  claim if result.verdict is :usable {
+    any placed in looks { placed.line is not none }
+  }
+
+  duration = trial.duration()
+  lost_time = gaps.sum(gap => gap.span.duration())
+  steady_time = looks.sum(placed => placed.look.span.duration())
+  off_text_count = looks.count(placed => placed.line is none)
+  verdict: Verdict = if 4 * lost_time > duration {
+    :lost
+  } else if 2 * steady_time < duration {
+    :unsteady
+  } else if 4 * off_text_count > looks.size {
+    :off_text
+  } else {
+    :usable
+  }
+
+  Quality { verdict, tracked_percent: 100 * (duration - lost_time) / duration }
+}
