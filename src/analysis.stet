@@ -1,13 +1,11 @@
 // Turns a trial's samples into what researchers read. Nothing here waits or saves.
+import ./doubts
 import ./layout { Layout }
-import ./looks { Look, Radius }
+import ./looks { Radius }
 import ./measures { Measure, was_passing }
 import ./placing { Placed }
 import ./quality { Quality }
 import ./recording { Gap, Recording }
-import ./timing { ms, Span, Time }
-
-const longest_jump = 120 * ms
 
 // `words` has a measure for each word of the text.
 pub data Analysis { looks: List<Placed>, gaps: List<Gap>, words: List<Measure>, quality: Quality }
@@ -42,23 +40,9 @@ pub fn analyze(layout: Layout, recording: Recording, radius: Radius) -> Analysis
   claim every measure in result.words { measure.first_pass <= measure.total }
 
   trial = recording.trial
-  steady = looks.find(recording, radius)
-  placed = placing.place(layout, trial, steady)
   gaps = recording.gaps()
-  doubts = gaps.map(gap => gap.span) + unsteady_stretches(steady, trial)
-  words = List.filled_by(layout.words.size, word => measures.measure(placed, doubts, trial, word))
+  placed = placing.place(layout, trial, looks.find(recording, radius), gaps)
+  unseen = doubts.find(trial, placed, gaps)
+  words = List.filled_by(layout.words.size, word => measures.measure(placed, unseen, trial, word))
   Analysis { looks: placed, gaps, words, quality: quality.judge(trial, placed, gaps) }
-}
-
-// Returns the stretches between looks that are too long to be jumps. Even if the tracker sent
-// samples then, they were too noisy to show a look.
-fn unsteady_stretches(steady: [Look], trial: Span) -> List<Span> {
-  var stretches = List<Span>()
-  for index in 0..=steady.size {
-    start = steady.get(index - 1)?.span.end else trial.start
-    end = steady.get(index)?.span.start else trial.end
-    if end - start > longest_jump { stretches.push(Span { start, end }) }
-  }
-
-  stretches
 }

@@ -206,9 +206,9 @@ fn send_reading() {
 const reading_report = """
   OK 7 usable 92
   1 fixated 200 200 1 0 The
-  2 partial 240 440 2 1 horse
+  2 doubtful 240 440 2 1 horse
   3 unknown - 0 0 0 raced
-  4 partial 200 200 1 0 past
+  4 doubtful 200 200 1 0 past
   5 skipped - 0 0 0 the
   6 fixated 240 240 1 0 barn
   7 fixated 300 300 1 0 fell.

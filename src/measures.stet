@@ -1,4 +1,5 @@
 // Measures how one word was read.
+import ./doubts { Doubt }
 import ./looks { longest_dropout }
 import ./placing { Placed }
 import ./timing { Span, Time }
@@ -6,7 +7,7 @@ import ./timing { Span, Time }
 // What happened when the reader first came to a word.
 pub type Status =
   | fixated    // It was looked at before any later word.
-  | partial    // The same, but tracking was lost around then, so its time may be too short.
+  | doubtful   // The same, but tracking was lost around then, so its time may be wrong.
   | skipped    // The eye was seen to jump over it.
   | unknown    // Tracking was lost when it was passed, or may have been.
   | unreached  // The trial ended before the reader got that far.
@@ -27,8 +28,7 @@ pub spec fn was_passing(looks: [Placed], word: Int, time: Int) -> Bool {
   }
 }
 
-// `doubts` are the stretches of the trial in which a look could have gone unseen.
-pub fn measure(looks: [Placed], doubts: [Span], trial: Span, word: Size) -> Measure {
+pub fn measure(looks: [Placed], doubts: [Doubt], trial: Span, word: Size) -> Measure {
   // **Rule 1.** A word's total is the time of its own looks, and of no others.
   claim result.total == looks.sum(placed => placed.time_on(word))
 
@@ -36,7 +36,7 @@ pub fn measure(looks: [Placed], doubts: [Span], trial: Span, word: Size) -> Meas
   claim if result.status is :skipped {
     every time in trial.start..trial.end {
       if was_passing(looks, word, time) {
-        not any doubt in doubts { doubt.has(time) }
+        not any doubt in doubts { doubt.span.has(time) }
       }
     }
   }
@@ -57,9 +57,9 @@ pub fn measure(looks: [Placed], doubts: [Span], trial: Span, word: Size) -> Meas
 
   Measure {
     status: if leaving > landing {
-      fixated_status(looks, doubts, trial, landing, leaving)
+      fixated_status(looks, doubts, trial, word, landing, leaving)
     } else {
-      unfixated_status(looks, doubts, trial, landing)
+      unfixated_status(looks, doubts, trial, word, landing)
     },
     first_pass: looks[landing..leaving].sum(placed => placed.time_on(word)),
     total: looks.sum(placed => placed.time_on(word)),
@@ -71,24 +71,39 @@ pub fn measure(looks: [Placed], doubts: [Span], trial: Span, word: Size) -> Meas
 // The first pass is the looks from `landing` up to `leaving`. A dropout is too brief to spoil it.
 fn fixated_status(
   looks: [Placed],
-  doubts: [Span],
+  doubts: [Doubt],
   trial: Span,
+  word: Size,
   landing: Size,
   leaving: Size,
 ) -> Status {
   from = looks.get(landing - 1)?.look.span.end else trial.start
   to = looks.get(leaving)?.look.span.start else trial.end
-  is_spoiled = doubts.any(doubt => doubt.duration() > longest_dropout and doubt.overlaps(from, to))
-  if is_spoiled { :partial } else { :fixated }
+  is_spoiled = doubts.any(doubt => {
+    doubt.span.duration() > longest_dropout and clouds(doubt, word, from, to)
+  })
+
+  if is_spoiled { :doubtful } else { :fixated }
 }
 
 // Any doubt counts, however brief, once the reader had got as far as they did before `landing`.
 // They may have gone on unseen and come back.
-fn unfixated_status(looks: [Placed], doubts: [Span], trial: Span, landing: Size) -> Status {
+fn unfixated_status(
+  looks: [Placed],
+  doubts: [Doubt],
+  trial: Span,
+  word: Size,
+  landing: Size,
+) -> Status {
   from = furthest(looks[..landing])?.end else trial.start
   to = looks.get(landing)?.look.span.start else trial.end
-  if doubts.any(doubt => doubt.overlaps(from, to)) { return :unknown }
+  if doubts.any(doubt => clouds(doubt, word, from, to)) { return :unknown }
   if landing < looks.size { :skipped } else { :unreached }
+}
+
+// Whether the doubt falls between the two times, or could hide an earlier reading of the word.
+fn clouds(doubt: Doubt, word: Size, from: Time, to: Time) -> Bool {
+  doubt.span.overlaps(from, to) or (doubt.span.start < to and word <= doubt.horizon)
 }
 
 // Returns the span of the first look at the furthest word.

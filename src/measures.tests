@@ -1,16 +1,21 @@
 import ./looks { Look }
+import ./recording { Gap }
 import ./samples { Point }
 import ./timing { ms }
 
-// Look i is at `words[i]`, from 250 * i ms for 200 ms. Each doubt is a start and an end in ms.
-fn measure_of(word: Size, words: [Size?], doubts: [(Int, Int)] = []) -> Measure {
+// Look i is at `words[i]`, from 250 * i ms for 200 ms. Each loss is a start and an end in ms.
+fn measure_of(word: Size, words: [Size?], losses: [(Int, Int)] = []) -> Measure {
   placed = List.filled_by(words.size, i => {
     span = Span { start: 250 * i * ms, end: (250 * i + 200) * ms }
     Placed { look: Look { span, at: Point { x: 0, y: 0 } }, line: 0, word: words[i] }
   })
 
-  spans = doubts.map(((start, end)) => Span { start: start * ms, end: end * ms })
-  measure(placed, spans, Span { start: 0, end: (250 * words.size + 100) * ms }, word)
+  trial = Span { start: 0, end: (250 * words.size + 50) * ms }
+  gaps = losses.map(((start, end)) => {
+    Gap { span: Span { start: start * ms, end: end * ms }, kind: :lost }
+  })
+
+  measure(placed, doubts.find(trial, placed, gaps), trial, word)
 }
 
 test "the first pass ends when the eye leaves the word, and later visits are returns" {
@@ -44,13 +49,21 @@ test "a doubt before or after the passing leaves a skip a skip" {
 
 test "a word beyond the last one read is unreached, unless tracking was then lost" {
   expect measure_of(2, [0, 1], [(200, 250)]).status is :unreached
-  expect measure_of(2, [0, 1], [(450, 600)]).status is :unknown
-  expect measure_of(0, [], [(0, 100)]).status is :unknown
+  expect measure_of(2, [0, 1], [(450, 550)]).status is :unknown
+  expect measure_of(0, [], [(0, 50)]).status is :unknown
 }
 
-test "a first pass is partial if more than a dropout touches it" {
+test "a first pass is doubtful if more than a dropout touches it" {
   words: List<Size?> = [0, 1, 1, 2, 1]
   start = each(200, 450, 700)
-  expect measure_of(1, words, [(start, start + 50)]).status is :partial
+  expect measure_of(1, words, [(start, start + 50)]).status is :doubtful
   expect measure_of(1, words, [(start, start + 40), (950, 1_000)]).status is :fixated
+}
+
+test "a word that the reader had time to reach unseen isn't called skipped later" {
+  words: List<Size?> = [0, 0, 0, 1, 2, 4]
+  expect measure_of(3, words, [(200, 499)]).status is :skipped
+  expect measure_of(3, words, [(200, 500)]).status is :unknown
+  expect measure_of(2, words, [(200, 500)]).status is :doubtful
+  expect measure_of(4, words, [(200, 500)]).status is :fixated
 }

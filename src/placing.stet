@@ -2,6 +2,7 @@
 import ./drift { OnLine }
 import ./layout { Layout }
 import ./looks { Look }
+import ./recording { Gap }
 import ./timing { ms, Span, Time }
 
 // No reader can respond to a text this soon after it appears.
@@ -21,7 +22,7 @@ pub fn Placed.time_on(self, word: Int) -> Time {
   if @word == word { @look.span.duration() } else { 0 }
 }
 
-pub fn place(layout: Layout, trial: Span, looks: [Look]) -> List<Placed> {
+pub fn place(layout: Layout, trial: Span, looks: [Look], gaps: [Gap]) -> List<Placed> {
   claim result.size == looks.size
   claim every i in 0..looks.size { result[i].look == looks[i] }
 
@@ -33,7 +34,7 @@ pub fn place(layout: Layout, trial: Span, looks: [Look]) -> List<Placed> {
   List.filled_by(looks.size, i => {
     goes_back = words[i] is some(word) and words.get(i + 1) is some(some(next)) and next < word
     is_stopover =
-      goes_back and (was_there_at_start(looks[i], trial) or is_undershoot(looks[i], lines, i))
+      goes_back and (was_there_at_start(looks[i], trial) or is_undershoot(looks, lines, gaps, i))
     Placed { look: looks[i], line: lines[i].line, word: if is_stopover { none } else { words[i] } }
   })
 }
@@ -42,11 +43,16 @@ fn was_there_at_start(look: Look, trial: Span) -> Bool {
   look.span.start - trial.start < reaction_time
 }
 
-// A sweep to a new line often falls short, and the eye stops briefly before it goes on.
-fn is_undershoot(look: Look, lines: [OnLine], index: Size) -> Bool {
-  line = lines[index].line
+// A sweep to a new line often falls short, and the eye stops briefly before it goes on. But a look
+// beside a gap may only seem brief.
+fn is_undershoot(looks: [Look], lines: [OnLine], gaps: [Gap], index: Size) -> Bool {
+  before = looks.get(index - 1) else return false
+  after = looks.get(index + 1) else return false
+  next_gap = gaps.get(gaps.partition_point(gap => gap.span.end <= before.span.end))
+  if next_gap is some(gap) and gap.span.start < after.span.start { return false }
+
   lines[index].ends_sweep
-    and look.span.duration() <= longest_undershoot
-    and lines.get(index - 1)?.line != line
-    and lines.get(index + 1)?.line == line
+    and looks[index].span.duration() <= longest_undershoot
+    and lines[index - 1].line != lines[index].line
+    and lines[index + 1].line == lines[index].line
 }

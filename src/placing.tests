@@ -3,13 +3,18 @@ import ./pages { middle_of, page }
 const trial = Span { start: 0, end: 60_000 * ms }
 
 // Each look is at the middle of a word, and they all last as long.
-fn words_of(targets: [Int], duration: Int = 150, first_at: Int = 0) -> List<Size?> {
+fn words_of(
+  targets: [Int],
+  duration: Int = 150,
+  first_at: Int = 0,
+  gaps: [Gap] = [],
+) -> List<Size?> {
   found = List.filled_by(targets.size, i => {
     start = (first_at + 300 * i) * ms
     Look { span: Span { start, end: start + duration * ms }, at: middle_of(targets[i]) }
   })
 
-  place(page(3), trial, found).map(placed => placed.word)
+  place(page(3), trial, found, gaps).map(placed => placed.word)
 }
 
 test "a look has the word that it's on, unless it's off the text" {
@@ -27,4 +32,10 @@ test "a brief stop where a sweep fell short has no word" {
 test "where the eye happened to be when the text appeared has no word" {
   expect words_of([15, 0, 1]) == [none, 0, 1]
   expect words_of([15, 0, 1], first_at: 80) == [15, 0, 1]
+}
+
+test "a look that a gap may have cut short isn't taken for a stop" {
+  start = each(450, 750) * ms
+  gap = Gap { span: Span { start, end: start + 100 * ms }, kind: :lost }
+  expect words_of([0, 9, 11, 10], gaps: [gap]) == [0, 9, 11, 10]
 }

@@ -85,7 +85,7 @@ fn list_words(state: State, id: TrialId) -> Text {
   layout = state.text(state.session(id.session).trials[id.number - 1].text)
   var rows = List<Text>()
   for index, measure in analysis.words {
-    first_pass = if measure.status is :fixated | :partial {
+    first_pass = if measure.status is :fixated | :doubtful {
       timing.show(measure.first_pass)
     } else {
       "-"
