@@ -35,5 +35,5 @@ fn file_datagram(bytes: [u8], trackers: config.Tokens) {
   proof_of_sender = auth.verify_token_text(datagram.token, trackers) else return
   tracker = Name.of(proof_of_sender.subject) else return
   session = database.state().session_on(tracker) else return
-  Feeds.add(tracker, session, datagram.samples)
+  Feeds.add(tracker, session, datagram.samples, Clock.monotonic())
 }

@@ -5,25 +5,37 @@
 must not panic
 
 import ./samples { Sample }
-import ./timing { Span, Time }
+import ./timing { ms, Span, Time }
 import ./units { Name }
 
 pub const capacity = 600_000  // Ten minutes at 1,000 samples a second.
 
+const restart_silence = 2s
+const restart_step_back = 2_000 * ms
+
 pub shared port Feeds = Buffers { add, status, samples_in }
 
 // The samples are in order of arrival, so that one with a wild time can't push out the others.
-type Feed { session: Name, samples: Deque<Sample> = Deque() }
+type Feed { session: Name, heard_at: MonotonicTime, samples: Deque<Sample> = Deque() }
+
+// A tracker that falls silent and comes back at an earlier time has restarted its clock.
+fn Feed.has_restarted(self, next: Sample, now: MonotonicTime) -> Bool {
+  last = @samples.last() else return false
+  now - @heard_at >= restart_silence and last.time - next.time >= restart_step_back
+}
 
 pub type Buffers { by_tracker: Map<Name, Feed> = Map(), limit: Size }
 
 pub fn Buffers.new(limit: Size = capacity) -> Buffers { Buffers { limit } }
 
-// **Rule 5.** A new session starts with no samples, since the tracker's clock may have been reset,
-// and the last volunteer's would then have the same times.
-pub fn Buffers.add(edit self, tracker: Name, session: Name, samples: [Sample]) {
-  edit feed = @by_tracker.get_or_insert(tracker, Feed { session })
-  if feed.session != session { feed = Feed { session } }
+// **Rule 5.** A new session starts with no samples, and so does a restarted clock, since the old
+// ones could have the same times as those to come.
+pub fn Buffers.add(edit self, tracker: Name, session: Name, samples: [Sample], now: MonotonicTime) {
+  first = samples.first() else return
+  edit feed = @by_tracker.get_or_insert(tracker, Feed { session, heard_at: now })
+  if feed.session != session or feed.has_restarted(first, now) { feed.samples.clear() }
+  feed.session = session
+  feed.heard_at = now
   for sample in samples {
     if feed.samples.size >= @limit { _ = feed.samples.pop_front() }
     feed.samples.push_back(sample)
