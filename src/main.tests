@@ -1,6 +1,8 @@
 // These tests run the real main on a simulated network, disk and clock.
 import tasks
-import server/scenarios { power_loss, start, udp_connect_to, wait, write_bytes }
+import server/scenarios {
+  power_loss, send_sigterm, set_disk_fault, start, udp_connect_to, wait, write_bytes,
+}
 
 with scenarios
 
@@ -246,5 +248,99 @@ test "the trials that were too poorly tracked are listed, with the reason" {
     expect send("lab", "BEGIN al horse 0") == "OK 1"
     expect send("lab", "END al 500") == "OK 1 lost 0"
     expect send("lab", "UNUSABLE") == "OK 2\nal 1 lost 0\nann 2 off_text 100"
+  })
+}
+
+// ## Failures and races
+
+fn send_on_new_connection(request: Str) -> Text {
+  log_in("new")
+  send("new", request)
+}
+
+// This runs many times, each with a different fault inside `simulate`: a crash, a power loss, a
+// full disk or a failed sync, at each write and sync in turn.
+test "whatever fails, a confirmed trial is kept, and another can be ended again" {
+  with_server(() => {
+    begin_first_trial()
+    send_reading()
+    reply = simulate(() => send("lab", "END ann 2500"))
+
+    retry = send_on_new_connection("END ann 2500")
+    words = send("new", "WORDS ann 1")
+    if retry == "OK 1 usable 92" {
+      expect words == reading_report
+    } else {
+      // The samples went with the process.
+      expect retry == "OK 1 lost 0" and not reply.starts_with("OK")
+      expect words.count(" unknown ") == 7
+    }
+  })
+}
+
+test "a trial that's running outlasts a power failure, and the samples that it lost are a gap" {
+  with_server(() => {
+    begin_first_trial()
+    send_samples(stare(1_000, 1_200, "150 115"))
+    power_loss()
+    start([])
+    send_samples(stare(1_400, 3_100, "350 115"))
+    expect send_on_new_connection("END ann 3000") == "OK 1 usable 80"
+    expect send("new", "WORDS ann 1").lines()[2] == "2 unknown - 0 0 0 horse"
+  })
+}
+
+test "while the disk is full, a trial's samples wait for another try" {
+  with_server(() => {
+    begin_first_trial()
+    send_reading()
+    set_disk_fault(:full)
+    expect send("lab", "END ann 2500").starts_with("ERR down")
+    set_disk_fault(:ok)
+    expect send_on_new_connection("END ann 2500") == "OK 1 usable 92"
+  })
+}
+
+test "a shutdown goes on collecting for a trial that is ending" {
+  with_server(() => {
+    begin_first_trial()
+    (reply, _, _) = tasks.all(
+      () => send("lab", "END ann 2500"),
+      () => {
+        wait(100ms)
+        send_sigterm()
+      },
+      () => {
+        wait(1s)
+        send_reading()
+      },
+    )
+    expect reply == "OK 1 usable 92"
+  })
+}
+
+test "when two clients send the same end marker at once, there's one trial" {
+  with_server(() => {
+    begin_first_trial()
+    send_reading()
+    for name in ["a", "b"] { log_in(name) }
+
+    replies = simulate(only: [], () => tasks.map(["a", "b"], name => send(name, "END ann 2500")))
+    expect replies == ["OK 1 usable 92", "OK 1 usable 92"]
+    expect send("lab", "TRIALS ann") == "OK 1\n1 horse 1000 2500 usable 92"
+  })
+}
+
+test "when a trial begins as another session opens on its tracker, only one succeeds" {
+  with_server(() => {
+    expect send("lab", garden_path) == "OK 2"
+    expect send("lab", "OPEN ann booth 250") == "OK"
+    log_in("other")
+    (begun, opened) = simulate(only: [], () => {
+      tasks.all(() => send("lab", "BEGIN ann horse 0"), () => send("other", "OPEN bo booth 250"))
+    })
+
+    expect (begun == "OK 1" and opened.starts_with("ERR running"))
+      or (begun.starts_with("ERR closed") and opened == "OK")
   })
 }
