@@ -41,7 +41,7 @@ fn Page.offset(self, point: Point, line: Size) -> Int { point.y - @layout.lines[
 // Returns none if the look is off the text.
 fn Page.line_at(self, point: Point, drift: Int) -> Size? {
   if not @left - @line_spacing <= point.x <= @right + @line_spacing { return none }
-  nearest = try @layout.lines.find_min_by(line => (point.y - drift - line.middle).abs())
+  nearest = @layout.nearest_line(point.y - drift)
   if (@offset(point, nearest) - drift).abs() <= @reach() { nearest } else { none }
 }
 

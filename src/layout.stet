@@ -42,6 +42,17 @@ pub fn Layout.new(take words: List<Word>) -> Layout fails Rejection {
   Layout { words, lines }
 }
 
+// Returns the index of the line that's nearest to `y`, or the upper of two that are as near.
+pub fn Layout.nearest_line(self, y: Int) -> Size {
+  below = @lines.partition_point(line => line.middle < y)
+  if below == 0 { return 0 }
+  if below < @lines.size and @lines[below].middle - y < y - @lines[below - 1].middle {
+    return below
+  }
+
+  below - 1
+}
+
 // Returns the index of the word at `x` on a line. The space before a word counts as part of it, and
 // so does an overshoot after it if no other word is there, each for as far as the word is tall.
 pub fn Layout.word_at(self, line: Size, x: Pixel) -> Size? {

@@ -22,3 +22,9 @@ test "a space goes with the next word, and a wide one has a part that goes with 
   expect [69, 70, 179, 180, 299, 300, 469, 470, 609, 610].map(x => layout.word_at(1, x))
     == [none, 1, 1, 2, 2, none, none, 3, 3, none]
 }
+
+test "the nearest line is found, however the lines are spaced" {
+  layout = Layout([word(100, 0), word(100, 30), word(100, 130)])
+  y = each(-10..200)
+  expect layout.nearest_line(y) == layout.lines.find_min_by(line => (line.middle - y).abs())
+}

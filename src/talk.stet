@@ -1,6 +1,7 @@
 // Handles one TCP connection. A write gets its reply only once it's safely on disk.
 import error
 import net
+import tasks
 import server/auth_throttle
 import server/config
 import server/listener
@@ -23,6 +24,7 @@ pub const options: listener.Options = listener.Options {
   read_timeout: 30s,
   request_read_timeout: 30s,
   shutdown_timeout: 5s,
+  limits: tasks.Limits { cpu: :per_slice(60s) },  // The largest trial takes seconds to analyze.
 }
 
 // `people` may connect, and `trackers` may only send samples.
