@@ -14,12 +14,23 @@ pub type Recording { pub readonly trial: Span, pub readonly ticks: List<Tick> }
     every j in i + 1..@ticks.size { @ticks[i].span.end <= @ticks[j].span.start }
   }
 
+spec fn stands_for(sample: Sample, tick: Tick, rate: Int) -> Bool {
+  sample.gaze == tick.gaze
+    and (sample.time - tick.span.start) * rate <= 1_500_000
+    and (tick.span.end - sample.time) * rate <= 1_500_000
+}
+
 // A sample stands for the time until the next one, if that's on schedule. If the next is over half
 // a period late then one is missing, and the sample stands for just one period.
 //
 // The samples may be in any order, repeated, or from outside the trial.
 pub fn Recording.new(trial: Span, rate: Rate, samples: [Sample]) -> Recording {
   claim result.trial == trial
+
+  // No gaze is made up: every moment of a tick is within one and a half periods of a real sample.
+  claim every tick in result.ticks {
+    any sample in samples { stands_for(sample, tick, rate) }
+  }
 
   period = 1_000 * ms / rate
   patience = period * 3 / 2
@@ -38,7 +49,7 @@ pub fn Recording.new(trial: Span, rate: Rate, samples: [Sample]) -> Recording {
 
 // Of several samples with the same time, this keeps the one that arrived first.
 fn in_order(samples: [Sample], trial: Span) -> List<Sample> {
-  claim every sample in result { trial.has(sample.time) }
+  claim every sample in result { trial.has(sample.time) and samples.has(sample) }
   claim every i in 1..result.size { result[i - 1].time < result[i].time }
 
   var ordered = List<Sample>()
