@@ -7,9 +7,14 @@ SPEC.md is a brief, so these were decided here. The lab should confirm them befo
   entering it until first leaving it, provided that no later word was looked at before.
 - **How poor is too poor?** A trial is unusable if over a quarter of its time wasn't tracked, if
   under half of its time was steady looks, or if over a quarter of its looks were off the text.
+- **What may have happened while tracking was lost?** The reader may have gone on and come back.
+  They're assumed to cover at most ten words a second, and no word in that range is called skipped.
+  A reader who leapt further unseen, and came back, can't be told from one who didn't.
 - **Should raw samples be kept?** They aren't, so a trial can't be analyzed again with other
   thresholds. Its looks, gaps and word measures are.
 - **Which scripts?** Text is taken to run left to right, since the sweeps go to the left margin.
+- **Who may do what?** Anyone with a token in TOKENS may read and write everything. Nothing can be
+  deleted, which matters if a volunteer withdraws.
 
 ## Rules that must always hold
 1. A steady look is counted for at most one word.
@@ -18,3 +23,30 @@ SPEC.md is a brief, so these were decided here. The lab should confirm them befo
 4. A word's first-pass time never exceeds its total time.
 5. One volunteer's gaze never ends up in another's trial.
 6. A trial whose end was confirmed is never lost or changed, even by a crash.
+
+## Other rules
+- A trial includes its start time but not its end time. A look that crosses a marker is cut there.
+- A sample that's over half a period late leaves a gap, so a session's rate has to be the true one.
+  A 2,000 Hz tracker that stamps whole milliseconds should be opened as 1,000.
+- Of two samples with the same time, the first to arrive counts.
+- A sample whose position isn't a number within 100,000 pixels means that the eye wasn't seen. A
+  line that can't be read is dropped, and so is a datagram with a wrong token or no open session.
+- A tracker that's silent for 2 s, and comes back 2 s or more earlier, has restarted its clock, and
+  its samples so far are dropped. If that puts it before the last trial's end, open a new session.
+- A gap is a blink if it lasts 50 to 500 ms, and the tracker reported no eye for most of it. Blinks
+  count as lost tracking.
+- A look lasts at least 50 ms. It carries on through one stray sample, or a dropout of up to 40 ms.
+- Over 120 ms with no steady look counts as lost tracking for a word's status.
+- Any gap makes a word that was passed in it unknown, but only one of over 40 ms makes a first pass
+  doubtful.
+- A sweep goes left by at least a third of the text's width, and lands in its left third.
+- A look is off the text if, once corrected, it's over three quarters of the line spacing from any
+  line, or over one spacing to the side. A text of one line has a spacing of three times its height.
+- Drift at the start of a trial is corrected up to three quarters of a line, and up to two lines if
+  that puts at least three more looks on the text. It's measured afresh in each trial.
+- The space before a word belongs to it.
+- Two kinds of look get no word, if the next look is at an earlier word: one that began in the
+  trial's first 80 ms, and one of up to 180 ms where a sweep to a new line fell short.
+- A visit ends with a look anywhere else, even off the text, but not with a gap.
+- A trial that was abandoned has to be ended before its tracker can have another trial or session.
+- A connection that's silent for an hour is closed.

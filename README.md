@@ -1,3 +1,101 @@
 # Which Word Was Being Read
 
-A server that collects eye tracker samples, and works out which word was being read.
+A server for reading studies. Eye trackers stream gaze to it over UDP, and the experiment sends word positions and trial markers over TCP. It separates steady looks from jumps and blinks, assigns them to lines despite vertical drift, and saves each word's first-pass time, skips and return visits. It also flags the trials that were too poorly tracked to use.
+
+## Running it
+
+    stet build
+    TOKENS=lab:change-this-lab-token TRACKERS=booth:change-this-booth-token \
+      tmp/main --listen 127.0.0.1:7000 --udp 127.0.0.1:7001
+
+`TOKENS` is for the experiment and the researchers, and `TRACKERS` names the trackers. Each is a list of `name:token`, with commas between. Make the tokens random. Nothing is encrypted, so keep the server on the lab's own network. Results are saved in `--data` (./data by default). `--radius` is how far gaze may stray within a steady look (15 pixels by default): set it to about one letter's width.
+
+This Python plays both the experiment and the tracker:
+
+```python
+import socket
+
+lab = socket.create_connection(("127.0.0.1", 7000))
+lab.sendall(b"""LOGIN change-this-lab-token
+TEXT horse 5
+100 100 190 130 The
+200 100 290 130 horse
+300 100 390 130 raced
+100 160 190 190 and
+200 160 290 190 fell.
+OPEN ann booth 100
+BEGIN ann horse 0
+""")
+replies = lab.makefile()
+for _ in range(4): replies.readline()
+
+# Five looks of 200 ms each, which drift down by two thirds of a line.
+looks = ["150 120", "350 135", "150 205", "250 215", "350 155"]
+samples = "".join(f"{t} {looks[t // 200]}\n" for t in range(0, 1000, 10))
+tracker = socket.socket(type=socket.SOCK_DGRAM)
+tracker.sendto(f"change-this-booth-token\n{samples}".encode(), ("127.0.0.1", 7001))
+
+lab.sendall(b"END ann 1000\nWORDS ann 1\n")
+for _ in range(7): print(replies.readline(), end="")
+```
+
+    OK 1 usable 100
+    OK 5 usable 100
+    1 fixated 200 200 1 0 The
+    2 skipped - 0 0 0 horse
+    3 fixated 200 400 2 1 raced
+    4 fixated 200 200 1 0 and
+    5 fixated 200 200 1 0 fell.
+
+## The protocol
+Times are milliseconds **on the tracker's clock**, in markers too. Positions are pixels from the screen's top left. Both may have decimals. Names have up to 64 letters, digits, `-`, `_` and `.`. Trials, lines and words are numbered from 1.
+
+**UDP.** A datagram's first line is the tracker's token, and each other line is `time x y`, or `time . .` if the eye wasn't seen. Datagrams may be lost, repeated or reordered. There's no reply.
+
+**TCP.** A request is a line, and the reply is `OK …` or `ERR word explanation`. Every write is safe to send again straight away, and is on disk before its `OK`. The connection is closed after `ERR login`, `ERR unknown` or `ERR down`.
+
+| Request | What it does | Reply |
+|-|-|-|
+| `LOGIN token` | Has to come first. | `OK` |
+| `TEXT name n` | Defines a text. Then send `n` lines of `left top right bottom word`, in reading order. | `OK lines` |
+| `OPEN session tracker rate` | Starts a volunteer's session, and closes the tracker's last one. `rate` is its samples a second, from 30 to 10,000. | `OK` |
+| `STATUS session` | Shows whether samples are arriving. | `OK samples latest-time` |
+| `BEGIN session text time` | Marks the start of a trial. | `OK trial` |
+| `END session time` | Marks its end, waits up to 2 s for its last samples, and analyzes it. | `OK trial verdict tracked%` |
+
+These reply with `OK n`, and then `n` lines. A `-` stands for none.
+
+| Request | Each line |
+|-|-|
+| `SESSIONS` | `session tracker rate ended-trials idle`, or `running` for the last |
+| `TRIALS session` | `trial text start end verdict tracked%` |
+| `UNUSABLE` | `session trial verdict tracked%` |
+| `WORDS session trial` | `number status first-pass total looks returns word`. The first line is `OK n verdict tracked%`. |
+| `LOOKS session trial` | `start end x y line word`, with `x` and `y` as the tracker gave them |
+| `GAPS session trial` | `start end blink`, or `lost` for the last |
+
+A word's **status** says what happened when the reader first came to it:
+- `fixated`: it was looked at before any later word.
+- `doubtful`: the same, but tracking was lost around then, so its first-pass time may be wrong.
+- `skipped`: the eye was seen to jump over it.
+- `unknown`: tracking was lost when it was passed, or may have been.
+- `unreached`: the trial ended first.
+
+**Returns** are the visits to a word other than its first pass, so they include coming back to a skipped word. A trial's **verdict** is `usable`, `lost` (over a quarter of its time wasn't tracked), `unsteady` (under half was steady looks) or `off_text` (over a quarter of its looks were off the text). NOTES.md has the other thresholds.
+
+The limits are 2,000 words in a text, 2,000 trials in a session, 10,000 sessions and 100,000 texts. Each tracker's latest 600,000 samples are held in memory, so a longer trial loses its start, and a restart loses the running trial's samples so far. Either counts as lost tracking.
+
+## What's proved
+These hold of the analysis, for any samples and any text:
+- No moment is in two looks, a look has at most one word, and a word's total is exactly the time of its own looks.
+- Every look lies inside its trial, and a session's trials never overlap.
+- If a word is called skipped, the eye was tracked from the end of the last look at an earlier word until the first look at a later one. A moment counts as tracked only if it's within one and a half periods of a sample that has a position.
+- If nothing in a trial is in doubt, a word is called skipped exactly if a later word was looked at first.
+- A word's first-pass time never exceeds its total time.
+
+That a saved analysis or a text never changes isn't proved, but is checked at every write.
+
+The rest is only tested. That includes finding the looks, their lines and their words, the values of first-pass times and returns, words that the reader may have reached unseen before coming back, verdicts, keeping sessions' samples apart, the protocol, and surviving crashes. Accuracy is tested on made-up readings with noise and drift, and **hasn't been compared with real recordings**. In those tests a look comes out about 7 ms too long, since it gains the ends of the jumps beside it.
+
+## The code
+In src/, `collector` receives samples into `feeds`, and `talk` serves connections by way of `protocol`, `ending` and `reports`. `state` and `sessions` hold what's saved. `analysis` runs `recording`, `looks`, `drift`, `placing`, `doubts`, `measures` and `quality`, in that order.
