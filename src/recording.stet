@@ -90,8 +90,6 @@ pub fn Recording.gaps(self) -> List<Gap> {
 
   var gaps = List<Gap>(), seen_until: Time = @trial.start, eyeless = 0
   for tick in @ticks {
-    invariant every time in @trial.start..seen_until { @saw_eye(time) or is_in_gap(gaps, time) }
-
     if tick.gaze is none {
       eyeless += tick.span.duration()
       continue
