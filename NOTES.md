@@ -31,8 +31,12 @@ SPEC.md is a brief, so these were decided here. The lab should confirm them befo
 - Of two samples with the same time, the first to arrive counts.
 - A sample whose position isn't a number within 100,000 pixels means that the eye wasn't seen. A
   line that can't be read is dropped, and so is a datagram with a wrong token or no open session.
-- A tracker that's silent for 2 s, and comes back 2 s or more earlier, has restarted its clock, and
-  its samples so far are dropped. If that puts it before the last trial's end, open a new session.
+- A sample is a stray if it isn't a repeat, and is over 1 s earlier than the next one held, or is
+  for a time that was already tracked. The second kind is left out.
+- If a tenth of a second's worth of strays arrive with no newest sample between them, the tracker
+  has restarted its clock, and what it sent before is dropped. If that puts it before the last
+  trial's end, open a new session. But if the strays carry on from within 100 ms of a sample, and
+  into untracked time, only the samples ahead of them are dropped, as having wild times.
 - A gap is a blink if it lasts 50 to 500 ms, and the tracker reported no eye for most of it. Blinks
   count as lost tracking.
 - A look lasts at least 50 ms. It carries on through one stray sample, or a dropout of up to 40 ms.

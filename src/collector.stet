@@ -34,6 +34,8 @@ fn file_datagram(bytes: [u8], trackers: config.Tokens) {
   datagram = samples.parse_datagram(bytes) else return
   proof_of_sender = auth.verify_token_text(datagram.token, trackers) else return
   tracker = Name.of(proof_of_sender.subject) else return
-  session = database.state().session_on(tracker) else return
-  Feeds.add(tracker, session, datagram.samples, Clock.monotonic())
+  state = database.state()
+  session = state.session_on(tracker) else return
+  rate = state.sessions.read(session, it => it.rate) else panic("sessions are never removed")
+  Feeds.add(tracker, session, rate, datagram.samples)
 }

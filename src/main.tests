@@ -182,6 +182,31 @@ test "after the tracker's clock is reset, the next volunteer gets none of the la
   })
 }
 
+test "samples from before the clock restarted aren't in the next volunteer's trial" {
+  with_server(() => {
+    expect send("lab", garden_path) == "OK 2"
+    expect send("lab", "OPEN bo booth 250") == "OK"
+    send_samples(stare(5_000, 6_000, "150 115"))
+    wait(each(0s, 1s, 3s))
+    expect send("lab", "BEGIN bo horse 4500") == "OK 1"
+    send_samples(stare(each(0, 4_500), 7_100, "350 115"))
+    expect send("lab", "END bo 7000") == "OK 1 usable 100"
+    expect send("lab", "LOOKS bo 1") == "OK 1\n4500 7000 350 115 1 3"
+  })
+}
+
+test "an early datagram that's repeated or late, after a silence, costs the trial nothing" {
+  with_server(() => {
+    begin_first_trial()
+    early = stare(1_000, 1_200, "150 115")
+    if each(true, false) { send_samples(early) }
+    send_samples(stare(1_200, 5_000, "150 115"))
+    wait(2_100ms)
+    send_samples(early)
+    expect send("lab", "END ann 5000") == "OK 1 usable 100"
+  })
+}
+
 test "a look that goes on into the next trial is cut at the marker" {
   with_server(() => {
     begin_first_trial()

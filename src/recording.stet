@@ -32,8 +32,7 @@ pub fn Recording.new(trial: Span, rate: Rate, samples: [Sample]) -> Recording {
     any sample in samples { stands_for(sample, tick, rate) }
   }
 
-  period = 1_000 * ms / rate
-  patience = period * 3 / 2
+  (period, patience) = (timing.period(rate), timing.patience(rate))
   ordered = in_order(samples, trial)
   var ticks = List<Tick>()
   for index, sample in ordered {

@@ -8,6 +8,11 @@ pub type Time = Int where 0 <= it <= 4_000_000_000_000 * ms
 // How many samples a tracker takes in a second.
 pub type Rate = Int where 30 <= it <= 10_000
 
+pub fn period(rate: Rate) -> Time { 1_000 * ms / rate }
+
+// How long after one sample the next may come. Any later, and one is missing.
+pub fn patience(rate: Rate) -> Time { period(rate) * 3 / 2 }
+
 // A span includes its start but not its end, so two that touch share no moment.
 pub data Span { start: Time, end: Time } where start < end
 
