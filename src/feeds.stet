@@ -19,14 +19,13 @@ pub type Buffers { by_tracker: Map<Name, Feed> = Map(), limit: Size }
 
 pub fn Buffers.new(limit: Size = capacity) -> Buffers { Buffers { limit } }
 
-// **Rule 5.** A new session starts with no samples, since the old ones could have the same times
-// as those to come.
 pub fn Buffers.add(edit self, tracker: Name, session: Name, rate: Rate, samples: [Sample]) {
-  if @stream(tracker, session) is none {
-    @by_tracker[tracker] = Feed { session, stream: Stream(rate, @limit) }
+  edit feed = @by_tracker.get_or_insert(tracker, Feed { session, stream: Stream(rate, @limit) })
+  if feed.session != session {
+    feed.session = session
+    feed.stream.begin_session(rate)
   }
 
-  edit feed = @by_tracker.get(tracker) else return
   for sample in samples { feed.stream.add(sample) }
 }
 

@@ -23,15 +23,29 @@ pub type Stream {
   // What has arrived since the newest sample did, leaving out repeats.
   late: Track = Track(),
   stray_count: Size = 0,
+
+  // What was dropped when this session began, and when its clock last restarted. A datagram from
+  // then can still be repeated.
+  last_session: Track = Track(),
+  last_clock: Track = Track(),
+  is_echoing: Bool = false,  // Whether the sample that arrived last was such a repeat.
 }
 
 pub fn Stream.new(rate: Rate, limit: Size) -> Stream { Stream { rate, limit } }
+
+// **Rule 5.** A new session starts with no samples, since the old ones could have the same times
+// as those to come.
+pub fn Stream.begin_session(edit self, rate: Rate) {
+  last_session = replace(edit @held, Track())
+  self = Stream { rate, limit: @limit, last_session }
+}
 
 pub fn Stream.add(edit self, sample: Sample) {
   // A fast tracker may give several samples in a row the same time.
   is_twin = @latest == sample.time
   @latest = sample.time
-  if is_twin { return }
+  @is_echoing = @is_echo(sample)
+  if is_twin or @is_echoing { return }
 
   if @held.first_from(sample.time) is none {
     @held.add(sample, @limit)
@@ -39,6 +53,18 @@ pub fn Stream.add(edit self, sample: Sample) {
   } else if not @held.has(sample) and not @late.has(sample) {
     @add_late(sample)
   }
+}
+
+// Whether this repeats a sample that was dropped. If it's the one that was due, that's chance, and
+// if the newest one is a repeat too, someone is playing a recording again.
+fn Stream.is_echo(self, sample: Sample) -> Bool {
+  newest = @held.last() else return false
+  is_due = not @is_echoing and 0 < sample.time - newest.time <= timing.patience(@rate)
+  not is_due and @was_dropped(sample) and not @was_dropped(newest)
+}
+
+fn Stream.was_dropped(self, sample: Sample) -> Bool {
+  @last_session.has(sample) or @last_clock.has(sample)
 }
 
 type Fit =
@@ -69,7 +95,10 @@ fn Stream.add_late(edit self, sample: Sample) {
 
   // **Rule 5.** What came before a restart may be another volunteer's. But if the stream has only
   // carried on where it left off, it's just the samples ahead of it that had wild times.
-  if fit is :clashes or not @has_carried_on() { swap(edit @held, edit @late) }
+  if fit is :clashes or not @has_carried_on() {
+    @last_clock = replace(edit @held, replace(edit @late, Track()))
+  }
+
   @held.drop_after(sample.time)
   @forget_late()
 }

@@ -80,3 +80,35 @@ test "of two samples with the same time the first counts, even when both are rep
   expect held_after(twins + twins) == run(0, 1_000, ann)
   expect held_after(run(0, 1_000, ann) + run(500, 504, bo)) == run(0, 1_000, ann)
 }
+
+test "a datagram from before a restart is ignored if it's repeated, whether ahead or behind" {
+  (now, echo) = (each(200, 4_600, 5_500, 7_000), run(5_000, each(5_020, 5_100, 6_000), ann))
+  expect held_after(run(5_000, 6_000, ann) + run(0, now, bo) + echo + run(now, 7_000, bo))
+    == run(0, 7_000, bo)
+}
+
+fn held_in_next_session(last_session: [Sample], arrivals: [Sample]) -> List<Sample> {
+  var stream = Stream(250, 10_000)
+  for sample in last_session { stream.add(sample) }
+
+  stream.begin_session(250)
+  for sample in arrivals { stream.add(sample) }
+
+  stream.all_held()
+}
+
+test "so is one from the last session, whether or not the clock has restarted since" {
+  (tail, fresh) =
+    each((List<Sample>(), run(6_000, 7_000, bo)), (run(5_000, 6_000, ann), run(0, 7_000, bo)))
+  expect held_in_next_session(run(0, 5_000, ann), tail + fresh + run(1_000, 2_000, ann)) == fresh
+}
+
+test "a sample that matches an old one by chance is kept" {
+  fresh = run(0, 5_200, bo) + run(5_200, 5_400, ann) + run(5_400, 7_000, bo)
+  expect held_after(run(5_000, 6_000, ann) + fresh) == fresh
+}
+
+test "a recording can be played again in a new session, with its gaps and its disorder" {
+  recorded = run(0, 1_000, ann) + run(2_100, 3_000, ann) + run(2_000, 2_100, ann)
+  expect held_in_next_session(recorded, recorded) == held_after(recorded)
+}

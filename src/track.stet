@@ -22,6 +22,8 @@ fn Track.count_before(self, time: Int) -> Size {
 
 pub fn Track.has(self, sample: Sample) -> Bool { @first_from(sample.time) == sample }
 
+pub fn Track.last(self) -> Sample? { try @samples.last() }
+
 pub fn Track.first_from(self, time: Time) -> Sample? { try @samples.get(@count_before(time)) }
 
 pub fn Track.last_before(self, time: Time) -> Sample? { try @samples.get(@count_before(time) - 1) }
