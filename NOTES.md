@@ -37,9 +37,9 @@ SPEC.md is a brief, so these were decided here. The lab should confirm them befo
   has restarted its clock, and what it sent before is dropped. If that puts it before the last
   trial's end, open a new session. But if the strays carry on from within 100 ms of a sample, and
   into untracked time, only the samples ahead of them are dropped, as having wild times.
-- A repeat of a sample from the tracker's last session, or from before its last restart, is ignored
-  unless it's the first to arrive, arrives just when it's due, or follows a newest sample that's
-  such a repeat too. So a recording can be played again in a new session.
+- A datagram that only repeats samples from the tracker's last session, or from before its last
+  restart, is ignored. But it's taken if it's the session's first, or if the newest sample is from
+  the last session too, so that a recording can be played again.
 - A gap is a blink if it lasts 50 to 500 ms, and the tracker reported no eye for most of it. Blinks
   count as lost tracking.
 - A look lasts at least 50 ms. It carries on through one stray sample, or a dropout of up to 40 ms.

@@ -26,7 +26,7 @@ pub fn Buffers.add(edit self, tracker: Name, session: Name, rate: Rate, samples:
     feed.stream.begin_session(rate)
   }
 
-  for sample in samples { feed.stream.add(sample) }
+  feed.stream.add(samples)
 }
 
 // `latest` is the time of the sample that arrived last.

@@ -28,7 +28,6 @@ pub type Stream {
   // then can still be repeated.
   last_session: Track = Track(),
   last_clock: Track = Track(),
-  is_echoing: Bool = false,  // Whether the sample that arrived last was such a repeat.
 }
 
 pub fn Stream.new(rate: Rate, limit: Size) -> Stream { Stream { rate, limit } }
@@ -40,12 +39,37 @@ pub fn Stream.begin_session(edit self, rate: Rate) {
   self = Stream { rate, limit: @limit, last_session }
 }
 
-pub fn Stream.add(edit self, sample: Sample) {
+pub fn Stream.add(edit self, datagram: [Sample]) {
+  if @is_echo(datagram) { return }
+  for sample in datagram { @add_sample(sample) }
+}
+
+// Whether the datagram only repeats samples that were dropped. One with the same time as the sample
+// before it was never held, and the first may be such a twin too.
+fn Stream.is_echo(self, datagram: [Sample]) -> Bool {
+  if @is_starting_or_replaying() { return false }
+  for index in 1..datagram.size {
+    is_twin = datagram[index].time == datagram[index - 1].time
+    if not is_twin and not @was_dropped(datagram[index]) { return false }
+  }
+
+  datagram.any(sample => @was_dropped(sample))
+}
+
+// A recording may be played again in a new session.
+fn Stream.is_starting_or_replaying(self) -> Bool {
+  @last_session.has(@held.last() else return true)
+}
+
+fn Stream.was_dropped(self, sample: Sample) -> Bool {
+  @last_session.has(sample) or @last_clock.has(sample)
+}
+
+fn Stream.add_sample(edit self, sample: Sample) {
   // A fast tracker may give several samples in a row the same time.
   is_twin = @latest == sample.time
   @latest = sample.time
-  @is_echoing = @is_echo(sample)
-  if is_twin or @is_echoing { return }
+  if is_twin { return }
 
   if @held.first_from(sample.time) is none {
     @held.add(sample, @limit)
@@ -53,18 +77,6 @@ pub fn Stream.add(edit self, sample: Sample) {
   } else if not @held.has(sample) and not @late.has(sample) {
     @add_late(sample)
   }
-}
-
-// Whether this repeats a sample that was dropped. If it's the one that was due, that's chance, and
-// if the newest one is a repeat too, someone is playing a recording again.
-fn Stream.is_echo(self, sample: Sample) -> Bool {
-  newest = @held.last() else return false
-  is_due = not @is_echoing and 0 < sample.time - newest.time <= timing.patience(@rate)
-  not is_due and @was_dropped(sample) and not @was_dropped(newest)
-}
-
-fn Stream.was_dropped(self, sample: Sample) -> Bool {
-  @last_session.has(sample) or @last_clock.has(sample)
 }
 
 type Fit =
