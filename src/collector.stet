@@ -5,7 +5,7 @@ import server/auth
 import server/config
 import ./feeds { Feeds }
 import ./samples
-import ./state { database }
+import ./state { database, State }
 import ./units { Name }
 
 const max_datagram_size = 65_535
@@ -31,6 +31,16 @@ pub fn collect(socket: net.Socket, trackers: config.Tokens) {
 
 // Drops the datagram unless it's from a known tracker that has a session.
 fn file_datagram(bytes: [u8], trackers: config.Tokens) {
+  // **Rule 5.** Samples are filed under the tracker whose token they bore, and its open session.
+  claim before Feeds.add(sender, name, _, filed) {
+    last samples.parse_datagram(bytes) returned some(parsed)
+      and filed == parsed.samples
+      and last auth.verify_token_text(parsed.token, trackers) returned some(verified)
+      and verified.subject == sender
+      and last State.session_on(_, sender) returned some(open)
+      and open == name
+  }
+
   datagram = samples.parse_datagram(bytes) else return
   proof_of_sender = auth.verify_token_text(datagram.token, trackers) else return
   tracker = Name.of(proof_of_sender.subject) else return

@@ -3,12 +3,14 @@ import cores
 import tasks
 import server/listener
 import server/rules
-import ./analysis
+import ./analysis { Analysis }
 import ./feeds { Feeds }
+import ./layout { Layout }
 import ./looks { Radius }
 import ./recording { Recording }
+import ./sessions { Trial }
 import ./state { database }
-import ./timing { Time }
+import ./timing { Rate, Time }
 import ./units { Name }
 
 const wait_for_stream = 2s
@@ -18,6 +20,17 @@ const poll_interval = 10ms
 // Returns the trial's number. If a shutdown cuts this short, the trial is left running, and isn't
 // saved with some of its samples missing.
 pub fn end_trial(name: Name, end: Time, radius: Radius) -> Int {
+  // **Rule 5.** What's saved for a session's trial is the analysis of that session's samples.
+  claim before save(saved_name, saved_trial, saved) {
+    saved_name == name
+      and last Feeds.samples_in(_, name, saved_trial.span) returned found
+      and any text: Layout {
+        any rate: Rate {
+          saved == analysis.analyze(text, Recording(saved_trial.span, rate, found), radius)
+        }
+      }
+  }
+
   session = database.state().session(name)
   (number, trial) = session.trial_ending_at(end)
   if number <= session.trials.size { return number }
@@ -31,8 +44,12 @@ pub fn end_trial(name: Name, end: Time, radius: Radius) -> Int {
     () => analysis.analyze(layout, Recording(trial.span, session.rate, samples), radius)
   ) else fail listener.EndReason.aborted
 
-  database.change(rules.no_caller(), (state, _) => state.end_trial(name, trial, result))
+  save(name, trial, result)
   number
+}
+
+fn save(name: Name, trial: Trial, result: Analysis) {
+  database.change(rules.no_caller(), (state, _) => state.end_trial(name, trial, result))
 }
 
 // The marker can overtake the samples, and datagrams can overtake each other.

@@ -17,9 +17,35 @@ type Feed { session: Name, stream: Stream }
 
 pub type Buffers { by_tracker: Map<Name, Feed> = Map(), limit: Size }
 
-pub fn Buffers.new(limit: Size = capacity) -> Buffers { Buffers { limit } }
+// Whether the sample may be given out for this session.
+spec fn Buffers.knows(self, tracker: Name, session: Name, sample: Sample) -> Bool {
+  @by_tracker.get(tracker) is some(feed) and feed.session == session and feed.stream.knows(sample)
+}
+
+pub fn Buffers.new(limit: Size = capacity) -> Buffers {
+  claim result.by_tracker.is_empty()
+
+  Buffers { limit }
+}
 
 pub fn Buffers.add(edit self, tracker: Name, session: Name, rate: Rate, samples: [Sample]) {
+  // **Rule 5.** A session gains no sample but those that are added for it.
+  claim every its_tracker: Name {
+    every its_session: Name {
+      every sample: Sample {
+        if @knows(its_tracker, its_session, sample) {
+          (old self).knows(its_tracker, its_session, sample)
+            or (its_tracker == tracker and its_session == session and samples.has(sample))
+        }
+      }
+    }
+  }
+
+  // One tracker can't disturb another.
+  claim every other: Name {
+    other == tracker or identical(@by_tracker.get(other), (old @by_tracker).get(other))
+  }
+
   edit feed = @by_tracker.get_or_insert(tracker, Feed { session, stream: Stream(rate, @limit) })
   if feed.session != session {
     feed.session = session
@@ -38,6 +64,14 @@ pub fn Buffers.status(self, tracker: Name, session: Name) -> Status {
 }
 
 pub fn Buffers.samples_in(self, tracker: Name, session: Name, span: Span) -> List<Sample> {
+  // **Rule 5.**
+  claim every sample in result { @knows(tracker, session, sample) and span.has(sample.time) }
+  claim if @by_tracker.get(tracker) is some(feed) and feed.session == session {
+    every sample in feed.stream.held.all() {
+      if span.has(sample.time) { result.has(sample) }
+    }
+  }
+
   stream = @stream(tracker, session) else return []
   stream.held.samples_in(span)
 }

@@ -11,10 +11,16 @@ import server/config
 import server/listener
 import server/saved_state
 import ./collector
+import ./ending
 import ./feeds { Buffers, Feeds }
 import ./looks { Radius }
 import ./state { database }
 import ./talk { Setup }
+
+// **Rule 5.** Samples have one way in, and analyses one way to be saved. Both have claims.
+claim never uses Feeds.add except [collector.file_datagram]
+claim never uses state.State.end_trial except [ending.save]
+claim never uses ending.save except [ending.end_trial]
 
 data Options is cli.Cli {
   listen: net.Address,  // where the experiment and the researchers connect

@@ -29,24 +29,119 @@ pub type Stream {
   last_session: Track = Track(),
   last_clock: Track = Track(),
 }
+  claim @stray_count < @rate / 10
 
-pub fn Stream.new(rate: Rate, limit: Size) -> Stream { Stream { rate, limit } }
+// Whether the sample is held, or may yet be.
+pub spec fn Stream.knows(self, sample: Sample) -> Bool {
+  @held.all().has(sample) or @late.all().has(sample)
+}
+
+spec fn Stream.remembers(self, sample: Sample) -> Bool {
+  @last_session.all().has(sample) or @last_clock.all().has(sample)
+}
+
+// The datagram's samples are in order, and none has been here before.
+spec fn Stream.is_news(self, datagram: [Sample]) -> Bool {
+  (every sample in datagram { not @knows(sample) and not @remembers(sample) })
+    and track.are_in_order(datagram)
+}
+
+spec fn Stream.is_followed_by(self, datagram: [Sample]) -> Bool {
+  @held.all().size + datagram.size <= @limit and every sample in datagram {
+    @latest != sample.time and every held in @held.all() { held.time < sample.time }
+  }
+}
+
+// Nothing is held from the datagram's start until a second after its end.
+spec fn Stream.is_clear_of(self, datagram: [Sample]) -> Bool {
+  datagram.size > 0 and every held in @held.all() {
+    held.time < datagram[0].time or held.time > datagram[datagram.size - 1].time + 1_000 * ms
+  }
+}
+
+pub fn Stream.new(rate: Rate, limit: Size) -> Stream {
+  claim every sample: Sample { not result.knows(sample) }
+
+  Stream { rate, limit }
+}
 
 // **Rule 5.** A new session starts with no samples, since the old ones could have the same times
 // as those to come.
 pub fn Stream.begin_session(edit self, rate: Rate) {
+  claim every sample: Sample { not @knows(sample) }
+
   last_session = replace(edit @held, Track())
   self = Stream { rate, limit: @limit, last_session }
 }
 
 pub fn Stream.add(edit self, datagram: [Sample]) {
+  // No sample is made up, and none comes back once it's been dropped.
+  claim every sample: Sample {
+    if @knows(sample) { (old self).knows(sample) or datagram.has(sample) }
+  }
+
+  // A repeat changes nothing, whenever it comes.
+  claim if datagram.all(sample => (old @held).all().has(sample)) {
+    @held.all() == (old @held).all()
+  }
+
+  // While there's room, new samples that follow the others are all held, and nothing is dropped.
+  claim if (old self).is_news(datagram) and (old self).is_followed_by(datagram) {
+    every sample: Sample {
+      if (old @held).all().has(sample) or datagram.has(sample) { @held.all().has(sample) }
+    }
+  }
+
+  // **Rule 5.** Once the clock has gone back by over a second, for over a tenth of a second, none
+  // of the samples that it went back past is held.
+  claim if (old self).is_news(datagram) and (old self).is_clear_of(datagram) {
+    if datagram.size > @rate / 10 {
+      every held in @held.all() { held.time <= datagram[datagram.size - 1].time }
+    }
+  }
+
   if @is_echo(datagram) { return }
-  for sample in datagram { @add_sample(sample) }
+
+  spec start = self
+  spec is_in_order = start.is_news(datagram) and start.is_followed_by(datagram)
+  spec is_behind = start.is_news(datagram) and start.is_clear_of(datagram)
+  for index, sample in datagram {
+    invariant @rate == start.rate and @limit == start.limit
+    invariant every known: Sample {
+      if @knows(known) { start.knows(known) or datagram[..index].has(known) }
+    }
+
+    invariant if datagram.all(it => start.held.all().has(it)) { @held.all() == start.held.all() }
+    invariant @latest == if index == 0 { start.latest } else { some(datagram[index - 1].time) }
+    invariant if is_in_order {
+      @held.all().size <= start.held.all().size + index
+        and (every held in start.held.all() { @held.all().has(held) })
+        and (every i in 0..index { @held.all().has(datagram[i]) })
+        and every held in @held.all() {
+          every i in index..datagram.size { held.time < datagram[i].time }
+        }
+    }
+
+    invariant if is_behind {
+      every held in @held.all() {
+        held.time < datagram[0].time
+          or (index > 0 and held.time <= datagram[index - 1].time)
+          or (held.time > datagram[datagram.size - 1].time + 1_000 * ms
+            and @stray_count >= index - 1)
+      }
+    }
+
+    @add_sample(sample)
+  }
 }
 
 // Whether the datagram only repeats samples that were dropped. One with the same time as the sample
 // before it was never held, and the first may be such a twin too.
 fn Stream.is_echo(self, datagram: [Sample]) -> Bool {
+  claim if result {
+    any sample in datagram { @remembers(sample) }
+  }
+
   if @is_starting_or_replaying() { return false }
   for index in 1..datagram.size {
     is_twin = datagram[index].time == datagram[index - 1].time
@@ -66,6 +161,36 @@ fn Stream.was_dropped(self, sample: Sample) -> Bool {
 }
 
 fn Stream.add_sample(edit self, sample: Sample) {
+  claim @rate == old @rate and @limit == old @limit and @latest == sample.time
+  claim every known: Sample {
+    if @knows(known) { (old self).knows(known) or known == sample }
+  }
+
+  claim if old @latest == sample.time or (old @held).all().has(sample) {
+    @held.all() == (old @held).all() and @stray_count == old @stray_count
+  }
+
+  // Either it's just added, or the clock has gone back to it.
+  claim (every held in @held.all() { held == sample or (old @held).all().has(held) })
+    or every held in @held.all() { held.time <= sample.time }
+
+  claim if old @latest != sample.time and (old @held).all().size < @limit {
+    if every held in (old @held).all() { held.time < sample.time } {
+      @held.all().has(sample)
+        and @held.all().size <= (old @held).all().size + 1
+        and (every held in (old @held).all() { @held.all().has(held) })
+        and every held in @held.all() { held.time <= sample.time }
+    }
+  }
+
+  claim if old @latest != sample.time and not (old self).knows(sample) {
+    if every held in (old @held).all() {
+      held.time < sample.time or held.time > sample.time + 1_000 * ms
+    } {
+      @stray_count == old @stray_count + 1 or every held in @held.all() { held.time <= sample.time }
+    }
+  }
+
   // A fast tracker may give several samples in a row the same time.
   is_twin = @latest == sample.time
   @latest = sample.time

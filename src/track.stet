@@ -3,13 +3,34 @@ import ./samples { Sample }
 import ./timing { Span, Time }
 
 pub type Track { samples: Deque<Sample> = Deque() }
+  claim are_in_order(@samples.items())
 
-pub fn Track.new() -> Track { Track {} }
+pub spec fn are_in_order(samples: [Sample]) -> Bool {
+  every i in 0..samples.size {
+    every j in i + 1..samples.size { samples[i].time < samples[j].time }
+  }
+}
 
-pub fn Track.count(self) -> Size { @samples.size }
+// The samples, for claims.
+pub spec fn Track.all(self) -> [Sample] { @samples.items() }
+
+pub fn Track.new() -> Track {
+  claim result.all().size == 0
+
+  Track {}
+}
+
+pub fn Track.count(self) -> Size {
+  claim result == @all().size
+
+  @samples.size
+}
 
 // Returns how many of the samples are earlier than this time.
 fn Track.count_before(self, time: Int) -> Size {
+  claim result <= @samples.size
+  claim every i in 0..@samples.size { (@samples[i].time < time) == (i < result) }
+
   var low = 0, high = @samples.size
   if @samples.last() is some(last) and last.time < time { return high }
   while low < high {
@@ -20,30 +41,69 @@ fn Track.count_before(self, time: Int) -> Size {
   low
 }
 
-pub fn Track.has(self, sample: Sample) -> Bool { @first_from(sample.time) == sample }
+pub fn Track.has(self, sample: Sample) -> Bool {
+  claim result == @all().has(sample)
+
+  @first_from(sample.time) == sample
+}
 
 pub fn Track.last(self) -> Sample? { try @samples.last() }
 
-pub fn Track.first_from(self, time: Time) -> Sample? { try @samples.get(@count_before(time)) }
+pub fn Track.first_from(self, time: Time) -> Sample? {
+  claim if result is some(first) { @all().has(first) and first.time >= time }
+  claim every sample in @all() {
+    if sample.time >= time { result is some(first) and first.time <= sample.time }
+  }
 
-pub fn Track.last_before(self, time: Time) -> Sample? { try @samples.get(@count_before(time) - 1) }
+  try @samples.get(@count_before(time))
+}
+
+pub fn Track.last_before(self, time: Time) -> Sample? {
+  claim if result is some(last) { @all().has(last) and last.time < time }
+  claim every sample in @all() {
+    if sample.time < time { result is some(last) and last.time >= sample.time }
+  }
+
+  try @samples.get(@count_before(time) - 1)
+}
 
 pub fn Track.samples_in(self, span: Span) -> List<Sample> {
-  var found = List<Sample>()
-  for index in @count_before(span.start)..@count_before(span.end) { found.push(@samples[index]) }
+  claim every sample in result { @all().has(sample) and span.has(sample.time) }
+  claim every sample in @all() {
+    if span.has(sample.time) { result.has(sample) }
+  }
 
-  found
+  first = @count_before(span.start)
+  List.filled_by(@count_before(span.end) - first, i => @samples[first + i])
 }
 
 // Does nothing if there's already a sample with that time. The earliest makes way, if there would
 // be more than `limit`.
 pub fn Track.add(edit self, sample: Sample, limit: Size) {
+  claim every held in @all() { held == sample or (old self).all().has(held) }
+  claim if (old self).all().size < limit {
+    (every held in (old self).all() { @all().has(held) })
+      and (@all().has(sample) or any held in (old self).all() { held.time == sample.time })
+  }
+
+  claim @all().size <= (old self).all().size + 1
+
   index = @count_before(sample.time)
-  if @samples.get(index)?.time == sample.time { return }
+  if index < @samples.size and @samples[index].time == sample.time { return }
+  proof stays_in_order(@all(), index, sample)
   @samples.insert(index, sample)
   if @samples.size > limit { @samples.pop_front() }
 }
 
 pub fn Track.drop_after(edit self, time: Time) {
+  claim every held in @all() { held.time <= time and (old self).all().has(held) }
+
   while @samples.last() is some(last) and last.time > time { @samples.pop_back() }
+}
+
+proof fn stays_in_order(samples: [Sample], index: Int, sample: Sample) {
+  require are_in_order(samples), 0 <= index <= samples.size
+  require index == 0 or samples[index - 1].time < sample.time
+  require index == samples.size or sample.time < samples[index].time
+  claim are_in_order(samples[..index] + [sample] + samples[index..])
 }
