@@ -6,12 +6,21 @@ import ./measures { Measure, was_passing }
 import ./placing { Placed }
 import ./quality { Quality }
 import ./recording { Gap, Recording }
+import ./timing { Span }
 
 // `words` has a measure for each word of the text.
 pub data Analysis { looks: List<Placed>, gaps: List<Gap>, words: List<Measure>, quality: Quality }
 
+// Whether this could be the analysis of a trial with that text and that time.
+pub fn Analysis.is_of(self, layout: Layout, trial: Span) -> Bool {
+  @words.size == layout.words.size
+    and @looks.all(placed => trial.covers(placed.look.span))
+    and @gaps.all(gap => trial.covers(gap.span))
+}
+
 pub fn analyze(layout: Layout, recording: Recording, radius: Radius) -> Analysis {
   claim result.words.size == layout.words.size
+  claim result.is_of(layout, recording.trial)
 
   // **Rule 1.** No moment is in two looks, and each word has only the time of its own looks.
   claim every i in 0..result.looks.size {

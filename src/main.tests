@@ -1,7 +1,7 @@
 // These tests run the real main on a simulated network, disk and clock.
 import tasks
 import server/scenarios {
-  power_loss, send_sigterm, set_disk_fault, start, udp_connect_to, wait, write_bytes,
+  close, power_loss, send_sigterm, set_disk_fault, start, udp_connect_to, wait, write_bytes,
 }
 
 with scenarios
@@ -301,6 +301,54 @@ test "whatever fails, a confirmed trial is kept, and another can be ended again"
       expect words.count(" unknown ") == 7
     }
   })
+}
+
+type Action = read_trial | lose_trial | next_volunteer | lose_power
+type Actions = List<Action> where it.size <= 8
+
+// `rows` is what TRIALS should list, and `looks` is what LOOKS should give for each.
+data Sitting { rows: List<Text> = [], looks: List<Text> = [] }
+
+// Every volunteer's clock starts at 0, so their trials have the same times.
+test "every session keeps each of its trials, with that trial's own analysis" (actions: Actions) {
+  with_server(() => {
+    expect send("lab", garden_path) == "OK 2"
+    expect send("lab", "OPEN v0 booth 250") == "OK"
+    var sittings: List<Sitting> = [Sitting {}]
+    for step, action in actions {
+      if action is :next_volunteer {
+        expect send("lab", "OPEN v{sittings.size} booth 250") == "OK"
+        sittings.push(Sitting {})
+      } else if action is :lose_power {
+        power_loss()
+        start([])
+        close("lab")
+        log_in("lab")
+      } else {
+        run_trial("v{sittings.size - 1}", edit sittings[sittings.size - 1], action, x: 110 + step)
+      }
+    }
+
+    for index, sitting in sittings {
+      expect send("lab", "TRIALS v{index}").lines()[1..].join("\n") == sitting.rows.join("\n")
+      for trial, looks in sitting.looks {
+        expect send("lab", "LOOKS v{index} {trial + 1}") == looks
+      }
+    }
+  })
+}
+
+// The volunteer stares at `x`, on the first word, unless the tracker is silent.
+fn run_trial(session: Str, edit sitting: Sitting, action: Action, x: Int) {
+  number = sitting.rows.size + 1
+  (from, to) = (1_000 * number, 1_000 * number + 300)
+  is_tracked = action is :read_trial
+  verdict = if is_tracked { "usable 100" } else { "lost 0" }
+  expect send("lab", "BEGIN {session} horse {from}") == "OK {number}"
+  if is_tracked { send_samples(stare(from, to + 4, "{x} 115")) }
+  expect send("lab", "END {session} {to}") == "OK {number} {verdict}"
+  sitting.rows.push("{number} horse {from} {to} {verdict}")
+  sitting.looks.push(if is_tracked { "OK 1\n{from} {to} {x} 115 1 1" } else { "OK 0" })
 }
 
 test "a trial that's running outlasts a power failure, and the samples that it lost are a gap" {

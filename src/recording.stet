@@ -84,6 +84,8 @@ pub spec fn is_in_gap(gaps: [Gap], time: Int) -> Bool {
 }
 
 pub fn Recording.gaps(self) -> List<Gap> {
+  claim every gap in result { @trial.covers(gap.span) }
+
   // No untracked moment is overlooked.
   claim every time in @trial.start..@trial.end { @saw_eye(time) or is_in_gap(result, time) }
 

@@ -26,7 +26,19 @@ pub type Session {
 
 pub Session is Bytes
 
-pub fn Session.new(tracker: Name, rate: Rate) -> Session { Session { tracker, rate } }
+pub fn Session.new(tracker: Name, rate: Rate) -> Session {
+  claim result.trials.is_empty()
+
+  Session { tracker, rate }
+}
+
+// Whether this is the earlier session, with nothing about its ended trials lost or changed.
+pub fn Session.continues(self, earlier: Session) -> Bool {
+  @tracker == earlier.tracker
+    and @rate == earlier.rate
+    and @trials.size >= earlier.trials.size
+    and @trials[..earlier.trials.size] == earlier.trials
+}
 
 // Returns the new trial's number. Repeating the marker does nothing, so it's safe to retry.
 pub fn Session.begin(edit self, trial: Running) -> Int fails Rejection {

@@ -36,11 +36,54 @@ pub const database = saved_state.Database<State>.new()
 
 pub State is saved_state.Stored {
   fn rules(before: State, after: State, edit tx: saved_state.Tx) {
-    tx.guard_rule("a text never changes", after.texts.all_old_rows(before.texts, _ => false))
+    State { texts, sessions, analyses, .. } = after
+    texts_are_fixed = texts.all_old_rows(before.texts, _ => false)
+    kept_texts_are_fixed = tx.keeps_rule("a text never changes", texts_are_fixed)
+    proved require kept_texts_are_fixed
 
     // **Rule 6.**
-    analyses_are_fixed = after.analyses.all_old_rows(before.analyses, _ => false)
-    tx.guard_rule("a trial's analysis is never changed or removed", analyses_are_fixed)
+    analyses_are_fixed = analyses.all_old_rows(before.analyses, _ => false)
+    kept_analyses_are_fixed =
+      tx.keeps_rule("a trial's analysis is never changed or removed", analyses_are_fixed)
+    proved require kept_analyses_are_fixed
+
+    trials_are_kept = sessions.all_changes(before.sessions, (_, was, now) => {
+      earlier = was else return true
+      now is some(later) and later.continues(earlier)
+    })
+
+    kept_trials_are_kept =
+      tx.keeps_rule("a session keeps its tracker, its rate and its ended trials", trials_are_kept)
+    proved require kept_trials_are_kept
+
+    trials_are_analyzed = sessions.all_changes(before.sessions, (name, was, now) => {
+      later = now else return true
+      every number in (was?.trials.size else 0) + 1..later.trials.size + 1 {
+        analyses.has((name, number))
+      }
+    })
+
+    kept_trials_are_analyzed =
+      tx.keeps_rule("a trial that ends has an analysis", trials_are_analyzed)
+    proved require kept_trials_are_analyzed
+
+    analyses_have_trials = analyses.all_changes(before.analyses, ((name, number), _, _) => {
+      sessions.get(name) is some(session) and 1 <= number <= session.trials.size
+    })
+
+    kept_analyses_have_trials =
+      tx.keeps_rule("an analysis belongs to an ended trial", analyses_have_trials)
+    proved require kept_analyses_have_trials
+
+    analyses_fit = analyses.all_changes(before.analyses, ((name, number), _, now) => {
+      now is some(analysis)
+        and sessions.get(name) is some(session)
+        and session.trials.get(number - 1) is some(trial)
+        and texts.get(trial.text) is some(text)
+        and analysis.is_of(text, trial.span)
+    })
+
+    tx.guard_rule("an analysis fits its trial's time and text", analyses_fit)
   }
 }
 
@@ -98,6 +141,18 @@ pub fn State.begin_trial(edit self, name: Name, trial: Running) -> Int fails Rej
 
 // If the trial has already ended in the same way, its first analysis stands.
 pub fn State.end_trial(edit self, name: Name, trial: Trial, analysis: Analysis) fails Rejection {
+  // **Rule 6.** A running trial can be ended, and it's then the last, with this analysis.
+  claim if (old @sessions).row(name) is some(earlier) and not earlier.trials.has(trial) {
+    if earlier.running is some(running)
+        and running.text == trial.text
+        and running.start == trial.span.start {
+      succeeds
+        and @sessions.row(name) is some(later)
+        and later.trials == earlier.trials + [trial]
+        and @analyses.row((name, later.trials.size)) == analysis
+    }
+  }
+
   var session = @session(name)
   if not session.end(trial) { return }
   @analyses.insert((name, session.trials.size), analysis)
