@@ -22,6 +22,9 @@ pub fn analyze(layout: Layout, recording: Recording, radius: Radius) -> Analysis
   claim result.words.size == layout.words.size
   claim result.is_of(layout, recording.trial)
 
+  // Each word's first-pass time, returns, count of looks and status are those of these looks.
+  claim every word, measure in result.words { measure.describes(result.looks, word) }
+
   // **Rule 1.** No moment is in two looks, and each word has only the time of its own looks.
   claim every i in 0..result.looks.size {
     every j in i + 1..result.looks.size {

@@ -28,7 +28,49 @@ pub spec fn was_passing(looks: [Placed], word: Int, time: Int) -> Bool {
   }
 }
 
+// Whether any of the first `count` looks is at the word or a later one.
+pub spec fn has_reached(looks: [Placed], count: Int, word: Int) -> Bool {
+  any i in 0..min(count, looks.size) { looks[i].word is some(own) and own >= word }
+}
+
+// Whether this look is at the word, and so was every look since the reader first got that far.
+pub spec fn is_first_pass(looks: [Placed], index: Int, word: Int) -> Bool {
+  0 <= index < looks.size and every i in 0..index + 1 {
+    looks[i].word == word or (i < index and not has_reached(looks, i + 1, word))
+  }
+}
+
+// Whether this look comes to the word from elsewhere, after the reader had got at least that far.
+spec fn is_return(looks: [Placed], index: Int, word: Int) -> Bool {
+  0 < index < looks.size
+    and looks[index].word == word
+    and looks[index - 1].word != word
+    and has_reached(looks, index, word)
+}
+
+spec fn first_pass_time(looks: [Placed], index: Int, word: Int) -> Int {
+  if not is_first_pass(looks, index, word) { return 0 }
+  looks[index].look.span.end - looks[index].look.span.start
+}
+
+// What the published numbers mean, look by look.
+pub spec fn Measure.describes(self, looks: [Placed], word: Int) -> Bool {
+  indexes = range_list(0, looks.size)
+  has_first_pass = any i in 0..looks.size { is_first_pass(looks, i, word) }
+  @first_pass == indexes.sum(i => first_pass_time(looks, i, word))
+    and @returns == indexes.count(i => is_return(looks, i, word))
+    and @look_count == looks.count(placed => placed.word == word)
+    and match @status {
+      :fixated | :doubtful => has_first_pass
+      :skipped => not has_first_pass and has_reached(looks, looks.size, word + 1)
+      :unknown => not has_first_pass
+      :unreached => not has_reached(looks, looks.size, word)
+    }
+}
+
 pub fn measure(looks: [Placed], doubts: [Doubt], trial: Span, word: Size) -> Measure {
+  claim result.describes(looks, word)
+
   // **Rule 1.** A word's total is the time of its own looks, and of no others.
   claim result.total == looks.sum(placed => placed.time_on(word))
 
@@ -54,6 +96,16 @@ pub fn measure(looks: [Placed], doubts: [Doubt], trial: Span, word: Size) -> Mea
   landing = looks.find_where(placed => placed.reaches(word)) else looks.size
   leaving = landing
     + (looks[landing..].find_where(placed => placed.word != word) else (looks.size - landing))
+
+  prove every i in 0..=looks.size { has_reached(looks, i, word) == (i > landing) }
+  prove every i in 0..looks.size { is_first_pass(looks, i, word) == (landing <= i < leaving) }
+  prove every i in 0..looks.size {
+    is_return(looks, i, word)
+      == (i >= leaving and starts_visit(looks[leaving..], i - leaving, word))
+  }
+
+  proof first_pass_adds_up(looks, word, landing, leaving, looks.size)
+  proof returns_add_up(looks, word, leaving, looks.size)
 
   Measure {
     status: if leaving > landing {
@@ -123,13 +175,52 @@ fn furthest(looks: [Placed]) -> Span? {
   span
 }
 
+spec fn starts_visit(looks: [Placed], index: Int, word: Int) -> Bool {
+  0 <= index < looks.size
+    and looks[index].word == word
+    and (index == 0 or looks[index - 1].word != word)
+}
+
 fn count_visits(looks: [Placed], word: Size) -> Size {
+  claim result == range_list(0, looks.size).count(i => starts_visit(looks, i, word))
+
   var visits = 0, was_on_word = false
-  for placed in looks {
+  for index, placed in looks {
+    invariant visits == range_list(0, index).count(i => starts_visit(looks, i, word))
+    invariant was_on_word == (index > 0 and looks[index - 1].word == word)
+
     is_on_word = placed.word == word
     if is_on_word and not was_on_word { visits += 1 }
     was_on_word = is_on_word
   }
 
   visits
+}
+
+proof fn first_pass_adds_up(
+  looks: [Placed],
+  word: Size,
+  landing: Size,
+  leaving: Size,
+  count: Size,
+) {
+  require landing <= leaving <= looks.size, count <= looks.size
+  require every i in 0..looks.size { is_first_pass(looks, i, word) == (landing <= i < leaving) }
+  claim range_list(0, count).sum(i => first_pass_time(looks, i, word))
+    == looks[min(landing, count)..min(leaving, count)].sum(placed => placed.time_on(word))
+
+  if count > 0 { first_pass_adds_up(looks, word, landing, leaving, count - 1) }
+}
+
+proof fn returns_add_up(looks: [Placed], word: Size, leaving: Size, count: Size) {
+  require leaving <= looks.size, count <= looks.size
+  require every i in 0..looks.size {
+    is_return(looks, i, word)
+      == (i >= leaving and starts_visit(looks[leaving..], i - leaving, word))
+  }
+
+  claim range_list(0, count).count(i => is_return(looks, i, word))
+    == range_list(0, max(count - leaving, 0)).count(i => starts_visit(looks[leaving..], i, word))
+
+  if count > 0 { returns_add_up(looks, word, leaving, count - 1) }
 }
