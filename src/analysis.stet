@@ -5,7 +5,7 @@ import ./looks { Radius }
 import ./measures { Measure, was_passing }
 import ./placing { Placed }
 import ./quality { Quality }
-import ./recording { Gap, Recording }
+import ./recording { Gap, is_in_gap, Recording }
 import ./timing { Span }
 
 // `words` has a measure for each word of the text.
@@ -38,6 +38,13 @@ pub fn analyze(layout: Layout, recording: Recording, radius: Radius) -> Analysis
 
   // **Rule 2.**
   claim every placed in result.looks { recording.trial.covers(placed.look.span) }
+
+  // The gaps are exactly the untracked time, and a trial is fully tracked only if it has none.
+  claim every time in recording.trial.start..recording.trial.end {
+    is_in_gap(result.gaps, time) == not recording.saw_eye(time)
+  }
+
+  claim (result.quality.tracked_percent == 100) == result.gaps.is_empty()
 
   // **Rule 3.** The eye was tracked all the while that it passed a word that's called skipped.
   claim every word, measure in result.words {

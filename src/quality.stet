@@ -18,6 +18,18 @@ pub fn judge(trial: Span, looks: [Placed], gaps: [Gap]) -> Quality {
     any placed in looks { placed.line is not none }
   }
 
+  claim (result.tracked_percent == 100) == gaps.is_empty()
+
+  spec length = trial.end - trial.start
+  spec untracked = gaps.sum(gap => gap.span.end - gap.span.start)
+  claim 0 <= 100 * (length - untracked) - result.tracked_percent * length < length
+    or untracked > length
+  claim (result.verdict is :lost) == (4 * untracked > length)
+  claim (result.verdict is :usable)
+    == (4 * untracked <= length
+      and 2 * looks.sum(placed => placed.look.span.end - placed.look.span.start) >= length
+      and 4 * looks.count(placed => placed.line is none) <= looks.size)
+
   duration = trial.duration()
   lost_time = gaps.sum(gap => gap.span.duration())
   steady_time = looks.sum(placed => placed.look.span.duration())

@@ -20,6 +20,21 @@ spec fn stands_for(sample: Sample, tick: Tick, rate: Int) -> Bool {
     and (tick.span.end - sample.time) * rate <= 1_500_000
 }
 
+// Whether the time is between two samples that are at most one and a half periods apart. The
+// trial's start or end can take the place of one of them.
+pub spec fn is_on_schedule(samples: [Sample], trial: Span, rate: Rate, time: Int) -> Bool {
+  longest = 1_000_000 / rate * 3 / 2
+  any sample in samples {
+    trial.start <= sample.time < trial.end
+      and if time < sample.time {
+        sample.time - trial.start <= longest
+      } else {
+        trial.end - sample.time <= longest
+          or any next in samples { time < next.time and next.time - sample.time <= longest }
+      }
+  }
+}
+
 // A sample stands for the time until the next one, if that's on schedule. If the next is over half
 // a period late then one is missing, and the sample stands for just one period.
 //
@@ -32,10 +47,24 @@ pub fn Recording.new(trial: Span, rate: Rate, samples: [Sample]) -> Recording {
     any sample in samples { stands_for(sample, tick, rate) }
   }
 
+  // None is lost: while the samples come on schedule, every moment is in a tick.
+  claim every time in trial.start..trial.end {
+    if is_on_schedule(samples, trial, rate, time) {
+      any tick in result.ticks { tick.span.has(time) }
+    }
+  }
+
   (period, patience) = (timing.period(rate), timing.patience(rate))
   ordered = in_order(samples, trial)
   var ticks = List<Tick>()
   for index, sample in ordered {
+    invariant ticks.size == index
+    invariant every i in 0..index {
+      every time in trial.start..trial.end {
+        if is_paced(ordered, i, trial, patience, time) { ticks[i].span.has(time) }
+      }
+    }
+
     next = ordered.get(index + 1)?.time else trial.end
     is_prompt_first = index == 0 and sample.time - trial.start <= patience
     start = if is_prompt_first { trial.start } else { sample.time }
@@ -43,16 +72,79 @@ pub fn Recording.new(trial: Span, rate: Rate, samples: [Sample]) -> Recording {
     ticks.push(Tick { span: Span { start, end }, gaze: sample.gaze })
   }
 
+  prove every time in trial.start..trial.end {
+    if is_on_schedule(samples, trial, rate, time) {
+      any i in 0..ordered.size { is_paced(ordered, i, trial, patience, time) }
+    }
+  } by {
+    keeps_schedule(samples, ordered, trial, rate, time)
+  }
+
   Recording { trial, ticks }
+}
+
+// Whether the time is in the stretch that this sample stands for, with no sample missing.
+spec fn is_paced(ordered: [Sample], index: Int, trial: Span, patience: Int, time: Int) -> Bool {
+  own = ordered.get(index)?.time else return false
+  next = ordered.get(index + 1)?.time else trial.end
+  if time < own {
+    index == 0 and own - trial.start <= patience
+  } else {
+    time < next and next - own <= patience
+  }
+}
+
+proof fn keeps_schedule(samples: [Sample], ordered: [Sample], trial: Span, rate: Rate, time: Time) {
+  require trial.has(time), is_on_schedule(samples, trial, rate, time)
+  require every i in 1..ordered.size { ordered[i - 1].time < ordered[i].time }
+  require every sample in samples {
+    if trial.has(sample.time) {
+      any kept in ordered { kept.time == sample.time }
+    }
+  }
+
+  require every kept in ordered { trial.has(kept.time) }
+  claim any i in 0..ordered.size { is_paced(ordered, i, trial, 1_000_000 / rate * 3 / 2, time) }
+
+  prove every i in 0..ordered.size {
+    every j in i..ordered.size { ordered[i].time <= ordered[j].time }
+  }
+
+  after = ordered.find_where(kept => kept.time > time) else ordered.size
+  prove every kept in ordered {
+    if kept.time <= time {
+      after > 0 and kept.time <= ordered[after - 1].time
+    } else {
+      after < ordered.size and kept.time >= ordered[after].time
+    }
+  }
+
+  prove is_paced(ordered, max(after - 1, 0), trial, 1_000_000 / rate * 3 / 2, time)
 }
 
 // Of several samples with the same time, this keeps the one that arrived first.
 fn in_order(samples: [Sample], trial: Span) -> List<Sample> {
   claim every sample in result { trial.has(sample.time) and samples.has(sample) }
   claim every i in 1..result.size { result[i - 1].time < result[i].time }
+  claim every sample in samples {
+    if trial.has(sample.time) {
+      any kept in result { kept.time == sample.time }
+    }
+  }
 
   var ordered = List<Sample>()
-  for sample in samples.sorted_by(sample => sample.time) {
+  by_time = samples.sorted_by(sample => sample.time)
+  for index, sample in by_time {
+    invariant every kept in ordered {
+      any i in 0..index { by_time[i].time == kept.time }
+    }
+
+    invariant every i in 0..index {
+      if trial.has(by_time[i].time) {
+        any kept in ordered { kept.time == by_time[i].time }
+      }
+    }
+
     is_repeat = ordered.last() is some(last) and sample.time <= last.time
     if trial.has(sample.time) and not is_repeat { ordered.push(sample) }
   }
@@ -88,6 +180,12 @@ pub fn Recording.gaps(self) -> List<Gap> {
 
   // No untracked moment is overlooked.
   claim every time in @trial.start..@trial.end { @saw_eye(time) or is_in_gap(result, time) }
+
+  // A gap is really untracked time, and no moment is in two.
+  claim every time in @trial.start..@trial.end { not (@saw_eye(time) and is_in_gap(result, time)) }
+  claim every i in 0..result.size {
+    every j in i + 1..result.size { result[i].span.end < result[j].span.start }
+  }
 
   var gaps = List<Gap>(), seen_until: Time = @trial.start, eyeless = 0
   for tick in @ticks {
