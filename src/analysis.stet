@@ -26,11 +26,7 @@ pub fn analyze(layout: Layout, recording: Recording, radius: Radius) -> Analysis
   claim every word, measure in result.words { measure.describes(result.looks, word) }
 
   // **Rule 1.** No moment is in two looks, and each word has only the time of its own looks.
-  claim every i in 0..result.looks.size {
-    every j in i + 1..result.looks.size {
-      result.looks[i].look.span.end <= result.looks[j].look.span.start
-    }
-  }
+  claim placing.are_in_order(result.looks)
 
   claim every word, measure in result.words {
     measure.total == result.looks.sum(placed => placed.time_on(word))

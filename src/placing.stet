@@ -22,6 +22,13 @@ pub fn Placed.time_on(self, word: Int) -> Time {
   if @word == word { @look.span.duration() } else { 0 }
 }
 
+// No two of the looks share a moment, and the earliest is first.
+pub spec fn are_in_order(looks: [Placed]) -> Bool {
+  every i in 0..looks.size {
+    every j in i + 1..looks.size { looks[i].look.span.end <= looks[j].look.span.start }
+  }
+}
+
 pub fn place(layout: Layout, trial: Span, looks: [Look], gaps: [Gap]) -> List<Placed> {
   claim result.size == looks.size
   claim every i in 0..looks.size { result[i].look == looks[i] }
