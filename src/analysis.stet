@@ -1,8 +1,8 @@
 // Turns a trial's samples into what researchers read. Nothing here waits or saves.
-import ./doubts
+import ./doubts { could_reach, is_unsteady }
 import ./layout { Layout }
 import ./looks { Radius }
-import ./measures { Measure, was_passing }
+import ./measures { had_got_as_far, has_finished, Measure, precedes, spoils, was_passing }
 import ./placing { Placed }
 import ./quality { Quality }
 import ./recording { Gap, is_in_gap, Recording }
@@ -16,6 +16,10 @@ pub fn Analysis.is_of(self, layout: Layout, trial: Span) -> Bool {
   @words.size == layout.words.size
     and @looks.all(placed => trial.covers(placed.look.span))
     and @gaps.all(gap => trial.covers(gap.span))
+}
+
+spec fn Analysis.is_in_doubt(self, trial: Span, span: Span) -> Bool {
+  @gaps.any(gap => gap.span == span) or is_unsteady(trial, @looks, span)
 }
 
 pub fn analyze(layout: Layout, recording: Recording, radius: Radius) -> Analysis {
@@ -51,11 +55,58 @@ pub fn analyze(layout: Layout, recording: Recording, radius: Radius) -> Analysis
     }
   }
 
+  // **Rule 3.** Nor could the reader have got to it during an earlier gap, and come back.
+  claim every word, measure in result.words {
+    if measure.status is :skipped | :unreached {
+      not any gap in result.gaps {
+        precedes(result.looks, recording.trial, word, gap.span)
+          and could_reach(result.looks, gap.span, word)
+      }
+    }
+  }
+
+  claim every measure in result.words {
+    every time in recording.trial.start..recording.trial.end {
+      if measure.status is :unreached and has_finished(result.looks, time) {
+        recording.saw_eye(time)
+      }
+    }
+  }
+
+  claim every word, measure in result.words {
+    (measure.status is :doubtful) == any span: Span {
+      result.is_in_doubt(recording.trial, span)
+        and spoils(result.looks, recording.trial, word, span, could_reach(result.looks, span, word))
+    }
+  }
+
+  claim every word, measure in result.words {
+    if measure.status is :unknown {
+      any span: Span {
+        result.is_in_doubt(recording.trial, span)
+          and precedes(result.looks, recording.trial, word, span)
+          and (could_reach(result.looks, span, word)
+            or had_got_as_far(result.looks, word, span.end))
+      }
+    }
+  }
+
+  // A fully tracked, steady trial leaves no word in doubt.
+  claim if every time in recording.trial.start..recording.trial.end { recording.saw_eye(time) } {
+    if not any span: Span { is_unsteady(recording.trial, result.looks, span) } {
+      every measure in result.words { measure.status is :fixated | :skipped | :unreached }
+    }
+  }
+
   // **Rule 4.**
   claim every measure in result.words { measure.first_pass <= measure.total }
 
   trial = recording.trial
   gaps = recording.gaps()
+  prove if gaps.first() is some(gap) {
+    is_in_gap(gaps, gap.span.start) and not recording.saw_eye(gap.span.start)
+  }
+
   placed = placing.place(layout, trial, looks.find(recording, radius), gaps)
   unseen = doubts.find(trial, placed, gaps)
   words = List.filled_by(layout.words.size, word => measures.measure(placed, unseen, trial, word))

@@ -1,8 +1,8 @@
 // Measures how one word was read.
-import ./doubts { Doubt }
+import ./doubts { Doubt, jump_end, jump_start }
 import ./looks { longest_dropout }
 import ./placing { Placed }
-import ./timing { Span, Time }
+import ./timing { ms, Span, Time }
 
 // What happened when the reader first came to a word.
 pub type Status =
@@ -68,8 +68,72 @@ pub spec fn Measure.describes(self, looks: [Placed], word: Int) -> Bool {
     }
 }
 
+// Whether not seeing the eye for this span could make the word's first-pass time wrong. It's over
+// 40 ms, and it touches the first pass or the jumps beside it, or could hide an earlier one.
+pub spec fn spoils(looks: [Placed], trial: Span, word: Int, span: Span, is_in_reach: Bool) -> Bool {
+  span.end - span.start > 40 * ms
+    and (any i in 0..looks.size {
+      is_first_pass(looks, i, word) and span.start < jump_end(trial, looks, i + 1)
+    })
+    and (is_in_reach or any i in 0..looks.size {
+      is_first_pass(looks, i, word) and span.end > jump_start(trial, looks, i)
+    })
+}
+
+// Whether the span began before the reader was seen at the word or beyond it.
+pub spec fn precedes(looks: [Placed], trial: Span, word: Int, span: Span) -> Bool {
+  span.start < trial.end and every placed in looks {
+    if placed.word is some(own) and own >= word { span.start < placed.look.span.start }
+  }
+}
+
+// Whether by this time the reader had got as far as they did before they were seen at the word or
+// beyond it.
+pub spec fn had_got_as_far(looks: [Placed], word: Int, time: Int) -> Bool {
+  every i in 0..looks.size {
+    if looks[i].word is some(own) and not has_reached(looks, i + 1, word) {
+      any placed in looks {
+        placed.word is some(other) and other >= own and placed.look.span.end < time
+      }
+    }
+  }
+}
+
+// Whether the reader has left the last word that they're seen to look at.
+pub spec fn has_finished(looks: [Placed], time: Int) -> Bool {
+  every placed in looks { placed.word is none or placed.look.span.end <= time }
+}
+
 pub fn measure(looks: [Placed], doubts: [Doubt], trial: Span, word: Size) -> Measure {
+  proved require placing.are_in_order(looks)
+  proved require every placed in looks { trial.covers(placed.look.span) }
+
   claim result.describes(looks, word)
+  claim (result.status is :doubtful) == any doubt in doubts {
+    spoils(looks, trial, word, doubt.span, word <= doubt.horizon)
+  }
+
+  // A word is only called unknown for a doubt that could have hidden a first look at it.
+  claim if result.status is :unknown {
+    any doubt in doubts {
+      precedes(looks, trial, word, doubt.span)
+        and (word <= doubt.horizon or had_got_as_far(looks, word, doubt.span.end))
+    }
+  }
+
+  claim if result.status is :skipped | :unreached {
+    not any doubt in doubts {
+      precedes(looks, trial, word, doubt.span) and word <= doubt.horizon
+    }
+  }
+
+  claim if result.status is :unreached {
+    every time in trial.start..trial.end {
+      if has_finished(looks, time) {
+        not any doubt in doubts { doubt.span.has(time) }
+      }
+    }
+  }
 
   // **Rule 1.** A word's total is the time of its own looks, and of no others.
   claim result.total == looks.sum(placed => placed.time_on(word))
@@ -164,8 +228,27 @@ fn furthest(looks: [Placed]) -> Span? {
     any placed in looks { placed.word is not none and placed.look.span == span }
   }
 
+  claim every placed in looks {
+    if placed.word is some(own) {
+      any best in looks {
+        result == best.look.span and best.word is some(other) and other >= own
+      }
+    }
+  }
+
   var span: Span? = none, next_word = 0
-  for placed in looks {
+  for index, placed in looks {
+    invariant every i in 0..index {
+      if looks[i].word is some(own) { own < next_word }
+    }
+
+    invariant next_word >= 0 and (span is none) == (next_word == 0)
+    invariant if span is some(found) {
+      any i in 0..index {
+        looks[i].look.span == found and looks[i].word is some(own) and own == next_word - 1
+      }
+    }
+
     if placed.word is some(word) and word >= next_word {
       span = placed.look.span
       next_word = word + 1
