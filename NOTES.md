@@ -43,6 +43,7 @@ SPEC.md is a brief, so these were decided here. The lab should confirm them befo
 - A gap is a blink if it lasts 50 to 500 ms, and the tracker reported no eye for most of it. Blinks
   count as lost tracking.
 - A look lasts at least 50 ms. It carries on through one stray sample, or a dropout of up to 40 ms.
+  Two looks with no time between them are one, if their middles are within the radius.
 - Over 120 ms with no steady look counts as lost tracking for a word's status.
 - Any gap makes a word that was passed in it unknown, but only one of over 40 ms makes a first pass
   doubtful.
@@ -53,7 +54,8 @@ SPEC.md is a brief, so these were decided here. The lab should confirm them befo
   that puts at least three more looks on the text. It's measured afresh in each trial.
 - The space before a word belongs to it.
 - Two kinds of look get no word, if the next look is at an earlier word: one that began in the
-  trial's first 80 ms, and one of up to 180 ms where a sweep to a new line fell short.
+  trial's first 80 ms, and one of up to 180 ms where a sweep to a new line fell short. Any jump
+  that goes left and to a later line counts as a sweep for this.
 - A visit ends with a look anywhere else, even off the text, but not with a gap.
 - A trial that was abandoned has to be ended before its tracker can have another trial or session.
 - A connection that's silent for an hour is closed.

@@ -1,6 +1,7 @@
 // These tests make up a reading, pass it through a made-up tracker, and compare the analysis with
 // what the reader really did.
 import random
+import ./layout { Line, Word }
 import ./pages { middle_of, page, words_per_line }
 import ./samples { Point, Sample }
 import ./timing { ms, Rate, Span }
@@ -9,7 +10,8 @@ const line_count = 4
 const word_count = line_count * words_per_line
 const jump_time = 30 * ms
 
-data TrueLook { word: Int, at: Point, span: Span }
+// A stopover is where a sweep fell short. The word there isn't being read.
+data TrueLook { word: Int, at: Point, span: Span, is_stopover: Bool = false }
 
 // The reader mostly moves on by a word. Sometimes they skip one, go back a few, or start the line
 // again.
@@ -45,8 +47,16 @@ fn true_gaze(reading: [TrueLook], time: Int) -> Point {
 }
 
 // The tracker adds noise, starts up to a third of a line off, drifts by up to 3 pixels a second and
-// slants by up to a third of a line. Its samples in `losses` never arrive.
-fn track(edit rng: random.Rng, reading: [TrueLook], rate: Rate, losses: [Span]) -> Analysis {
+// slants by up to a third of a line. Its samples in `losses` never arrive, and those in `blinks`
+// have no eye.
+fn track(
+  edit rng: random.Rng,
+  reading: [TrueLook],
+  rate: Rate,
+  losses: [Span] = [],
+  blinks: [Span] = [],
+  text: Layout = page(line_count),
+) -> Analysis {
   trial = Span { start: 0, end: reading[reading.size - 1].span.end }
   (offset, speed, slant) = (rng.between(-20, 20), rng.between(-3, 3), rng.between(-20, 20))
   var samples = List<Sample>()
@@ -55,34 +65,39 @@ fn track(edit rng: random.Rng, reading: [TrueLook], rate: Rate, losses: [Span]) 
     Point { x, y } = true_gaze(reading, time)
     drift = offset + speed * time / (1_000 * ms) + slant * x / 1_000
     gaze = Point { x: x + rng.between(-5, 5), y: y + drift + rng.between(-5, 5) }
-    samples.push(Sample { time, gaze })
+    samples.push(Sample { time, gaze: if blinks.any(it => it.has(time)) { none } else { gaze } })
   }
 
-  analyze(page(line_count), Recording(trial, rate, samples), 15)
+  analyze(text, Recording(trial, rate, samples), 15)
 }
 
-// A plain model of the measures, which walks through the reading once. No word is looked at twice
-// in a row, so a first pass is one look.
+// A plain model of the measures, which walks through the reading once.
 data TrueMeasure {
   was_skipped: Bool = false,
   first_pass: Int = 0,
+  first_pass_looks: Int = 0,
   total: Int = 0,
+  look_count: Int = 0,
   returns: Int = 0,
 }
 
-fn true_measures(reading: [TrueLook]) -> List<TrueMeasure> {
-  var truths = List.filled(word_count, TrueMeasure {}), furthest = -1
-  for look in reading {
-    truths[look.word].total += look.span.duration()
-    if look.word <= furthest {
-      truths[look.word].returns += 1
+fn true_measures(reading: [TrueLook], count: Int = word_count) -> List<TrueMeasure> {
+  var truths = List.filled(count, TrueMeasure {}), furthest = -1
+  for visit in reading.chunks_by(look => (look.word, look.is_stopover)) {
+    if visit[0].is_stopover { continue }
+    (word, time) = (visit[0].word, visit.sum(look => look.span.duration()))
+    truths[word].total += time
+    truths[word].look_count += visit.size
+    if word <= furthest {
+      truths[word].returns += 1
       continue
     }
 
-    for passed in furthest + 1..look.word { truths[passed].was_skipped = true }
+    for passed in furthest + 1..word { truths[passed].was_skipped = true }
 
-    truths[look.word].first_pass = look.span.duration()
-    furthest = look.word
+    truths[word].first_pass = time
+    truths[word].first_pass_looks = visit.size
+    furthest = word
   }
 
   truths
@@ -119,3 +134,108 @@ test "however long tracking is lost, no word that was first read then is called 
     if analysis.words[word].status is :skipped { expect truth.was_skipped }
   }
 }
+
+// ## Ordinary texts and ordinary readers
+
+const letter = 14  // Its width in pixels.
+const line_width = 900
+
+// Words of 1 to 14 letters, in boxes of two heights, on four ragged lines.
+fn make_text(edit rng: random.Rng) -> Layout {
+  var words = List<Word>()
+  for line in 0..line_count {
+    var left = 100
+    loop {
+      right = left + letter * rng.between(1, if rng.below(3) == 0 { 14 } else { 6 })
+      if right > 100 + line_width { break }
+      bottom = 215 + pages.line_spacing * line
+      words.push(Word { label: "w", left, top: bottom - 24 - 6 * rng.below(2), right, bottom })
+      left = right + letter
+    }
+  }
+
+  Layout(words) catch _ { panic("the words are in order") }
+}
+
+fn line_of(text: Layout, word: Int) -> Line {
+  text.lines.first_where(line => word < line.end_word) else panic("every word is on a line")
+}
+
+// Adds a look somewhere on the word, unless that would take a jump of under three letters.
+fn look_at(
+  edit rng: random.Rng,
+  edit reading: List<TrueLook>,
+  text: Layout,
+  word: Int,
+  is_stopover: Bool = false,
+) -> Bool {
+  Word { left, right, bottom, .. } = text.words[word]
+  at = Point { x: rng.between(left + 5, right - 5), y: bottom - 13 + rng.between(-5, 5) }
+  if reading.last() is some(last) and (at.x - last.at.x).abs() < 3 * letter { return false }
+
+  start = reading.last().map(last => last.span.end + jump_time) else 0
+  duration = if is_stopover { rng.between(90, 140) } else { rng.between(190, 350) }
+  reading.push(TrueLook { word, at, span: Span { start, end: start + duration * ms }, is_stopover })
+  true
+}
+
+// The reader skips some words, looks at long ones more than once and sometimes goes back a few.
+// Half of their sweeps fall short, by one or two words.
+fn read_text(edit rng: random.Rng, text: Layout) -> List<TrueLook> {
+  var reading = List<TrueLook>(), word = 0
+  while word < text.words.size {
+    line = line_of(text, word)
+    if reading.last() is some(last) and last.word < line.first_word and rng.below(2) == 0 {
+      _ = look_at(edit rng, edit reading, text, word + rng.between(1, 2), is_stopover: true)
+    }
+
+    has_looked = look_at(edit rng, edit reading, text, word)
+    if not has_looked and reading[reading.size - 1].is_stopover { _ = reading.pop() }
+    word = match rng.below(30) {
+      0..=4 => word + 2
+      5..=7 if word >= 3 => word - rng.between(1, 3)
+      8..=15 => word
+      else => word + 1
+    }
+  }
+
+  reading
+}
+
+// The radius and the noise come to half of the shortest jump, so a look can gain half of the jump
+// after it. It can gain all of the one before, since its middle then trails the eye by half as far
+// as that has gone. Its last sample stands for one more period.
+fn slack(rate: Rate) -> Int { jump_time * 3 / 2 + 1_000 * ms / rate }
+
+fn expect_true_measure(measure: Measure, truth: TrueMeasure, rate: Rate) {
+  expect (measure.status is :skipped) == truth.was_skipped
+  expect (measure.status is :fixated) == (truth.first_pass_looks > 0)
+  expect (measure.first_pass - truth.first_pass).abs() <= slack(rate) * truth.first_pass_looks
+}
+
+fn expect_true_analysis(seed: Int, rate: Rate) {
+  var rng = random.new(seed)
+  text = make_text(edit rng)
+  reading = read_text(edit rng, text)
+  analysis = track(edit rng, reading, rate, text: text)
+  expect analysis.quality == Quality { verdict: :usable, tracked_percent: 100 }
+  expect analysis.looks.map(placed => placed.word)
+    == reading.map(look => if look.is_stopover { none } else { Size.of(look.word) })
+
+  gain = analysis.looks.sum(it => it.look.span.duration()) - reading.sum(it => it.span.duration())
+  expect 0 <= gain < (20 * ms + 500 * ms / rate) * reading.size
+  for word, truth in true_measures(reading, text.words.size) {
+    measure = analysis.words[word]
+    expect_true_measure(measure, truth, rate)
+    expect measure.returns == truth.returns and measure.look_count == truth.look_count
+    expect (measure.total - truth.total).abs() <= slack(rate) * truth.look_count
+  }
+}
+
+test "words of any size, second looks and short sweeps are measured as they happened" (seed: Int) {
+  expect_true_analysis(seed, each(250, 1_000))
+}
+
+// A look has so few samples here that, in about one reading in 30,000, noise takes part of one
+// beyond the radius. So the seeds are fixed.
+test "so they are at 60 samples a second" { expect_true_analysis(each(0..200), 60) }

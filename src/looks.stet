@@ -25,23 +25,34 @@ fn Cluster.new(span: Span, point: Point) -> Cluster {
 
 fn Cluster.middle(self) -> Point { Point { x: @x_total / @count, y: @y_total / @count } }
 
-fn Cluster.accepts(self, tick: Tick, radius: Radius) -> Bool {
-  point = tick.gaze else return false
+fn Cluster.is_near(self, point: Point, radius: Radius) -> Bool {
   middle = @middle()
   (dx, dy) = (point.x - middle.x, point.y - middle.y)
-  tick.span.start - @span.end <= longest_dropout and dx * dx + dy * dy <= radius * radius
+  dx * dx + dy * dy <= radius * radius
 }
 
-fn Cluster.add(edit self, span: Span, point: Point) {
-  @span = Span { start: @span.start, end: span.end }
-  @x_total += point.x
-  @y_total += point.y
-  @count += 1
+fn Cluster.accepts(self, tick: Tick, radius: Radius) -> Bool {
+  point = tick.gaze else return false
+  tick.span.start - @span.end <= longest_dropout and @is_near(point, radius)
 }
 
-fn keep_if_steady(edit looks: List<Look>, cluster: Cluster) {
-  if cluster.span.duration() >= shortest_look {
-    looks.push(Look { span: cluster.span, at: cluster.middle() })
+fn Cluster.add(edit self, later: Cluster) {
+  @span = Span { start: @span.start, end: later.span.end }
+  @x_total += later.x_total
+  @y_total += later.y_total
+  @count += later.count
+}
+
+// The end of a jump can pull a cluster's middle aside, so that the rest of the look seems to be
+// another. The two halves are joined again here.
+fn keep_if_steady(edit steady: List<Cluster>, cluster: Cluster, radius: Radius) {
+  if cluster.span.duration() < shortest_look { return }
+  if edit steady.last() is some(last)
+      and last.span.end == cluster.span.start
+      and last.is_near(cluster.middle(), radius) {
+    last.add(cluster)
+  } else {
+    steady.push(cluster)
   }
 }
 
@@ -58,23 +69,37 @@ pub fn find(recording: Recording, radius: Radius) -> List<Look> {
   claim are_in_order(result)
 
   ticks = recording.ticks
-  var looks = List<Look>(), current: Cluster? = none
+  var steady = List<Cluster>(), current: Cluster? = none
   for index, tick in ticks {
+    invariant every i in 0..steady.size {
+      every j in i + 1..steady.size { steady[i].span.end <= steady[j].span.start }
+    }
+
+    invariant every kept in steady {
+      recording.trial.covers(kept.span)
+        and current is some(open)
+        and kept.span.end <= open.span.start
+    }
+
+    invariant if current is some(open) {
+      recording.trial.covers(open.span) and index > 0 and open.span.end <= ticks[index - 1].span.end
+    }
+
     point = tick.gaze else continue
     if edit current is some(cluster) {
       if cluster.accepts(tick, radius) {
-        cluster.add(tick.span, point)
+        cluster.add(Cluster(tick.span, point))
         continue
       }
 
       // One stray sample is noise, since the eye can't leave and come back so quickly.
       if ticks.get(index + 1) is some(next) and cluster.accepts(next, radius) { continue }
-      keep_if_steady(edit looks, cluster)
+      keep_if_steady(edit steady, cluster, radius)
     }
 
     current = Cluster(tick.span, point)
   }
 
-  if current is some(cluster) { keep_if_steady(edit looks, cluster) }
-  looks
+  if current is some(cluster) { keep_if_steady(edit steady, cluster, radius) }
+  steady.map(cluster => Look { span: cluster.span, at: cluster.middle() })
 }

@@ -28,6 +28,10 @@ test "gaze may stray as far as the radius" {
   expect looks_in([(100, 100), (50, 116)]) == [(0, 100, 100), (100, 150, 116)]
 }
 
+test "a look isn't split because its first samples pulled its middle aside" {
+  expect looks_in([(50, 100), (2, 116), (98, 110)]) == [(0, 150, 106)]
+}
+
 test "one stray sample neither splits a look nor moves it" {
   expect looks_in([(100, 100), (1, 900), (100, 100)]) == [(0, 201, 100)]
 }

@@ -58,7 +58,9 @@ fn is_undershoot(looks: [Look], lines: [OnLine], gaps: [Gap], index: Size) -> Bo
   next_gap = gaps.get(gaps.partition_point(gap => gap.span.end <= before.span.end))
   if next_gap is some(gap) and gap.span.start < after.span.start { return false }
 
-  lines[index].ends_sweep
+  // It may fall too short to count as a sweep, but it still goes left and down.
+  goes_down = lines[index - 1].line is some(from) and lines[index].line is some(to) and from < to
+  (lines[index].ends_sweep or (goes_down and looks[index].at.x < before.at.x))
     and looks[index].span.duration() <= longest_undershoot
     and lines[index - 1].line != lines[index].line
     and lines[index + 1].line == lines[index].line

@@ -29,6 +29,13 @@ test "a brief stop where a sweep fell short has no word" {
   expect words_of([0, 9, 1, 0]) == [0, 9, 1, 0]
 }
 
+test "that's so however short it fell, if it went left and down" {
+  expect words_of([0, 9, 15, 10, 11]) == [0, 9, none, 10, 11]
+  expect words_of([0, 3, 12, 10, 11]) == [0, 3, none, 10, 11]
+  expect words_of([0, 3, 15, 10]) == [0, 3, 15, 10]
+  expect words_of([0, 19, 7, 5]) == [0, 19, 7, 5]
+}
+
 test "where the eye happened to be when the text appeared has no word" {
   expect words_of([15, 0, 1]) == [none, 0, 1]
   expect words_of([15, 0, 1], first_at: 80) == [15, 0, 1]
