@@ -2,7 +2,9 @@
 import ./doubts { could_reach, is_unsteady }
 import ./layout { Layout }
 import ./looks { Radius }
-import ./measures { had_got_as_far, has_finished, Measure, precedes, spoils, was_passing }
+import ./measures {
+  follows_undershoot, had_got_as_far, has_finished, Measure, precedes, spoils, was_passing,
+}
 import ./placing { Placed }
 import ./quality { Quality }
 import ./recording { Gap, is_in_gap, Recording }
@@ -55,12 +57,13 @@ pub fn analyze(layout: Layout, recording: Recording, radius: Radius) -> Analysis
     }
   }
 
-  // **Rule 3.** Nor could the reader have got to it during an earlier gap, and come back.
+  // **Rule 3.** Nor could the reader have read it in another gap, going ahead or going back.
   claim every word, measure in result.words {
     if measure.status is :skipped | :unreached {
       not any gap in result.gaps {
-        precedes(result.looks, recording.trial, word, gap.span)
-          and could_reach(result.looks, gap.span, word)
+        follows_undershoot(result.looks, recording.trial, word, gap.span)
+          or (precedes(result.looks, recording.trial, word, gap.span)
+            and could_reach(result.looks, gap.span, word))
       }
     }
   }
@@ -84,9 +87,10 @@ pub fn analyze(layout: Layout, recording: Recording, radius: Radius) -> Analysis
     if measure.status is :unknown {
       any span: Span {
         result.is_in_doubt(recording.trial, span)
-          and precedes(result.looks, recording.trial, word, span)
-          and (could_reach(result.looks, span, word)
-            or had_got_as_far(result.looks, word, span.end))
+          and (follows_undershoot(result.looks, recording.trial, word, span)
+            or (precedes(result.looks, recording.trial, word, span)
+              and (could_reach(result.looks, span, word)
+                or had_got_as_far(result.looks, word, span.end))))
       }
     }
   }

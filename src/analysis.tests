@@ -186,7 +186,11 @@ fn read_text(edit rng: random.Rng, text: Layout) -> List<TrueLook> {
   while word < text.words.size {
     line = line_of(text, word)
     if reading.last() is some(last) and last.word < line.first_word and rng.below(2) == 0 {
-      _ = look_at(edit rng, edit reading, text, word + rng.between(1, 2), is_stopover: true)
+      short = word + rng.between(1, 2)
+      is_on_the_way = text.words[short].right < last.at.x
+      if is_on_the_way {
+        _ = look_at(edit rng, edit reading, text, short, is_stopover: true)
+      }
     }
 
     has_looked = look_at(edit rng, edit reading, text, word)
@@ -239,3 +243,37 @@ test "words of any size, second looks and short sweeps are measured as they happ
 // A look has so few samples here that, in about one reading in 30,000, noise takes part of one
 // beyond the radius. So the seeds are fixed.
 test "so they are at 60 samples a second" { expect_true_analysis(each(0..200), 60) }
+
+// Whether the reader leapt to this word or beyond at over ten words a second, during the blink, and
+// came straight back. NOTES.md says that this can't be told from staying put.
+fn leapt_unseen(reading: [TrueLook], blink: Span, word: Int) -> Bool {
+  index = reading.find_where(look => look.word >= word) else return false
+  furthest = reading[..index].map(look => look.word).max() else -1
+  reading[index].span.overlaps(blink.start, blink.end)
+    and word > furthest + blink.duration() / (100 * ms)
+    and reading.get(index + 1) is some(next)
+    and next.word < word
+}
+
+// In about one reading in 200,000, a blink leaves so little of a look at a word's edge that it's
+// placed on the next word. So the seeds are fixed.
+test "a blink is listed, and a word that it spoils isn't called fixated or skipped" {
+  var rng = random.new(each(0..500))
+  text = make_text(edit rng)
+  reading = read_text(edit rng, text)
+  blinks = List.filled_by(reading[reading.size - 1].span.end / (3_000 * ms), i => {
+    start = 3_000 * ms * i + 4 * ms * rng.between(100, 600)
+    Span { start, end: start + 4 * ms * rng.between(25, 75) }
+  })
+
+  analysis = track(edit rng, reading, 250, blinks: blinks, text: text)
+  expect analysis.gaps == blinks.map(span => Gap { span, kind: :blink })
+  expect analysis.quality.verdict is :usable
+
+  true_looks = reading.filter(look => not look.is_stopover)
+  for word, truth in true_measures(reading, text.words.size) {
+    measure = analysis.words[word]
+    if blinks.any(blink => leapt_unseen(true_looks, blink, word)) { continue }
+    if measure.status is :fixated | :skipped { expect_true_measure(measure, truth, 250) }
+  }
+}

@@ -99,6 +99,20 @@ pub spec fn had_got_as_far(looks: [Placed], word: Int, time: Int) -> Bool {
   }
 }
 
+// Whether the span could hide a jump back to the word, after a sweep that fell short. That is, the
+// first look at the word or beyond is on a new line and lasts at most 180 ms, and the span touches
+// that look or the jump after it.
+pub spec fn follows_undershoot(looks: [Placed], trial: Span, word: Int, span: Span) -> Bool {
+  any i in 1..looks.size {
+    has_reached(looks, i + 1, word)
+      and not has_reached(looks, i, word)
+      and looks[i].line != looks[i - 1].line
+      and looks[i].look.span.end - looks[i].look.span.start <= 180 * ms
+      and span.end > looks[i].look.span.start
+      and span.start < jump_end(trial, looks, i + 1)
+  }
+}
+
 // Whether the reader has left the last word that they're seen to look at.
 pub spec fn has_finished(looks: [Placed], time: Int) -> Bool {
   every placed in looks { placed.word is none or placed.look.span.end <= time }
@@ -116,14 +130,16 @@ pub fn measure(looks: [Placed], doubts: [Doubt], trial: Span, word: Size) -> Mea
   // A word is only called unknown for a doubt that could have hidden a first look at it.
   claim if result.status is :unknown {
     any doubt in doubts {
-      precedes(looks, trial, word, doubt.span)
-        and (word <= doubt.horizon or had_got_as_far(looks, word, doubt.span.end))
+      follows_undershoot(looks, trial, word, doubt.span)
+        or (precedes(looks, trial, word, doubt.span)
+          and (word <= doubt.horizon or had_got_as_far(looks, word, doubt.span.end)))
     }
   }
 
   claim if result.status is :skipped | :unreached {
     not any doubt in doubts {
-      precedes(looks, trial, word, doubt.span) and word <= doubt.horizon
+      follows_undershoot(looks, trial, word, doubt.span)
+        or (precedes(looks, trial, word, doubt.span) and word <= doubt.horizon)
     }
   }
 
@@ -214,6 +230,13 @@ fn unfixated_status(
   from = furthest(looks[..landing])?.end else trial.start
   to = looks.get(landing)?.look.span.start else trial.end
   if doubts.any(doubt => clouds(doubt, word, from, to)) { return :unknown }
+
+  // If the sweep fell short, a doubt just after it may hide the jump back to this word.
+  if placing.may_be_undershoot(looks, landing) {
+    next = looks.get(landing + 1)?.look.span.start else trial.end
+    if doubts.any(doubt => doubt.span.overlaps(to, next)) { return :unknown }
+  }
+
   if landing < looks.size { :skipped } else { :unreached }
 }
 

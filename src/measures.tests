@@ -47,6 +47,25 @@ test "a doubt before or after the passing leaves a skip a skip" {
   expect measure_of(1, [0, 2], [(190, 200), (250, 260)]).status is :skipped
 }
 
+test "so is one that the reader may have gone back to, unseen, after a sweep fell short" {
+  (duration, line, gap_start, status) = each(
+    (180, 1, 430, Status.unknown),
+    (181, 1, 431, :skipped),
+    (180, 0, 430, :skipped),
+    (180, 1, 600, :skipped),
+  )
+  placed = [(0, 200, 0, 0), (250, 250 + duration, line, 4), (500, 700, line, 5)].map(
+    ((start, end, own_line, word)) => {
+      look = Look { span: Span { start: start * ms, end: end * ms }, at: Point { x: 0, y: 0 } }
+      Placed { look, line: own_line, word }
+    }
+  )
+
+  trial = Span { start: 0, end: 700 * ms }
+  gap = Gap { span: Span { start: gap_start * ms, end: (gap_start + 20) * ms }, kind: :lost }
+  expect measure(placed, doubts.find(trial, placed, [gap]), trial, 3).status == status
+}
+
 test "a word beyond the last one read is unreached, unless tracking was then lost" {
   expect measure_of(2, [0, 1], [(200, 250)]).status is :unreached
   expect measure_of(2, [0, 1], [(450, 550)]).status is :unknown

@@ -29,6 +29,14 @@ pub spec fn are_in_order(looks: [Placed]) -> Bool {
   }
 }
 
+// Whether this may be where a sweep fell short, though it has a word: it's brief, and on a new
+// line.
+pub fn may_be_undershoot(looks: [Placed], index: Size) -> Bool {
+  0 < index < looks.size
+    and looks[index].look.span.duration() <= longest_undershoot
+    and looks[index].line != looks[index - 1].line
+}
+
 pub fn place(layout: Layout, trial: Span, looks: [Look], gaps: [Gap]) -> List<Placed> {
   claim result.size == looks.size
   claim every i in 0..looks.size { result[i].look == looks[i] }
