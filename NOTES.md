@@ -47,8 +47,9 @@ SPEC.md is a brief, so these were decided here. The lab should confirm them befo
 - Over 120 ms with no steady look counts as lost tracking for a word's status.
 - Any gap makes a word that was passed in it unknown, but only one of over 40 ms makes a first pass
   doubtful.
-- A gap in or just after a look of up to 180 ms on a new line makes the words that it passed unknown.
-  It may hide the jump back from a sweep that fell short.
+- A look of up to 180 ms on a new line may be where a sweep fell short. So any gap in it or just
+  after it makes the words that it passed unknown, and any gap around a first pass that begins with
+  it makes that doubtful.
 - A sweep goes left by at least a third of the text's width, and lands in its left third.
 - A look is off the text if, once corrected, it's over three quarters of the line spacing from any
   line, or over one spacing to the side. A text of one line has a spacing of three times its height.

@@ -277,3 +277,20 @@ test "a blink is listed, and a word that it spoils isn't called fixated or skipp
     if measure.status is :fixated | :skipped { expect_true_measure(measure, truth, 250) }
   }
 }
+
+test "nor is one that a few lost samples spoil" {
+  var rng = random.new(each(0..300))
+  text = make_text(edit rng)
+  reading = read_text(edit rng, text)
+  losses = List.filled_by(reading[reading.size - 1].span.end / (1_000 * ms), i => {
+    start = 1_000 * ms * i + 4 * ms * rng.between(10, 200)
+    Span { start, end: start + 4 * ms * rng.between(1, 5) }
+  })
+
+  analysis = track(edit rng, reading, 250, losses, text: text)
+  expect analysis.gaps == losses.map(span => Gap { span, kind: :lost })
+  for word, truth in true_measures(reading, text.words.size) {
+    measure = analysis.words[word]
+    if measure.status is :fixated | :skipped { expect_true_measure(measure, truth, 250) }
+  }
+}

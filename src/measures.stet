@@ -68,10 +68,21 @@ pub spec fn Measure.describes(self, looks: [Placed], word: Int) -> Bool {
     }
 }
 
-// Whether not seeing the eye for this span could make the word's first-pass time wrong. It's over
-// 40 ms, and it touches the first pass or the jumps beside it, or could hide an earlier one.
+// Whether this is the first look at the word or beyond, is on a new line and lasts at most 180 ms.
+// It may then be where a sweep fell short.
+spec fn lands_briefly(looks: [Placed], index: Int, word: Int) -> Bool {
+  0 < index < looks.size
+    and has_reached(looks, index + 1, word)
+    and not has_reached(looks, index, word)
+    and looks[index].line != looks[index - 1].line
+    and looks[index].look.span.end - looks[index].look.span.start <= 180 * ms
+}
+
+// Whether not seeing the eye for this span could make the word's first-pass time wrong. It's long
+// enough to matter, and it touches the first pass or the jumps beside it, or could hide an earlier
+// one.
 pub spec fn spoils(looks: [Placed], trial: Span, word: Int, span: Span, is_in_reach: Bool) -> Bool {
-  span.end - span.start > 40 * ms
+  (span.end - span.start > 40 * ms or any i in 1..looks.size { lands_briefly(looks, i, word) })
     and (any i in 0..looks.size {
       is_first_pass(looks, i, word) and span.start < jump_end(trial, looks, i + 1)
     })
@@ -99,15 +110,10 @@ pub spec fn had_got_as_far(looks: [Placed], word: Int, time: Int) -> Bool {
   }
 }
 
-// Whether the span could hide a jump back to the word, after a sweep that fell short. That is, the
-// first look at the word or beyond is on a new line and lasts at most 180 ms, and the span touches
-// that look or the jump after it.
+// Whether the span could hide a jump back to the word, after a sweep that fell short.
 pub spec fn follows_undershoot(looks: [Placed], trial: Span, word: Int, span: Span) -> Bool {
   any i in 1..looks.size {
-    has_reached(looks, i + 1, word)
-      and not has_reached(looks, i, word)
-      and looks[i].line != looks[i - 1].line
-      and looks[i].look.span.end - looks[i].look.span.start <= 180 * ms
+    lands_briefly(looks, i, word)
       and span.end > looks[i].look.span.start
       and span.start < jump_end(trial, looks, i + 1)
   }
@@ -200,7 +206,8 @@ pub fn measure(looks: [Placed], doubts: [Doubt], trial: Span, word: Size) -> Mea
   }
 }
 
-// The first pass is the looks from `landing` up to `leaving`. A dropout is too brief to spoil it.
+// The first pass is the looks from `landing` up to `leaving`. A dropout is too brief to spoil it,
+// unless it leaves open whether the first look was only where a sweep fell short.
 fn fixated_status(
   looks: [Placed],
   doubts: [Doubt],
@@ -211,8 +218,9 @@ fn fixated_status(
 ) -> Status {
   from = looks.get(landing - 1)?.look.span.end else trial.start
   to = looks.get(leaving)?.look.span.start else trial.end
+  is_fragile = placing.may_be_undershoot(looks, landing)
   is_spoiled = doubts.any(doubt => {
-    doubt.span.duration() > longest_dropout and clouds(doubt, word, from, to)
+    (is_fragile or doubt.span.duration() > longest_dropout) and clouds(doubt, word, from, to)
   })
 
   if is_spoiled { :doubtful } else { :fixated }
