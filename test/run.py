@@ -1,6 +1,6 @@
 #!/usr/bin/env python3
-"""Runs the built server on real sockets: the largest trials, a live stream beside them, a kill and
-a shutdown. The test runner sets PROGRAM and PORT."""
+"""Runs the built server on real sockets: the largest trials, a full buffer, a live stream beside
+them, a kill and a shutdown. The test runner sets PROGRAM and PORT."""
 import os
 import socket
 import subprocess
@@ -91,6 +91,32 @@ def check_largest_trials(client):
     return words
 
 
+def check_full_buffer(client):
+    """A full buffer gets a late datagram in its middle, a repeat, and then a restarted clock."""
+    client.ask("OPEN full booth 1000")
+
+    def deliver(first, x, count):
+        send_samples("booth", (f"{t} {x} 50" for t in range(first, first + 1_000)))
+        deadline = time.monotonic() + 20
+        while client.ask("STATUS full") != [str(count), str(first + 999)]:
+            assert time.monotonic() < deadline, f"the datagram from {first} had the wrong effect"
+
+    middle = MAX_SAMPLES // 2
+    on_time = [first for first in range(0, MAX_SAMPLES, 1_000) if first != middle]
+    for index, first in enumerate(on_time):
+        deliver(first, 100, 1_000 * (index + 1))
+
+    began = time.monotonic()
+    deliver(middle, 100, MAX_SAMPLES)
+    deliver(0, 100, MAX_SAMPLES)
+    deliver(5_000, 150, 1_000)
+    print(f"full: took the three datagrams in {time.monotonic() - began:.2f} s")
+
+    client.ask("BEGIN full steady 4000")
+    client.ask("END full 5999")
+    assert client.rows("LOOKS full 1") == [["5000", "5999", "150", "50", "1", "3"]]
+
+
 def stream_until(stop, sent):
     """Sends a datagram every 20 ms, as a second tracker would."""
     while not stop.wait(0.02):
@@ -106,6 +132,7 @@ try:
     streamer = threading.Thread(target=stream_until, args=(stop, sent))
     streamer.start()
     words = check_largest_trials(client)
+    check_full_buffer(client)
     stop.set()
     streamer.join()
     time.sleep(0.5)
@@ -116,7 +143,7 @@ try:
     server = start_server()
     client = Client()
     assert client.rows("WORDS steady 1") == words
-    assert client.rows("UNUSABLE") == [["flicker", "1", "lost", "50"]]
+    assert client.rows("UNUSABLE") == [["flicker", "1", "lost", "50"], ["full", "1", "lost", "49"]]
 
     server.terminate()
     assert server.wait(20) == 0, "the server didn't stop cleanly"
