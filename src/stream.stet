@@ -100,12 +100,21 @@ pub fn Stream.add(edit self, datagram: [Sample]) {
     }
   }
 
+  // That's so for small datagrams too, since each sample adds to a count that has a limit.
+  claim if (old self).is_news(datagram) and (old self).is_clear_of(datagram) {
+    old @latest == datagram[0].time
+      or @stray_count >= old @stray_count + datagram.size
+      or every held in @held.all() { held.time <= datagram[datagram.size - 1].time }
+  }
+
   if @is_echo(datagram) { return }
 
   spec start = self
   spec is_in_order = start.is_news(datagram) and start.is_followed_by(datagram)
   spec is_behind = start.is_news(datagram) and start.is_clear_of(datagram)
+  spec twin_count = if start.latest == datagram.first()?.time { 1 } else { 0 }
   for index, sample in datagram {
+    invariant index > 0 or @stray_count == start.stray_count
     invariant @rate == start.rate and @limit == start.limit
     invariant every known: Sample {
       if @knows(known) { start.knows(known) or datagram[..index].has(known) }
@@ -127,7 +136,7 @@ pub fn Stream.add(edit self, datagram: [Sample]) {
         held.time < datagram[0].time
           or (index > 0 and held.time <= datagram[index - 1].time)
           or (held.time > datagram[datagram.size - 1].time + 1_000 * ms
-            and @stray_count >= index - 1)
+            and @stray_count >= start.stray_count + index - twin_count)
       }
     }
 
