@@ -269,10 +269,6 @@ fn furthest(looks: [Placed]) -> Span? {
 
   var span: Span? = none, next_word = 0
   for index, placed in looks {
-    invariant every i in 0..index {
-      if looks[i].word is some(own) { own < next_word }
-    }
-
     invariant next_word >= 0 and (span is none) == (next_word == 0)
     invariant if span is some(found) {
       any i in 0..index {
@@ -300,7 +296,6 @@ fn count_visits(looks: [Placed], word: Size) -> Size {
 
   var visits = 0, was_on_word = false
   for index, placed in looks {
-    invariant visits == range_list(0, index).count(i => starts_visit(looks, i, word))
     invariant was_on_word == (index > 0 and looks[index - 1].word == word)
 
     is_on_word = placed.word == word

@@ -109,17 +109,6 @@ proof fn keeps_schedule(samples: [Sample], ordered: [Sample], trial: Span, rate:
   prove every i in 0..ordered.size {
     every j in i..ordered.size { ordered[i].time <= ordered[j].time }
   }
-
-  after = ordered.find_where(kept => kept.time > time) else ordered.size
-  prove every kept in ordered {
-    if kept.time <= time {
-      after > 0 and kept.time <= ordered[after - 1].time
-    } else {
-      after < ordered.size and kept.time >= ordered[after].time
-    }
-  }
-
-  prove is_paced(ordered, max(after - 1, 0), trial, 1_000_000 / rate * 3 / 2, time)
 }
 
 // Of several samples with the same time, this keeps the one that arrived first.

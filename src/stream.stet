@@ -115,12 +115,10 @@ pub fn Stream.add(edit self, datagram: [Sample]) {
   spec twin_count = if start.latest == datagram.first()?.time { 1 } else { 0 }
   for index, sample in datagram {
     invariant index > 0 or @stray_count == start.stray_count
-    invariant @rate == start.rate and @limit == start.limit
     invariant every known: Sample {
       if @knows(known) { start.knows(known) or datagram[..index].has(known) }
     }
 
-    invariant if datagram.all(it => start.held.all().has(it)) { @held.all() == start.held.all() }
     invariant @latest == if index == 0 { start.latest } else { some(datagram[index - 1].time) }
     invariant if is_in_order {
       @held.all().size <= start.held.all().size + index

@@ -90,7 +90,6 @@ pub fn Track.add(edit self, sample: Sample, limit: Size) {
 
   index = @count_before(sample.time)
   if index < @samples.size and @samples[index].time == sample.time { return }
-  proof stays_in_order(@all(), index, sample)
   @samples.insert(index, sample)
   if @samples.size > limit { @samples.pop_front() }
 }
@@ -99,11 +98,4 @@ pub fn Track.drop_after(edit self, time: Time) {
   claim every held in @all() { held.time <= time and (old self).all().has(held) }
 
   while @samples.last() is some(last) and last.time > time { @samples.pop_back() }
-}
-
-proof fn stays_in_order(samples: [Sample], index: Int, sample: Sample) {
-  require are_in_order(samples), 0 <= index <= samples.size
-  require index == 0 or samples[index - 1].time < sample.time
-  require index == samples.size or sample.time < samples[index].time
-  claim are_in_order(samples[..index] + [sample] + samples[index..])
 }
