@@ -9,7 +9,13 @@ SPEC.md is a brief, so these were decided here. The lab should confirm them befo
   under half of its time was steady looks, or if over a quarter of its looks were off the text.
 - **What may have happened while tracking was lost?** The reader may have gone on and come back.
   They're assumed to cover at most ten words a second, and no word in that range is called skipped.
-  A reader who leapt further unseen, and came back, can't be told from one who didn't.
+  A reader who leapt further unseen, and came back, can't be told from one who didn't. One blink
+  can hide such a leap, and did in about one made-up reading in 2,000.
+- **Can trackers name the session in each datagram?** They don't, so rule 5 rests on noticing that
+  a clock has restarted. That can't be done if under a tenth of a second of the new clock's samples
+  are strays (below), as when all of those before the old clock's last time are lost. Nor can a
+  sample be told from the next volunteer's if it first arrives after theirs have begun, or if an
+  abandoned trial is ended after they sit down. So restart the clock before opening the session.
 - **Should raw samples be kept?** They aren't, so a trial can't be analyzed again with other
   thresholds. Its looks, gaps and word measures are.
 - **Which scripts?** Text is taken to run left to right, since the sweeps go to the left margin.
@@ -37,6 +43,8 @@ SPEC.md is a brief, so these were decided here. The lab should confirm them befo
   has restarted its clock, and what it sent before is dropped. If that puts it before the last
   trial's end, open a new session. But if the strays carry on from within 100 ms of a sample, and
   into untracked time, only the samples ahead of them are dropped, as having wild times.
+- So a datagram of up to a second finds its place however late it is, but a longer one that's
+  overtaken may cost the samples that overtook it.
 - A datagram that only repeats samples from the tracker's last session, or from before its last
   restart, is ignored. But it's taken if it's the session's first, or if the newest sample is from
   the last session too, so that a recording can be played again.

@@ -50,7 +50,7 @@ for _ in range(7): print(replies.readline(), end="")
 ## The protocol
 Times are milliseconds **on the tracker's clock**, in markers too. Positions are pixels from the screen's top left. Both may have decimals. Names have up to 64 letters, digits, `-`, `_` and `.`. Trials, lines and words are numbered from 1.
 
-**UDP.** A datagram's first line is the tracker's token, and each other line is `time x y`, or `time . .` if the eye wasn't seen. Datagrams may be lost, repeated or reordered. There's no reply.
+**UDP.** A datagram's first line is the tracker's token, and each other line is `time x y`, or `time . .` if the eye wasn't seen. Datagrams may be lost, repeated or reordered. There's no reply. If the tracker's clock goes back, its samples so far are dropped.
 
 **TCP.** A request is a line, and the reply is `OK …` or `ERR word explanation`. Every write is safe to send again straight away, and is on disk before its `OK`. The connection is closed after `ERR login`, `ERR unknown` or `ERR down`.
 
@@ -59,7 +59,7 @@ Times are milliseconds **on the tracker's clock**, in markers too. Positions are
 | `LOGIN token` | Has to come first. | `OK` |
 | `TEXT name n` | Defines a text. Then send `n` lines of `left top right bottom word`, in reading order. | `OK lines` |
 | `OPEN session tracker rate` | Starts a volunteer's session, and closes the tracker's last one. `rate` is its samples a second, from 30 to 10,000. | `OK` |
-| `STATUS session` | Shows whether samples are arriving. | `OK samples latest-time` |
+| `STATUS session` | Shows whether samples are arriving. It counts those that are held, so not repeats. | `OK samples latest-time` |
 | `BEGIN session text time` | Marks the start of a trial. | `OK trial` |
 | `END session time` | Marks its end, waits up to 2 s for its last samples, and analyzes it. | `OK trial verdict tracked%` |
 
@@ -86,16 +86,31 @@ A word's **status** says what happened when the reader first came to it:
 The limits are 2,000 words in a text, 2,000 trials in a session, 10,000 sessions and 100,000 texts. Each tracker's latest 600,000 samples are held in memory, so a longer trial loses its start, and a restart loses the running trial's samples so far. Either counts as lost tracking.
 
 ## What's proved
-These hold of the analysis, for any samples and any text:
-- No moment is in two looks, a look has at most one word, and a word's total is exactly the time of its own looks.
-- Every look lies inside its trial, and a session's trials never overlap.
-- If a word is called skipped, the eye was tracked from the end of the last look at an earlier word until the first look at a later one. A moment counts as tracked only if it's within one and a half periods of a sample that has a position.
-- If nothing in a trial is in doubt, a word is called skipped exactly if a later word was looked at first.
-- A word's first-pass time never exceeds its total time.
+**The analysis,** for any samples and any text:
+- No moment is in two looks, and a look has at most one word. Every look lies inside its trial, and a session's trials never overlap.
+- A word's first-pass time, total, count of looks and returns are exactly what its looks make them, and its first-pass time never exceeds its total.
+- A word is `fixated` or `doubtful` exactly if it was looked at before any later word. It's `skipped` only if a later word was looked at first, and `unreached` only if neither it nor a later word was looked at.
+- If a word is called skipped, the eye was tracked from the end of the last look at an earlier word until the first look at a later one. Nor could the reader have reached it, at ten words a second, in an earlier gap. If it's `unreached`, the eye was tracked from the last look at any word to the trial's end.
+- A word is `doubtful` exactly when NOTES.md says, and `unknown` only if a gap or an unsteady stretch could have hidden a first look at it. A trial with no gap, and never over 120 ms without a look, has neither.
+- The gaps are exactly the untracked time, and a trial is 100% tracked exactly if it has none. A moment is tracked only if it's within one and a half periods of a sample that has a position. It's untracked only if a sample was missing there, or one that near had no position.
+- Given a trial's looks and gaps, it's judged `usable` or `lost` exactly by the thresholds above.
 
-That a saved analysis or a text never changes isn't proved, but is checked at every write.
+These start from the looks. Finding the looks, their lines and their words is only tested, and so is telling a blink from another gap, or `unsteady` from `off_text`.
 
-The rest is only tested. That includes finding the looks, their lines and their words, the values of first-pass times and returns, words that the reader may have reached unseen before coming back, verdicts, keeping sessions' samples apart, the protocol, and surviving crashes. Accuracy is tested on made-up readings with noise and drift, and **hasn't been compared with real recordings**. In those tests a look comes out about 7 ms too long, since it gains the ends of the jumps beside it.
+**Keeping volunteers apart:**
+- A trial's saved analysis is made only from samples that bore its tracker's token, arrived while its session was the open one, and have times inside the trial. One tracker's datagrams never change what's held for another.
+- Repeating samples that are held changes nothing. New samples that arrive in order are all held, while there's room.
+- Once a tenth of a second's worth of new samples arrive in order, each over a second earlier than the next one held, all that's later than them is dropped.
+
+That doesn't prove who was in the chair, since the last volunteer's samples may still be arriving when a session opens. Noticing a smaller restart of the clock, dropping the earlier samples too, fitting in late datagrams and ignoring repeats from before a restart are only tested. NOTES.md says what can't be noticed at all.
+
+**Saved data,** for every command:
+- A text or an analysis is never changed or removed, and a session never loses or changes an ended trial.
+- A trial's end and its analysis are only saved together. Ending the running trial adds it to its session, with the analysis that was just made.
+
+That an analysis fits its trial's time and has its text's number of words is checked at every write. These proofs take the store's word for what it does, so surviving crashes is only tested.
+
+**The protocol** is only tested, including reading samples and writing the numbers in replies. So is accuracy, on made-up readings with noise, drift, words of many sizes, second looks, short sweeps, blinks and lost samples. It **hasn't been compared with real recordings**. In those tests a look gains the ends of the jumps beside it, which is about 7 ms if words are far apart, and more if they're close. In about one reading in 30,000 at 60 samples a second, noise splits a look or hides a very brief one.
 
 ## The code
-In src/, `collector` receives samples into `feeds`, and `talk` serves connections by way of `protocol`, `ending` and `reports`. `state` and `sessions` hold what's saved. `analysis` runs `recording`, `looks`, `drift`, `placing`, `doubts`, `measures` and `quality`, in that order.
+In src/, `collector` receives samples into `feeds`, which has a `stream` for each tracker and holds its samples in a `track`. `talk` serves connections by way of `protocol`, `ending` and `reports`. `state` and `sessions` hold what's saved. `analysis` runs `recording`, `looks`, `drift`, `placing`, `doubts`, `measures` and `quality`, in that order.

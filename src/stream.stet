@@ -75,7 +75,7 @@ pub fn Stream.begin_session(edit self, rate: Rate) {
 }
 
 pub fn Stream.add(edit self, datagram: [Sample]) {
-  // No sample is made up, and none comes back once it's been dropped.
+  // No sample is made up.
   claim every sample: Sample {
     if @knows(sample) { (old self).knows(sample) or datagram.has(sample) }
   }
