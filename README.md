@@ -98,7 +98,7 @@ The limits are 2,000 words in a text, 2,000 trials in a session, 10,000 sessions
 These start from the looks. Finding the looks, their lines and their words is only tested, and so is telling a blink from another gap, or `unsteady` from `off_text`.
 
 **Keeping volunteers apart:**
-- A trial's saved analysis is made only from samples that bore its tracker's token, arrived while its session was the open one, and have times inside the trial. One tracker's datagrams never change what's held for another.
+- A trial's saved analysis is made only from samples that have times inside the trial, and bore the token of a tracker on which its session was then open. One tracker's datagrams never change what's held for another.
 - Repeating samples that are held changes nothing. New samples that arrive in order are all held, while there's room.
 - Once a tenth of a second's worth of new samples arrive in order, each over a second earlier than the next one held, all that's later than them is dropped.
 
