@@ -15,10 +15,18 @@ pub type Status =
 // A visit is a run of looks at the word, and `returns` counts those that weren't its first pass.
 pub data Measure { status: Status, first_pass: Int, total: Int, look_count: Size, returns: Size }
 
-// Whether the reader was passing the word at this time: the eye had left the words before it, and
-// was yet to land on it or beyond it for the first time.
+// Whether the trial's first look is beyond the word, and by this time no other word had been looked
+// at. The eye may only have happened to be there, with the reading still to begin.
+pub spec fn is_yet_to_begin(looks: [Placed], word: Int, time: Int) -> Bool {
+  looks.first()?.word is some(first) and first > word and every placed in looks {
+    if placed.word is some(own) and own != first { time < placed.look.span.start }
+  }
+}
+
+// Whether the reader may have been passing the word at this time: the eye had left the words before
+// it, and was yet to land on it or beyond it for the first time. Starting beyond it isn't landing.
 pub spec fn was_passing(looks: [Placed], word: Int, time: Int) -> Bool {
-  any landing in 0..looks.size {
+  is_yet_to_begin(looks, word, time) or any landing in 0..looks.size {
     looks[landing].word is some(reached)
       and reached >= word
       and time < looks[landing].look.span.start
