@@ -58,6 +58,8 @@ SPEC.md is a brief, so these were decided here. The lab should confirm them befo
 - A look of up to 180 ms on a new line may be where a sweep fell short. So any gap in it or just
   after it makes the words that it passed unknown, and any gap around a first pass that begins with
   it makes that doubtful.
+- The words before the trial's first look are unknown if tracking was lost before a second word was
+  looked at, since the eye may only have happened to start there.
 - A sweep goes left by at least a third of the text's width, and lands in its left third.
 - A look is off the text if, once corrected, it's over three quarters of the line spacing from any
   line, or over one spacing to the side. A text of one line has a spacing of three times its height.

@@ -90,7 +90,7 @@ The limits are 2,000 words in a text, 2,000 trials in a session, 10,000 sessions
 - No moment is in two looks, and a look has at most one word. Every look lies inside its trial, and a session's trials never overlap.
 - A word's first-pass time, total, count of looks and returns are exactly what its looks make them, and its first-pass time never exceeds its total.
 - A word is `fixated` or `doubtful` exactly if it was looked at before any later word. It's `skipped` only if a later word was looked at first, and `unreached` only if neither it nor a later word was looked at.
-- If a word is called skipped, the eye was tracked from the end of the last look at an earlier word until the first look at a later one. Nor could the reader have reached it, at ten words a second, in an earlier gap. If it's `unreached`, the eye was tracked from the last look at any word to the trial's end.
+- If a word is called skipped, the eye was tracked from the end of the last look at an earlier word until the first look at a later one. If the trial began with the eye beyond it, it was tracked until it moved to another word. Nor could the reader have reached it, at ten words a second, in an earlier gap. If it's `unreached`, the eye was tracked from the last look at any word to the trial's end.
 - A word is `doubtful` exactly when NOTES.md says, and `unknown` only if a gap or an unsteady stretch could have hidden a first look at it. A trial with no gap, and never over 120 ms without a look, has neither.
 - The gaps are exactly the untracked time, and a trial is 100% tracked exactly if it has none. A moment is tracked only if it's within one and a half periods of a sample that has a position. It's untracked only if a sample was missing there, or one that near had no position.
 - Given a trial's looks and gaps, it's judged `usable` or `lost` exactly by the thresholds above.

@@ -3,7 +3,8 @@ import ./doubts { could_reach, is_unsteady }
 import ./layout { Layout }
 import ./looks { Radius }
 import ./measures {
-  follows_undershoot, had_got_as_far, has_finished, Measure, precedes, spoils, was_passing,
+  follows_undershoot, had_got_as_far, has_finished, is_yet_to_begin, Measure, precedes, spoils,
+  was_passing,
 }
 import ./placing { Placed }
 import ./quality { Quality }
@@ -88,6 +89,7 @@ pub fn analyze(layout: Layout, recording: Recording, radius: Radius) -> Analysis
       any span: Span {
         result.is_in_doubt(recording.trial, span)
           and (follows_undershoot(result.looks, recording.trial, word, span)
+            or is_yet_to_begin(result.looks, word, span.start)
             or (precedes(result.looks, recording.trial, word, span)
               and (could_reach(result.looks, span, word)
                 or had_got_as_far(result.looks, word, span.end))))

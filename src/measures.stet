@@ -145,6 +145,7 @@ pub fn measure(looks: [Placed], doubts: [Doubt], trial: Span, word: Size) -> Mea
   claim if result.status is :unknown {
     any doubt in doubts {
       follows_undershoot(looks, trial, word, doubt.span)
+        or is_yet_to_begin(looks, word, doubt.span.start)
         or (precedes(looks, trial, word, doubt.span)
           and (word <= doubt.horizon or had_got_as_far(looks, word, doubt.span.end)))
     }
@@ -251,6 +252,13 @@ fn unfixated_status(
   if placing.may_be_undershoot(looks, landing) {
     next = looks.get(landing + 1)?.look.span.start else trial.end
     if doubts.any(doubt => doubt.span.overlaps(to, next)) { return :unknown }
+  }
+
+  // So may one at the start, if the eye only happened to be beyond this word then.
+  if landing == 0 and looks.first() is some(first) {
+    second_word = looks.first_where(placed => placed.word is some(own) and first.word != own)
+    next = second_word?.look.span.start else trial.end
+    if doubts.any(doubt => doubt.span.overlaps(trial.start, next)) { return :unknown }
   }
 
   if landing < looks.size { :skipped } else { :unreached }

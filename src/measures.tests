@@ -66,6 +66,12 @@ test "so is one that the reader may have gone back to, unseen, after a sweep fel
   expect measure(placed, doubts.find(trial, placed, [gap]), trial, 3).status == status
 }
 
+test "or one that's before where the eye began, until the reader is seen at a second word" {
+  (gap_start, status) =
+    each((100, Status.unknown), (450, :unknown), (749, :unknown), (750, :skipped))
+  expect measure_of(1, [3, none, 3, 4], [(gap_start, gap_start + 1)]).status == status
+}
+
 test "a word beyond the last one read is unreached, unless tracking was then lost" {
   expect measure_of(2, [0, 1], [(200, 250)]).status is :unreached
   expect measure_of(2, [0, 1], [(450, 550)]).status is :unknown
