@@ -41,6 +41,12 @@ test "where the eye happened to be when the text appeared has no word" {
   expect words_of([15, 0, 1], first_at: 80) == [15, 0, 1]
 }
 
+test "that's so if it took several looks there, or glanced off the text, before it went back" {
+  expect words_of([15, 15, 0, 1]) == [none, none, 0, 1]
+  expect words_of([15, 95, 0, 1]) == [none, none, 0, 1]
+  expect words_of([15, 15, 16, 0]) == [15, 15, 16, 0]
+}
+
 test "a look that a gap may have cut short isn't taken for a stop" {
   start = each(450, 750) * ms
   gap = Gap { span: Span { start, end: start + 100 * ms }, kind: :lost }
