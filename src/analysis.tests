@@ -294,3 +294,36 @@ test "nor is one that a few lost samples spoil" {
     if measure.status is :fixated | :skipped { expect_true_measure(measure, truth, 250) }
   }
 }
+
+// ## The start of a trial
+
+// Puts a look at each of the places before the reading. The reader isn't reading there.
+fn after_waiting(edit rng: random.Rng, places: [Point], reading: [TrueLook]) -> List<TrueLook> {
+  var all = List<TrueLook>(), start = 0
+  for at in places {
+    end = start + rng.between(190, 350) * ms
+    all.push(TrueLook { word: 0, at, span: Span { start, end }, is_stopover: true })
+    start = end + jump_time
+  }
+
+  all + reading.map(look => {
+    TrueLook { ..look, span: Span { start: start + look.span.start, end: start + look.span.end } }
+  })
+}
+
+const corner = Point { x: 1_800, y: 900 }
+
+test "whatever the eye does before it goes to the first word, no word is wrongly skipped" {
+  var rng = random.new(each(0..200))
+  cross = middle_of(rng.between(1, word_count - 1))
+  places: List<Point> = each([cross], [cross, corner], [cross, corner, cross])
+  reading = after_waiting(edit rng, places, make_reading(edit rng))
+  start = rng.between(0, 500) * ms
+  blinks: List<Span> = each([], [Span { start, end: start + rng.between(4, 300) * ms }])
+  analysis = track(edit rng, reading, 250, blinks: blinks)
+  for word, truth in true_measures(reading) {
+    measure = analysis.words[word]
+    if blinks.is_empty() { expect_true_measure(measure, truth, 250) }
+    if measure.status is :skipped { expect truth.was_skipped }
+  }
+}
