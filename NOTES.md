@@ -66,9 +66,10 @@ SPEC.md is a brief, so these were decided here. The lab should confirm them befo
 - Drift at the start of a trial is corrected up to three quarters of a line, and up to two lines if
   that puts at least three more looks on the text. It's measured afresh in each trial.
 - The space before a word belongs to it.
-- Two kinds of look get no word, if the next look is at an earlier word: one that began in the
-  trial's first 80 ms, and one of up to 180 ms where a sweep to a new line fell short. Any jump
-  that goes left and to a later line counts as a sweep for this.
+- If the eye is on a word within the trial's first 80 ms, and the next word that it looks at is an
+  earlier one, the looks until then get no word.
+- Nor does a look of up to 180 ms where a sweep to a new line fell short, if the next look is at an
+  earlier word. Any jump that goes left and to a later line counts as a sweep for this.
 - A visit ends with a look anywhere else, even off the text, but not with a gap.
 - A trial that was abandoned has to be ended before its tracker can have another trial or session.
 - A connection that's silent for an hour is closed.

@@ -46,16 +46,21 @@ pub fn place(layout: Layout, trial: Span, looks: [Look], gaps: [Gap]) -> List<Pl
 
   // A look that the eye only made on its way to the start of a line gets no word. Otherwise the
   // words before it would seem to be skipped, and reading them would seem to be rereading.
+  waiting_count = count_waiting(looks, words, trial)
   List.filled_by(looks.size, i => {
     goes_back = words[i] is some(word) and words.get(i + 1) is some(some(next)) and next < word
-    is_stopover =
-      goes_back and (was_there_at_start(looks[i], trial) or is_undershoot(looks, lines, gaps, i))
+    is_stopover = i < waiting_count or (goes_back and is_undershoot(looks, lines, gaps, i))
     Placed { look: looks[i], line: lines[i].line, word: if is_stopover { none } else { words[i] } }
   })
 }
 
-fn was_there_at_start(look: Look, trial: Span) -> Bool {
-  look.span.start - trial.start < reaction_time
+// Counts the looks before the reader went back from the word where the text found them. It's 0 if
+// they read on from there.
+fn count_waiting(looks: [Look], words: [Size?], trial: Span) -> Size {
+  [some(first), ..] = words else return 0
+  if looks[0].span.start - trial.start >= reaction_time { return 0 }
+  index = words.find_where(word => word is some(own) and own != first) else return 0
+  if words[index] is some(second) and second < first { index } else { 0 }
 }
 
 // A sweep to a new line often falls short, and the eye stops briefly before it goes on. But a look
