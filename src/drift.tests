@@ -32,6 +32,11 @@ test "a whole reading is found though it starts up to two lines off" {
   expect_true_lines(through(0, 39), Drift { start: each(-120, -60, 60, 85, 120) })
 }
 
+test "the drift isn't measured from where the eye happened to be when the text appeared" {
+  words = [21] + through(0, 39)
+  expect_true_lines(words, Drift { start: 36 })
+}
+
 test "a sweep can reread the same line, go back up or pass over a line" {
   drift = each(Drift {}, Drift { growth: 40 }, Drift { slant: 40 }, Drift { slant: -40 })
   expect_true_lines(through(0, 19) + through(10, 39), drift)
