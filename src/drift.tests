@@ -15,8 +15,10 @@ fn lines_of(points: [Point], line_count: Size = 4) -> List<Size?> {
   assign_lines(page(line_count), points).map(it => it.line)
 }
 
+fn true_lines(words: [Int]) -> List<Size?> { words.map(word => Size.of(word / words_per_line)) }
+
 fn expect_true_lines(words: [Int], drift: Drift) {
-  expect lines_of(drifted(words, drift)) == words.map(word => Size.of(word / words_per_line))
+  expect lines_of(drifted(words, drift)) == true_lines(words)
 }
 
 fn through(first: Int, last: Int) -> List<Int> { List.filled_by(last - first + 1, i => first + i) }
@@ -35,6 +37,19 @@ test "a whole reading is found though it starts up to two lines off" {
 test "the drift isn't measured from where the eye happened to be when the text appeared" {
   words = [21] + through(0, 39)
   expect_true_lines(words, Drift { start: 36 })
+}
+
+test "wherever the eye waits, and for however many looks, the reading that follows is found" {
+  drift = Drift { start: each(-45, -36, -20, 0, 20, 36, 45) }
+  words = through(0, each(29, 39))
+  for x in 150..1_200 by 150 {
+    for y in 60..500 by 7 {
+      for count in 1..=3 {
+        waiting = List.filled_by(count, i => Point { x: x + 3 * i, y })
+        expect lines_of(waiting + drifted(words, drift))[count..] == true_lines(words)
+      }
+    }
+  }
 }
 
 test "a sweep can reread the same line, go back up or pass over a line" {
