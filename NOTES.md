@@ -64,7 +64,9 @@ SPEC.md is a brief, so these were decided here. The lab should confirm them befo
 - A look is off the text if, once corrected, it's over three quarters of the line spacing from any
   line, or over one spacing to the side. A text of one line has a spacing of three times its height.
 - Drift at the start of a trial is corrected up to three quarters of a line, and up to two lines if
-  that puts at least three more looks on the text. It's measured afresh in each trial.
+  that puts at least three more looks on the text. It's measured afresh in each trial, from when the
+  eye first steps along a line: right by over a fiftieth of the text's width, and level to within a
+  third of a line.
 - The space before a word belongs to it.
 - If the eye is on a word within the trial's first 80 ms, and the next word that it looks at is an
   earlier one, the looks until then get no word.

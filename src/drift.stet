@@ -36,6 +36,22 @@ fn Page.is_sweep(self, from: Point, to: Point) -> Bool {
   from.x - to.x >= @third() and @is_near_margin(to)
 }
 
+// Whether the eye goes on along a line, as it does in reading. A move of a letter or so is just
+// unsteadiness.
+fn Page.is_step(self, from: Point, to: Point) -> Bool {
+  to.x - from.x > (@right - @left) / 50 and (to.y - from.y).abs() <= @line_spacing / 3
+}
+
+// Counts the looks before the first step. They're wherever the eye happened to be when the text
+// appeared, so they say nothing about the drift.
+fn Page.count_idle(self, points: [Point]) -> Size {
+  for index in 1..points.size {
+    if @is_step(points[index - 1], points[index]) { return index - 1 }
+  }
+
+  0
+}
+
 fn Page.offset(self, point: Point, line: Size) -> Int { point.y - @layout.lines[line].middle }
 
 // Returns none if the look is off the text.
@@ -53,7 +69,8 @@ fn Page.follow(self, points: [Point], first_drift: Int) -> List<OnLine> {
 
   var found = List<OnLine>(), previous: Point? = none
   var drift = first_drift, drift_at_margin = first_drift
-  for point in points {
+  idle_count = @count_idle(points)
+  for index, point in points {
     // A sweep undoes the drift that came with x, but not the drift that came with time. Nothing
     // says which it was, and halfway is within half a line of both if they're under a whole line.
     ends_sweep = previous is some(from) and @is_sweep(from, point)
@@ -61,28 +78,36 @@ fn Page.follow(self, points: [Point], first_drift: Int) -> List<OnLine> {
     found.push(OnLine { line, ends_sweep })
 
     offset = @offset(point, line else continue)
+    previous = point
+    if index < idle_count { continue }
     drift = if ends_sweep { offset } else { (drift + offset) / 2 }
     if @is_near_margin(point) { drift_at_margin = drift }
-    previous = point
   }
 
   found
 }
 
-// Returns where each look was. Reading is taken to start on the first line, if the first look near
-// the margin is within reach of it. If it's up to two lines away, that may be drift or the reader
-// may have started elsewhere, and the looks that each guess leaves off the text decide.
+fn Page.count_off_text(self, reading: [Point], first_drift: Int) -> Size {
+  @follow(reading, first_drift).count(it => it.line is none)
+}
+
+// Reading is taken to start on the first line, if its first look near the margin is within reach of
+// that. If it's up to two lines away, that may be drift or the reader may have started elsewhere,
+// and the looks that each guess leaves off the text decide.
+fn Page.first_drift(self, reading: [Point]) -> Int {
+  start = reading.first_where(point => @is_near_margin(point)) else return 0
+  drift = @offset(start, 0)
+  if drift.abs() > 2 * @line_spacing { return 0 }
+
+  gain = @count_off_text(reading, 0) - @count_off_text(reading, drift)
+  needed = if drift.abs() <= @reach() { 0 } else { convincing_look_count }
+  if gain >= needed { drift } else { 0 }
+}
+
+// Returns where each look was.
 pub fn assign_lines(layout: Layout, points: [Point]) -> List<OnLine> {
   claim result.size == points.size
 
   page = Page(layout)
-  as_reported = page.follow(points, 0)
-  start = points.first_where(point => page.is_near_margin(point)) else return as_reported
-  first_drift = page.offset(start, 0)
-  if first_drift.abs() > 2 * page.line_spacing { return as_reported }
-
-  shifted = page.follow(points, first_drift)
-  gain = as_reported.count(it => it.line is none) - shifted.count(it => it.line is none)
-  needed = if first_drift.abs() <= page.reach() { 0 } else { convincing_look_count }
-  if gain >= needed { shifted } else { as_reported }
+  page.follow(points, page.first_drift(points[page.count_idle(points)..]))
 }
