@@ -72,6 +72,12 @@ test "a look away from the text has no line, and doesn't disturb the drift" {
   expect lines_of([away, middle_of(0), away, middle_of(1)]) == [none, 0, none, 0]
 }
 
+test "nor does a glance just below the last line, before it's read again" {
+  glance = Point { x: 250, y: middle_of(31).y + 40 }
+  points = drifted(through(0, 39), Drift {}) + [glance] + drifted(through(30, 39), Drift {})
+  expect lines_of(points)[41..] == true_lines(through(30, 39))
+}
+
 test "a text of one line is followed too" {
   points = drifted(through(0, 9), Drift { start: 50, slant: 80 })
   expect lines_of(points, line_count: 1).all(line => line == 0)
