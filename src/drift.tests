@@ -78,6 +78,22 @@ test "nor does a glance just below the last line, before it's read again" {
   expect lines_of(points)[41..] == true_lines(through(30, 39))
 }
 
+test "no glances above or below the text move the reading around them to other lines" {
+  words = through(0, 39) + through(0, 39)
+  drift = each(-20, 0, 20)
+  points = drifted(words, Drift { start: drift })
+  (edge, direction) = each((middle_of(0).y, -1), (middle_of(39).y, 1))
+  for index in 2..words.size by 3 {
+    for distance in 31..100 by 6 {
+      for x in [150, 650] {
+        away = List.filled(3, Point { x, y: edge + drift + direction * distance })
+        lines = lines_of(copy points[..index] + away + copy points[index..])
+        expect copy lines[..index] + copy lines[index + away.size..] == true_lines(words)
+      }
+    }
+  }
+}
+
 test "a text of one line is followed too" {
   points = drifted(through(0, 9), Drift { start: 50, slant: 80 })
   expect lines_of(points, line_count: 1).all(line => line == 0)
