@@ -28,6 +28,9 @@ fn Page.new(layout: Layout) -> Page {
 // How far above or below a line a look at it can be, once it's corrected.
 fn Page.reach(self) -> Int { @line_spacing * 3 / 4 }
 
+// A look that's between two lines is at most this far from one of them.
+fn Page.half_line(self) -> Int { @line_spacing / 2 }
+
 fn Page.third(self) -> Int { (@right - @left) / 3 }
 
 fn Page.is_near_margin(self, point: Point) -> Bool { point.x <= @left + @third() }
@@ -74,10 +77,14 @@ fn Page.follow(self, points: [Point], first_drift: Int) -> List<OnLine> {
     // A sweep undoes the drift that came with x, but not the drift that came with time. Nothing
     // says which it was, and halfway is within half a line of both if they're under a whole line.
     ends_sweep = previous is some(from) and @is_sweep(from, point)
-    line = @line_at(point, if ends_sweep { (drift + drift_at_margin) / 2 } else { drift })
+    guess = if ends_sweep { (drift + drift_at_margin) / 2 } else { drift }
+    line = @line_at(point, guess)
     found.push(OnLine { line, ends_sweep })
 
+    // A look that's over half a line out is just a glance outside the text, unless it's a step.
     offset = @offset(point, line else continue)
+    is_step = points.get(index - 1) is some(last) and @is_step(last, point)
+    if (offset - guess).abs() > @half_line() and not is_step { continue }
     previous = point
     if index < idle_count { continue }
     drift = if ends_sweep { offset } else { (drift + offset) / 2 }

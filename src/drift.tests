@@ -94,6 +94,11 @@ test "no glances above or below the text move the reading around them to other l
   }
 }
 
+test "but a slip that lifts the first line's reading out of the text is followed" {
+  points = drifted(through(0, 3), Drift {}) + drifted(through(4, 39), Drift { start: -40 })
+  expect lines_of(points) == true_lines(through(0, 39))
+}
+
 test "a text of one line is followed too" {
   points = drifted(through(0, 9), Drift { start: 50, slant: 80 })
   expect lines_of(points, line_count: 1).all(line => line == 0)
