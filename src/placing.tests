@@ -1,4 +1,5 @@
 import ./pages { middle_of, page }
+import ./samples { Point }
 
 const trial = Span { start: 0, end: 60_000 * ms }
 
@@ -45,6 +46,17 @@ test "that's so if it took several looks there, or glanced off the text, before 
   expect words_of([15, 15, 0, 1]) == [none, none, 0, 1]
   expect words_of([15, 95, 0, 1]) == [none, none, 0, 1]
   expect words_of([15, 15, 16, 0]) == [15, 15, 16, 0]
+}
+
+test "a reading whose first line was lost isn't moved up to it by a little drift" {
+  found = List.filled_by(20, i => {
+    (start, at) = ((3_000 + 300 * i) * ms, middle_of(10 + i))
+    Look { span: Span { start, end: start + 250 * ms }, at: Point { x: at.x, y: at.y - 16 } }
+  })
+
+  gap = Gap { span: Span { start: 0, end: 3_000 * ms }, kind: :lost }
+  expect place(page(3), trial, found, [gap]).map(placed => placed.word)
+    == List.filled_by(20, i => Size.of(10 + i))
 }
 
 test "a look that a gap may have cut short isn't taken for a stop" {
