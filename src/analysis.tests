@@ -319,7 +319,7 @@ test "whatever the eye does before it goes to the first word, no word is wrongly
   places: List<Point> = each([cross], [cross, corner], [cross, corner, cross])
   reading = after_waiting(edit rng, places, make_reading(edit rng))
   start = rng.between(0, 500) * ms
-  blinks: List<Span> = each([], [Span { start, end: start + rng.between(4, 300) * ms }])
+  blinks: List<Span> = each([], [Span { start, end: start + rng.between(4, 1_500) * ms }])
   analysis = track(edit rng, reading, 250, blinks: blinks)
   for word, truth in true_measures(reading) {
     measure = analysis.words[word]

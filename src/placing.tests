@@ -48,15 +48,28 @@ test "that's so if it took several looks there, or glanced off the text, before 
   expect words_of([15, 15, 16, 0]) == [15, 15, 16, 0]
 }
 
-test "a reading whose first line was lost isn't moved up to it by a little drift" {
-  found = List.filled_by(20, i => {
-    (start, at) = ((3_000 + 300 * i) * ms, middle_of(10 + i))
-    Look { span: Span { start, end: start + 250 * ms }, at: Point { x: at.x, y: at.y - 16 } }
+// The reader takes 300 ms over each word of five lines, but isn't seen until the word `first`.
+fn expect_true_words(first: Int, drift: Int) {
+  found = List.filled_by(50 - first, i => {
+    (start, at) = (300 * (first + i) * ms, middle_of(first + i))
+    Look { span: Span { start, end: start + 250 * ms }, at: Point { x: at.x, y: at.y + drift } }
   })
 
-  gap = Gap { span: Span { start: 0, end: 3_000 * ms }, kind: :lost }
-  expect place(page(3), trial, found, [gap]).map(placed => placed.word)
-    == List.filled_by(20, i => Size.of(10 + i))
+  gap = Gap { span: Span { start: 0, end: 300 * first * ms }, kind: :lost }
+  expect place(page(5), trial, found, [gap]).map(placed => placed.word)
+    == List.filled_by(found.size, i => Size.of(first + i))
+}
+
+test "a reading whose first line was lost isn't moved up to it by a little drift" {
+  expect_true_words(10, -16)
+}
+
+test "however much of the start was lost, a drift of under half a line is corrected" {
+  expect_true_words(each(1..45), each(-29, -16, 0, 16, 29))
+}
+
+test "so is a larger one, if a few words of the first line were seen" {
+  expect_true_words(each(1..=7), each(-45, -36, 36, 45))
 }
 
 test "a look that a gap may have cut short isn't taken for a stop" {
