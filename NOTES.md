@@ -63,6 +63,8 @@ SPEC.md is a brief, so these were decided here. The lab should confirm them befo
 - A sweep goes left by at least a third of the text's width, and lands in its left third.
 - A look is off the text if, once corrected, it's over three quarters of the line spacing from any
   line, or over one spacing to the side. A text of one line has a spacing of three times its height.
+- If the reader has had time to get to a later line, at ten words a second, when they're first seen
+  near the margin, the smallest drift that fits is believed. A larger one needs three more looks.
 - A look that's over half the line spacing from any line doesn't change the drift, unless the eye
   stepped along a line to get there.
 - Drift at the start of a trial is corrected up to three quarters of a line, and up to two lines if

@@ -6,7 +6,7 @@ import ./timing { ms, Span }
 const longest_jump = 120 * ms
 
 // Unseen, a reader is assumed to get on by at most ten words a second, over twice the usual pace.
-const quickest_word = 100 * ms
+pub const quickest_word = 100 * ms
 
 // The reader may have got as far as the word `horizon` meanwhile, even if they then came back.
 pub data Doubt { span: Span, horizon: Int }

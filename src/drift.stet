@@ -4,8 +4,11 @@
 // Drift grows with time, and often with x too. Along a line it changes little from one look to the
 // next, so it can be followed. A long sweep back to the left margin is where the reader may change
 // lines, and where the drift is measured afresh.
+import ./doubts { quickest_word }
 import ./layout { Layout }
+import ./looks { Look }
 import ./samples { Point }
+import ./timing { Span }
 
 // How many more looks it has to put on the text, for a large drift at the start to be believed.
 const convincing_look_count = 3
@@ -98,23 +101,35 @@ fn Page.count_off_text(self, reading: [Point], first_drift: Int) -> Size {
   @follow(reading, first_drift).count(it => it.line is none)
 }
 
-// Reading is taken to start on the first line, if its first look near the margin is within reach of
-// that. If it's up to two lines away, that may be drift or the reader may have started elsewhere,
-// and the looks that each guess leaves off the text decide.
-fn Page.first_drift(self, reading: [Point]) -> Int {
-  start = reading.first_where(point => @is_near_margin(point)) else return 0
-  drift = @offset(start, 0)
-  if drift.abs() > 2 * @line_spacing { return 0 }
+// Reading is taken to start on the first line. Its first look near the margin may be on any line
+// that the reader has had time to get to, and each of those gives a guess at the drift. The
+// smallest is believed if it's within reach. A larger one may be right too, and the looks that each
+// guess leaves off the text decide.
+fn Page.first_drift(self, trial: Span, looks: [Look]) -> Int {
+  idle_count = @count_idle(looks.map(look => look.at))
+  start = looks[idle_count..].first_where(look => @is_near_margin(look.at)) else return 0
+  idle_time = looks[..idle_count].sum(look => look.span.duration())
+  furthest_word = (start.span.start - trial.start - idle_time) / quickest_word
+  line_count = @layout.lines.count(line => line.first_word <= furthest_word)
+  guesses = List
+    .filled_by(line_count, line => @offset(start.at, line))
+    .filter(guess => guess.abs() <= 2 * @line_spacing)
+    .sorted_by(guess => guess.abs())
 
-  gain = @count_off_text(reading, 0) - @count_off_text(reading, drift)
-  needed = if drift.abs() <= @reach() { 0 } else { convincing_look_count }
-  if gain >= needed { drift } else { 0 }
+  reading = looks[idle_count..].map(look => look.at)
+  var best = 0
+  for index, guess in guesses {
+    needed = if index == 0 and guess.abs() <= @reach() { 0 } else { convincing_look_count }
+    if @count_off_text(reading, best) - @count_off_text(reading, guess) >= needed { best = guess }
+  }
+
+  best
 }
 
 // Returns where each look was.
-pub fn assign_lines(layout: Layout, points: [Point]) -> List<OnLine> {
-  claim result.size == points.size
+pub fn assign_lines(layout: Layout, trial: Span, looks: [Look]) -> List<OnLine> {
+  claim result.size == looks.size
 
   page = Page(layout)
-  page.follow(points, page.first_drift(points[page.count_idle(points)..]))
+  page.follow(looks.map(look => look.at), page.first_drift(trial, looks))
 }

@@ -1,4 +1,5 @@
 import ./pages { middle_of, page, words_per_line }
+import ./timing { ms }
 
 // Drift in pixels: at the start, added with each ten looks, and added across the width of a line.
 data Drift { start: Int = 0, growth: Int = 0, slant: Int = 0 }
@@ -11,8 +12,13 @@ fn drifted(words: [Int], drift: Drift) -> List<Point> {
   })
 }
 
+// The looks follow one another from the trial's start.
 fn lines_of(points: [Point], line_count: Size = 4) -> List<Size?> {
-  assign_lines(page(line_count), points).map(it => it.line)
+  looks = List.filled_by(points.size, i => {
+    Look { span: Span { start: 250 * i * ms, end: (250 * i + 220) * ms }, at: points[i] }
+  })
+
+  assign_lines(page(line_count), Span { start: 0, end: 60_000 * ms }, looks).map(it => it.line)
 }
 
 fn true_lines(words: [Int]) -> List<Size?> { words.map(word => Size.of(word / words_per_line)) }

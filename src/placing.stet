@@ -41,7 +41,7 @@ pub fn place(layout: Layout, trial: Span, looks: [Look], gaps: [Gap]) -> List<Pl
   claim result.size == looks.size
   claim every i in 0..looks.size { result[i].look == looks[i] }
 
-  lines = drift.assign_lines(layout, looks.map(look => look.at))
+  lines = drift.assign_lines(layout, trial, looks)
   words = List.filled_by(looks.size, i => layout.word_at(try lines[i].line, looks[i].at.x))
 
   // A look that the eye only made on its way to the start of a line gets no word. Otherwise the
