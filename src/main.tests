@@ -195,6 +195,22 @@ test "samples from before the clock restarted aren't in the next volunteer's tri
   })
 }
 
+test "nor is a repeat of them, if the clock restarted before the next session was opened" {
+  with_server(() => {
+    expect send("lab", garden_path) == "OK 2"
+    expect send("lab", "OPEN ann booth 250") == "OK"
+    send_samples(stare(0, 2_000, "150 115"))
+    send_samples(stare(0, 400, "350 115"))
+    expect send("lab", "OPEN bo booth 250") == "OK"
+    expect send("lab", "BEGIN bo horse 1000") == "OK 1"
+    send_samples(stare(400, 1_500, "350 115"))
+    send_samples(stare(1_600, 1_680, "150 115"))
+    send_samples(stare(1_500, 2_100, "350 115"))
+    expect send("lab", "END bo 2000") == "OK 1 usable 100"
+    expect send("lab", "LOOKS bo 1") == "OK 1\n1000 2000 350 115 1 3"
+  })
+}
+
 test "an early datagram that's repeated or late, after a silence, costs the trial nothing" {
   with_server(() => {
     begin_first_trial()
