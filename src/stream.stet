@@ -70,6 +70,11 @@ pub fn Stream.new(rate: Rate, limit: Size) -> Stream {
 pub fn Stream.begin_session(edit self, rate: Rate) {
   claim every sample: Sample { not @knows(sample) }
 
+  // What the last session could tell for a repeat of its own, this one can too.
+  claim every sample: Sample {
+    if (old @held).all().has(sample) or (old @last_clock).all().has(sample) { @remembers(sample) }
+  }
+
   last_session = replace(edit @held, Track())
   self = Stream { rate, limit: @limit, last_session }
 }
