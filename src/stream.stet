@@ -25,8 +25,8 @@ pub type Stream {
   stray_count: Size = 0,
 
   // What was dropped when this session began, and when its clock last restarted. A datagram from
-  // then can still be repeated.
-  last_session: Track = Track(),
+  // then can still be repeated. The last session has a track for each of its last two clocks.
+  last_session: List<Track> = [],
   last_clock: Track = Track(),
 }
   claim @stray_count < @rate / 10
@@ -37,7 +37,7 @@ pub spec fn Stream.knows(self, sample: Sample) -> Bool {
 }
 
 spec fn Stream.remembers(self, sample: Sample) -> Bool {
-  @last_session.all().has(sample) or @last_clock.all().has(sample)
+  @last_clock.all().has(sample) or any dropped in @last_session { dropped.all().has(sample) }
 }
 
 // The datagram's samples are in order, and none has been here before.
@@ -75,7 +75,7 @@ pub fn Stream.begin_session(edit self, rate: Rate) {
     if (old @held).all().has(sample) or (old @last_clock).all().has(sample) { @remembers(sample) }
   }
 
-  last_session = replace(edit @held, Track())
+  last_session: List<Track> = [replace(edit @last_clock, Track()), replace(edit @held, Track())]
   self = Stream { rate, limit: @limit, last_session }
 }
 
@@ -165,11 +165,15 @@ fn Stream.is_echo(self, datagram: [Sample]) -> Bool {
 
 // A recording may be played again in a new session.
 fn Stream.is_starting_or_replaying(self) -> Bool {
-  @last_session.has(@held.last() else return true)
+  @is_from_last_session(@held.last() else return true)
+}
+
+fn Stream.is_from_last_session(self, sample: Sample) -> Bool {
+  @last_session.any(dropped => dropped.has(sample))
 }
 
 fn Stream.was_dropped(self, sample: Sample) -> Bool {
-  @last_session.has(sample) or @last_clock.has(sample)
+  @is_from_last_session(sample) or @last_clock.has(sample)
 }
 
 fn Stream.add_sample(edit self, sample: Sample) {

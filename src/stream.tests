@@ -112,6 +112,13 @@ test "so is one from the last session, whether or not the clock has restarted si
   expect held_in_next_session(run(0, 5_000, ann), [tail, fresh, run(1_000, 2_000, ann)]) == fresh
 }
 
+test "that holds for both of its clocks, even if this session's restarts too" {
+  (old_clock, tail) = (run(0, 5_000, ann), run(0, 1_000, ann + 1))
+  fresh = run(0, 7_000, bo)
+  echo = each(run(1_000, 2_000, ann), run(0, 1_000, ann + 1))
+  expect held_in_next_session(old_clock + tail, [run(1_000, 3_000, ann + 1), fresh, echo]) == fresh
+}
+
 test "a sample that matches an old one by chance is kept" {
   fresh = [run(0, 5_200, bo), run(5_200, 5_400, ann) + run(5_400, 7_000, bo)]
   expect held_after([run(5_000, 6_000, ann), fresh[0], fresh[1]]) == fresh.join([])
@@ -120,6 +127,11 @@ test "a sample that matches an old one by chance is kept" {
 test "a recording can be played again in a new session, with its gaps and its disorder" {
   recorded = [run(0, 1_000, ann), run(2_100, 3_000, ann), run(2_000, 2_100, ann)]
   expect held_in_next_session(recorded.join([]), recorded) == held_after(recorded)
+}
+
+test "so can one from before the last session's restart" {
+  recorded = [run(0, 1_000, ann), run(2_000, 3_000, ann)]
+  expect held_in_next_session(recorded.join([]) + run(0, 500, bo), recorded) == recorded.join([])
 }
 
 // ## A network that loses, repeats and reorders
