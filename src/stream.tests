@@ -124,6 +124,11 @@ test "a sample that matches an old one by chance is kept" {
   expect held_after([run(5_000, 6_000, ann), fresh[0], fresh[1]]) == fresh.join([])
 }
 
+test "so is one that comes in a datagram by itself" {
+  fresh = [run(0, 1_000, ann + 1), run(1_000, 1_004, ann), run(1_004, 2_000, ann + 1)]
+  expect held_in_next_session(run(0, 5_000, ann), fresh) == fresh.join([])
+}
+
 test "a recording can be played again in a new session, with its gaps and its disorder" {
   recorded = [run(0, 1_000, ann), run(2_100, 3_000, ann), run(2_000, 2_100, ann)]
   expect held_in_next_session(recorded.join([]), recorded) == held_after(recorded)
