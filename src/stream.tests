@@ -198,3 +198,24 @@ test "after a restart, only the new volunteer's samples are held" (seed: Int) {
     expect held[index..].first_items(datagram.size) == datagram
   }
 }
+
+// The volunteer looks at a fixation cross for four seconds, and often blinks.
+fn watch_cross(edit rng: random.Rng) -> List<Sample> {
+  var samples = List<Sample>()
+  for stretch in run(0, 4_000, 0).chunks(25) {
+    is_blink = not samples.is_empty() and rng.below(3) == 0
+    for sample in stretch {
+      gaze = Point { x: 500 + rng.between(-2, 2), y: 300 + rng.between(-2, 2) }
+      samples.push(Sample { time: sample.time, gaze: if is_blink { none } else { gaze } })
+    }
+  }
+
+  samples
+}
+
+test "a volunteer loses no sample to what the last one did at the same times" (seed: Int) {
+  var rng = random.new(seed)
+  (earlier, fresh) = (watch_cross(edit rng), watch_cross(edit rng))
+  datagrams = fresh.chunks(each(1, 2, 10)).map(chunk => copy chunk)
+  expect held_in_next_session(earlier, datagrams) == fresh
+}
