@@ -45,9 +45,11 @@ SPEC.md is a brief, so these were decided here. The lab should confirm them befo
   into untracked time, only the samples ahead of them are dropped, as having wild times.
 - So a datagram of up to a second finds its place however late it is, but a longer one that's
   overtaken may cost the samples that overtook it.
-- A datagram that only repeats samples from the tracker's last session, or from before its last
-  restart, is ignored. But it's taken if it's the session's first, or if the newest sample is from
-  the last session too, so that a recording can be played again.
+- A datagram is ignored if it repeats samples from the last two clocks of the tracker's last session,
+  or from before this session's last restart, and only its first sample may be new. But it's taken
+  if it's due next and the eye is unseen or within 10 pixels of where it was, since that's chance.
+  It's also taken if it's the session's first, or if the newest sample is from the last session
+  too, so that a recording can be played again.
 - A gap is a blink if it lasts 50 to 500 ms, and the tracker reported no eye for most of it. Blinks
   count as lost tracking.
 - A look lasts at least 50 ms. It carries on through one stray sample, or a dropout of up to 40 ms.

@@ -14,6 +14,9 @@ const widest_hole = 1_000 * ms
 // A stream carries on where it left off, if it's missing no more than this.
 const longest_hiccup = 100 * ms
 
+// How many pixels a still eye may seem to move, from one sample to another.
+const jitter = 10
+
 pub type Stream {
   rate: Rate,
   limit: Size,
@@ -160,7 +163,20 @@ fn Stream.is_echo(self, datagram: [Sample]) -> Bool {
     if not is_twin and not @was_dropped(datagram[index]) { return false }
   }
 
-  datagram.any(sample => @was_dropped(sample))
+  datagram.any(sample => @was_dropped(sample)) and not @is_seamless(datagram)
+}
+
+// Whether the datagram is due next, and only says that the eye stayed put or wasn't seen. Two
+// volunteers often have such samples in common.
+fn Stream.is_seamless(self, datagram: [Sample]) -> Bool {
+  newest = @held.last() else return false
+  first = datagram.first() else return false
+  if not 0 < first.time - newest.time <= timing.patience(@rate) { return false }
+
+  points = datagram.filter_map(sample => sample.gaze)
+  if points.is_empty() { return true }
+  seen = @held.last_gaze() else return false
+  points.all(point => (point.x - seen.x).abs() <= jitter and (point.y - seen.y).abs() <= jitter)
 }
 
 // A recording may be played again in a new session.

@@ -1,5 +1,5 @@
 // Samples in order of time. One is cheap to add near either end, which is where they nearly all go.
-import ./samples { Sample }
+import ./samples { Point, Sample }
 import ./timing { Span, Time }
 
 pub type Track { samples: Deque<Sample> = Deque() }
@@ -48,6 +48,15 @@ pub fn Track.has(self, sample: Sample) -> Bool {
 }
 
 pub fn Track.last(self) -> Sample? { try @samples.last() }
+
+// Where the eye was last seen.
+pub fn Track.last_gaze(self) -> Point? {
+  for index in reverse 0..@samples.size {
+    if @samples[index].gaze is some(point) { return point }
+  }
+
+  none
+}
 
 pub fn Track.first_from(self, time: Time) -> Sample? {
   claim if result is some(first) { @all().has(first) and first.time >= time }
