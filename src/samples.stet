@@ -38,4 +38,9 @@ test "a datagram's samples are read, whether or not they have a position" {
   }
 }
 
+test "a line that isn't UTF-8 costs the others nothing" {
+  bytes = concat(["key\n# caf", [u8(0xE9)], "\n4 10 20"])
+  expect parse_datagram(bytes)?.samples == [Sample { time: 4_000, gaze: Point { x: 10, y: 20 } }]
+}
+
 test "no datagram makes the parser panic" (bytes: List<u8>) { _ = parse_datagram(bytes) }
