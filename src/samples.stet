@@ -11,7 +11,8 @@ pub data Datagram { token: Text, samples: List<Sample> }
 
 // A line that can't be read is left out, so it counts as lost tracking like any missing sample.
 pub fn parse_datagram(bytes: [u8]) -> Datagram? {
-  (token, rest) = (try bytes.utf8()).cut('\n')
+  text = bytes.utf8_lossy()
+  (token, rest) = text.cut('\n')
   Datagram { token: token.trim(), samples: (try rest).lines().filter_map(parse_sample) }
 }
 
