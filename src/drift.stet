@@ -31,9 +31,6 @@ fn Page.new(layout: Layout) -> Page {
 // How far above or below a line a look at it can be, once it's corrected.
 fn Page.reach(self) -> Int { @line_spacing * 3 / 4 }
 
-// A look that's between two lines is at most this far from one of them.
-fn Page.half_line(self) -> Int { @line_spacing / 2 }
-
 fn Page.third(self) -> Int { (@right - @left) / 3 }
 
 fn Page.is_near_margin(self, point: Point) -> Bool { point.x <= @left + @third() }
@@ -87,7 +84,7 @@ fn Page.follow(self, points: [Point], first_drift: Int) -> List<OnLine> {
     // A look that's over half a line out is just a glance outside the text, unless it's a step.
     offset = @offset(point, line else continue)
     is_step = points.get(index - 1) is some(last) and @is_step(last, point)
-    if (offset - guess).abs() > @half_line() and not is_step { continue }
+    if (offset - guess).abs() > @line_spacing / 2 and not is_step { continue }
     previous = point
     if index < idle_count { continue }
     drift = if ends_sweep { offset } else { (drift + offset) / 2 }
@@ -110,9 +107,9 @@ fn Page.first_drift(self, trial: Span, looks: [Look]) -> Int {
   start = looks[idle_count..].first_where(look => @is_near_margin(look.at)) else return 0
   idle_time = looks[..idle_count].sum(look => look.span.duration())
   furthest_word = (start.span.start - trial.start - idle_time) / quickest_word
-  line_count = @layout.lines.count(line => line.first_word <= furthest_word)
-  guesses = List
-    .filled_by(line_count, line => @offset(start.at, line))
+  possible_lines = @layout.lines.filter(line => line.first_word <= furthest_word)
+  guesses = possible_lines
+    .map(line => start.at.y - line.middle)
     .filter(guess => guess.abs() <= 2 * @line_spacing)
     .sorted_by(guess => guess.abs())
 

@@ -58,7 +58,7 @@ test "a repeat of any size changes nothing" {
   expect held_after([all, run(0, each(4, 100, 5_000), ann)]) == all
 }
 
-test "a datagram of up to a second finds its place, however late it is" {
+test "a datagram that fills a hole of up to a second finds its place, however late it is" {
   start = each(0, 1_000, 50_000)
   late = run(start, start + 1_000, ann)
   expect held_after([run(0, start, ann), run(start + 1_000, 60_000, ann), late])
