@@ -16,11 +16,26 @@ SPEC.md is a brief, so these were decided here. The lab should confirm them befo
   are strays (below), as when all of those before the old clock's last time are lost. Nor can a
   sample be told from the next volunteer's if it first arrives after theirs have begun, or if an
   abandoned trial is ended after they sit down. So restart the clock before opening the session.
+- **Is a very late datagram worth a trial?** One that lands in a long hole looks like a restart, so
+  the trial so far is dropped and comes out as lost. That takes a tenth of a second of samples that
+  end over a second before the next one held. Waiting longer to be sure would weaken rule 5.
+- **Does the lab play recordings again?** So that it can, a repeat from the last session is taken if
+  it's the new session's first datagram. That can put the last volunteer's gaze in a trial. Refusing
+  it would close that way round rule 5, and a replay would then need new times.
+- **Should a trial whose start was lost be unusable?** It isn't. But if the drift is over half a
+  line by the time the reader is first seen, every look may go to the wrong line, with no warning.
+  That happened in about 1 in 100 made-up readings with a lost start and heavy drift.
+- **Does any tracker report a lost eye as a position, such as `0 0`?** It's taken at its word, so
+  its blinks are looks off the text, and a word passed in one is called skipped. Have it send `. .`.
+- **Which stops on the way to a line's start aren't reading?** Only those below. After a second
+  stop, one that noise splits in two, or one on the line that the eye came from, the line's first
+  words are called skipped. Leaving out more stops would also hide real skips that are put right at
+  once.
 - **Should raw samples be kept?** They aren't, so a trial can't be analyzed again with other
-  thresholds. Its looks, gaps and word measures are.
+  thresholds. Its looks, gaps and word measures are, but not the radius that they were found with.
 - **Which scripts?** Text is taken to run left to right, since the sweeps go to the left margin.
 - **Who may do what?** Anyone with a token in TOKENS may read and write everything. Nothing can be
-  deleted, which matters if a volunteer withdraws.
+  deleted, which matters if a volunteer withdraws, or an end marker has the wrong time.
 
 ## Rules that must always hold
 1. A steady look is counted for at most one word.
@@ -43,13 +58,13 @@ SPEC.md is a brief, so these were decided here. The lab should confirm them befo
   has restarted its clock, and what it sent before is dropped. If that puts it before the last
   trial's end, open a new session. But if the strays carry on from within 100 ms of a sample, and
   into untracked time, only the samples ahead of them are dropped, as having wild times.
-- So a datagram of up to a second finds its place however late it is, but a longer one that's
-  overtaken may cost the samples that overtook it.
-- A datagram is ignored if it repeats samples from the last two clocks of the tracker's last session,
-  or from before this session's last restart, and only its first sample may be new. But it's taken
-  if it's due next and the eye is unseen or within 10 pixels of where it was, since that's chance.
-  It's also taken if it's the session's first, or if the newest sample is from the last session
-  too, so that a recording can be played again.
+- So a datagram finds its place in a hole of up to a second, however late it is. In a longer hole it
+  may cost the samples that overtook it, or all of them.
+- Once a sample from a trial's end has arrived, the earlier ones have only 50 ms more to come.
+- A datagram is ignored if it only repeats samples, leaving aside its first, from before this
+  session's last restart or from the last session's last two clocks. But it's taken as chance if
+  it's due next, and the eye is unseen or within 10 pixels of where it was. It's also taken if it's
+  the session's first, or if the newest sample is from the last session too, as in a replay.
 - A gap is a blink if it lasts 50 to 500 ms, and the tracker reported no eye for most of it. Blinks
   count as lost tracking.
 - A look lasts at least 50 ms. It carries on through one stray sample, or a dropout of up to 40 ms.
@@ -62,6 +77,8 @@ SPEC.md is a brief, so these were decided here. The lab should confirm them befo
   it makes that doubtful.
 - The words before the trial's first look are unknown if tracking was lost before a second word was
   looked at, since the eye may only have happened to start there.
+- A line is as tall as its first word's box, so give every word on a line a box of much the same
+  height. The reply to TEXT says how many lines were found.
 - A sweep goes left by at least a third of the text's width, and lands in its left third.
 - A look is off the text if, once corrected, it's over three quarters of the line spacing from any
   line, or over one spacing to the side. A text of one line has a spacing of three times its height.

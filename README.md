@@ -99,10 +99,10 @@ These start from the looks. Finding the looks, their lines and their words is on
 
 **Keeping volunteers apart:**
 - A trial's saved analysis is made only from samples that have times inside the trial, and bore the token of a tracker on which its session was then open. One tracker's datagrams never change what's held for another.
-- Repeating samples that are held changes nothing. New samples that arrive in order are all held, while there's room.
+- Repeating samples that are held changes nothing. New samples that arrive in order are all held, while there's room, unless one is identical to a sample from the last session or clock.
 - Once a tenth of a second's worth of new samples arrive in order, each over a second earlier than the next one held, all that's later than them is dropped.
 
-That doesn't prove who was in the chair, since the last volunteer's samples may still be arriving when a session opens. Noticing a smaller restart of the clock, dropping the earlier samples too, fitting in late datagrams and ignoring repeats from before a restart are only tested. NOTES.md says what can't be noticed at all.
+That doesn't prove who was in the chair, since the last volunteer's samples may still be arriving when a session opens. Noticing a smaller restart of the clock, dropping the earlier samples too, fitting in late datagrams and telling an old repeat from a chance match are only tested. So is analyzing the samples at the session's rate and against the trial's text. NOTES.md says what can't be noticed at all.
 
 **Saved data,** for every command:
 - A text or an analysis is never changed or removed, and a session never loses or changes an ended trial.
@@ -110,7 +110,7 @@ That doesn't prove who was in the chair, since the last volunteer's samples may 
 
 That an analysis fits its trial's time and has its text's number of words is checked at every write. These proofs take the store's word for what it does, so surviving crashes is only tested.
 
-**The protocol** is only tested, including reading samples and writing the numbers in replies. So is accuracy, on made-up readings with noise, drift, words of many sizes, second looks, short sweeps, blinks and lost samples. It **hasn't been compared with real recordings**. In those tests a look gains the ends of the jumps beside it, which is about 7 ms if words are far apart, and more if they're close. In about one reading in 30,000 at 60 samples a second, noise splits a look or hides a very brief one.
+**The protocol** is only tested, including reading samples and writing the numbers in replies. So is accuracy, on made-up readings with noise, drift, words of many sizes, second looks, short sweeps, glances away, blinks and lost samples. It **hasn't been compared with real recordings**. In those tests a look gains the ends of the jumps beside it, which is about 7 ms if words are far apart, and more if they're close. In about one reading in 30,000 at 60 samples a second, noise splits a look or hides a very brief one.
 
 ## The code
 In src/, `collector` receives samples into `feeds`, which has a `stream` for each tracker and holds its samples in a `track`. `talk` serves connections by way of `protocol`, `ending` and `reports`. `state` and `sessions` hold what's saved. `analysis` runs `recording`, `looks`, `drift`, `placing`, `doubts`, `measures` and `quality`, in that order.
