@@ -90,6 +90,21 @@ fn begin_first_trial() {
   expect send("lab", "BEGIN ann horse 1000") == "OK 1"
 }
 
+// Defines `row`, which has eight words on one line, and `two`, which has two lines of two.
+fn add_plain_texts() {
+  row = List.filled_by(8, i => "{100 * i + 100} 100 {100 * i + 190} 130 w").join("\n")
+  two = "100 100 190 130 w\n200 100 290 130 w\n100 160 190 190 w\n200 160 290 190 w"
+  expect send("lab", "TEXT row 8\n{row}") == "OK 1"
+  expect send("lab", "TEXT two 4\n{two}") == "OK 2"
+}
+
+// Opens a session on the booth's tracker, and begins its first trial on `row` or `two`.
+fn begin_session(name: Str, start: Int = 0, text: Str = "row") {
+  add_plain_texts()
+  expect send("lab", "OPEN {name} booth 250") == "OK"
+  expect send("lab", "BEGIN {name} {text} {start}") == "OK 1"
+}
+
 test "a tracker has one session at a time" {
   with_server(() => {
     begin_first_trial()
@@ -287,6 +302,34 @@ test "nor is one that was read unseen, just after the text appeared with the eye
       2 unknown - 0 0 0 horse
       3 doubtful 200 200 1 0 raced
       """
+  })
+}
+
+// The tracker reports this position for 100 ms, while the reader passes the second word.
+fn send_reading_through(position: Str) {
+  send_samples(stare(0, 800, "150 115"))
+  send_samples(stare(800, 900, position))
+  send_samples(stare(900, 1_300, "350 115"))
+  send_samples(stare(1_300, 1_700, "450 115"))
+  send_samples(stare(1_700, 2_100, "550 115"))
+}
+
+test "a blink that's reported as a position doesn't make a word skipped" {
+  with_server(() => {
+    begin_session("ann")
+    send_reading_through(each("0 0", "-32768 -32768", "-32768 115", "0.0 0.0"))
+    expect send("lab", "END ann 2000") == "OK 1 usable 95"
+    expect send("lab", "GAPS ann 1") == "OK 1\n800 900 blink"
+    expect send("lab", "WORDS ann 1").lines()[2] == "2 unknown - 0 0 0 w"
+  })
+}
+
+test "a position on the screen's edge is a look off the text" {
+  with_server(() => {
+    begin_session("ann")
+    send_reading_through("0 115")
+    expect send("lab", "END ann 2000") == "OK 1 usable 100"
+    expect send("lab", "LOOKS ann 1").lines()[2] == "800 900 0 115 - -"
   })
 }
 
