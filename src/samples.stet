@@ -11,6 +11,15 @@ pub data Datagram { token: Text, samples: List<Sample> }
 
 // A line that can't be read is left out, so it counts as lost tracking like any missing sample.
 pub fn parse_datagram(bytes: [u8]) -> Datagram? {
+  // **Rule 3.** What a tracker sends in place of a position is never taken for one.
+  claim if result is some(datagram) {
+    every sample in datagram.samples {
+      if sample.gaze is some(Point { x, y }) {
+        (x != 0 or y != 0) and x != -32_768 and y != -32_768
+      }
+    }
+  }
+
   text = bytes.utf8_lossy()
   (token, rest) = text.cut('\n')
   Datagram { token: token.trim(), samples: (try rest).lines().filter_map(parse_sample) }
@@ -37,6 +46,16 @@ test "a datagram's samples are read, whether or not they have a position" {
       Sample { time: 12_500, gaze: none },
     ],
   }
+}
+
+test "a lost eye is read as one however it's written, and every position near it is kept" {
+  near = [-32_769, -32_768, -32_767, -1, 0, 1, 115, 32_768]
+  (x, y, error) = (each(near), each(near), each(-0.4, 0.0, 0.4))
+  places = if error == 0.0 { each(0, 3) } else { 1 }
+  line = "4 {(F64(x) + error).to_fixed(places)} {(F64(y) - error).to_fixed(places)}"
+  is_lost = (x, y) == (0, 0) or [x, y].has(-32_768)
+  expect parse_sample(line)
+    == Sample { time: 4_000, gaze: if is_lost { none } else { Point { x, y } } }
 }
 
 test "a line that isn't UTF-8 costs the others nothing" {
