@@ -25,8 +25,6 @@ SPEC.md is a brief, so these were decided here. The lab should confirm them befo
 - **Should a trial whose start was lost be unusable?** It isn't. But if the drift is over half a
   line by the time the reader is first seen, every look may go to the wrong line, with no warning.
   That happened in about 1 in 100 made-up readings with a lost start and heavy drift.
-- **Does any tracker report a lost eye as a position, such as `0 0`?** It's taken at its word, so
-  its blinks are looks off the text, and a word passed in one is called skipped. Have it send `. .`.
 - **Which stops on the way to a line's start aren't reading?** Only those below. After a second
   stop, one that noise splits in two, or one on the line that the eye came from, the line's first
   words are called skipped. Leaving out more stops would also hide real skips that are put right at
@@ -40,7 +38,8 @@ SPEC.md is a brief, so these were decided here. The lab should confirm them befo
 ## Rules that must always hold
 1. A steady look is counted for at most one word.
 2. A steady look never spans two trials, and no moment belongs to two trials.
-3. A word that was passed while tracking was lost is never called skipped.
+3. A word that was passed while tracking was lost, or while the tracker reported no eye, is never
+   called skipped.
 4. A word's first-pass time never exceeds its total time.
 5. One volunteer's gaze never ends up in another's trial.
 6. A trial whose end was confirmed is never lost or changed, even by a crash.

@@ -2,6 +2,8 @@
 import ./timing { Time }
 import ./units { Pixel }
 
+const lowest_i16 = -32_768
+
 pub data Point { x: Pixel, y: Pixel }
 
 // `gaze` is none if the tracker couldn't see the eye.
@@ -32,8 +34,11 @@ fn parse_sample(line: Str) -> Sample? {
   Sample { time: try timing.parse(time), gaze: parse_point(x, y) }
 }
 
-fn parse_point(x: Str, y: Str) -> Point? {
-  Point { x: try units.parse_pixel(x), y: try units.parse_pixel(y) }
+// Some trackers mark a lost eye with "0 0", or with the lowest number that fits in 16 bits.
+fn parse_point(x_text: Str, y_text: Str) -> Point? {
+  (x, y) = (try units.parse_pixel(x_text), try units.parse_pixel(y_text))
+  if (x == 0 and y == 0) or x == lowest_i16 or y == lowest_i16 { return none }
+  Point { x, y }
 }
 
 test "a datagram's samples are read, whether or not they have a position" {
