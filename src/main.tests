@@ -226,6 +226,19 @@ test "nor is a repeat of them, if the clock restarted before the next session wa
   })
 }
 
+test "nor is a repeat that's the next session's first datagram" {
+  with_server(() => {
+    expect send("lab", "OPEN ann booth 250") == "OK"
+    send_samples(stare(0, 1_000, "750 115"))
+    send_samples(stare(1_000, 1_400, "750 115"))
+    begin_session("bob", start: 1_000)
+    send_samples(stare(1_000, 1_400, "750 115"))
+    send_samples(stare(1_400, 3_100, "150 115"))
+    expect send("lab", "END bob 3000") == "OK 1 usable 80"
+    expect send("lab", "LOOKS bob 1") == "OK 1\n1400 3000 150 115 1 1"
+  })
+}
+
 test "an early datagram that's repeated or late, after a silence, costs the trial nothing" {
   with_server(() => {
     begin_first_trial()
