@@ -62,6 +62,13 @@ spec fn Stream.is_clear_of(self, datagram: [Sample]) -> Bool {
   }
 }
 
+// The datagram starts within one and a half periods after the newest sample.
+spec fn Stream.is_due(self, datagram: [Sample]) -> Bool {
+  datagram.size > 0
+    and @held.all().last() is some(newest)
+    and 0 < datagram[0].time - newest.time <= 1_000_000 / @rate * 3 / 2
+}
+
 pub fn Stream.new(rate: Rate, limit: Size) -> Stream {
   claim every sample: Sample { not result.knows(sample) }
 
@@ -91,6 +98,12 @@ pub fn Stream.add(edit self, datagram: [Sample]) {
   // A repeat changes nothing, whenever it comes.
   claim if datagram.all(sample => (old @held).all().has(sample)) {
     @held.all() == (old @held).all()
+  }
+
+  // **Rule 5.** Nor does a repeat from the last session or clock, unless it comes just when it's
+  // due.
+  claim if every sample in datagram { (old self).remembers(sample) } {
+    (old self).is_due(datagram) or @held.all() == (old @held).all()
   }
 
   // While there's room, new samples that follow the others are all held, and nothing is dropped.

@@ -199,6 +199,33 @@ test "after a restart, only the new volunteer's samples are held" (seed: Int) {
   }
 }
 
+test "the next session holds none of the last one's datagrams, whenever they're repeated" (
+  seed: Int,
+) {
+  var rng = random.new(seed)
+  rate: Rate = each(30, 250, 1_000)
+  before = deliver(edit rng, stare(0, 3_000 * ms, rate, ann), rate)
+  var after = deliver(edit rng, stare(rng.between(0, 4_000) * ms, 2_000 * ms, rate, bo), rate)
+  arrived = after.join([]).sorted_by(it => it.time)
+  for _ in 0..10 {
+    index = if rng.below(3) == 0 { 0 } else { rng.between(0, after.size) }
+    after.insert(index, copy before[rng.below(before.size)])
+  }
+
+  var stream = Stream(rate, 20_000)
+  stream.add_each(before)
+
+  // A session that was opened by mistake may come between, and get nothing but a repeat.
+  if each(false, true) {
+    stream.begin_session(rate)
+    stream.add(before[0])
+  }
+
+  stream.begin_session(rate)
+  stream.add_each(after)
+  expect stream.all_held() == arrived
+}
+
 // The volunteer looks at a fixation cross for four seconds, and often blinks.
 fn watch_cross(edit rng: random.Rng) -> List<Sample> {
   var samples = List<Sample>()
