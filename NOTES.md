@@ -19,9 +19,6 @@ SPEC.md is a brief, so these were decided here. The lab should confirm them befo
 - **Is a very late datagram worth a trial?** One that lands in a long hole looks like a restart, so
   the trial so far is dropped and comes out as lost. That takes a tenth of a second of samples that
   end over a second before the next one held. Waiting longer to be sure would weaken rule 5.
-- **Does the lab play recordings again?** So that it can, a repeat from the last session is taken if
-  it's the new session's first datagram. That can put the last volunteer's gaze in a trial. Refusing
-  it would close that way round rule 5, and a replay would then need new times.
 - **Should a trial whose start was lost be unusable?** It isn't. But if the drift is over half a
   line by the time the reader is first seen, every look may go to the wrong line, with no warning.
   That happened in about 1 in 100 made-up readings with a lost start and heavy drift.
@@ -62,8 +59,8 @@ SPEC.md is a brief, so these were decided here. The lab should confirm them befo
 - Once a sample from a trial's end has arrived, the earlier ones have only 50 ms more to come.
 - A datagram is ignored if it only repeats samples, leaving aside its first, from before this
   session's last restart or from the last session's last two clocks. But it's taken as chance if
-  it's due next, and the eye is unseen or within 10 pixels of where it was. It's also taken if it's
-  the session's first, or if the newest sample is from the last session too, as in a replay.
+  it's due next, and the eye is unseen or within 10 pixels of where it was. A session's first
+  datagram is never due. A session that held no sample doesn't count as the last.
 - A gap is a blink if it lasts 50 to 500 ms, and the tracker reported no eye for most of it. Blinks
   count as lost tracking.
 - A look lasts at least 50 ms. It carries on through one stray sample, or a dropout of up to 40 ms.

@@ -85,8 +85,12 @@ pub fn Stream.begin_session(edit self, rate: Rate) {
     if (old @held).all().has(sample) or (old @last_clock).all().has(sample) { @remembers(sample) }
   }
 
-  last_session: List<Track> = [replace(edit @last_clock, Track()), replace(edit @held, Track())]
-  self = Stream { rate, limit: @limit, last_session }
+  // A session that never held a sample doesn't count as the last.
+  if @held.count() > 0 or @last_clock.count() > 0 {
+    @last_session = [replace(edit @last_clock, Track()), replace(edit @held, Track())]
+  }
+
+  self = Stream { rate, limit: @limit, last_session: replace(edit @last_session, []) }
 }
 
 pub fn Stream.add(edit self, datagram: [Sample]) {
@@ -170,7 +174,6 @@ fn Stream.is_echo(self, datagram: [Sample]) -> Bool {
     any sample in datagram { @remembers(sample) }
   }
 
-  if @is_starting_or_replaying() { return false }
   for index in 1..datagram.size {
     is_twin = datagram[index].time == datagram[index - 1].time
     if not is_twin and not @was_dropped(datagram[index]) { return false }
@@ -192,17 +195,8 @@ fn Stream.is_seamless(self, datagram: [Sample]) -> Bool {
   points.all(point => (point.x - seen.x).abs() <= jitter and (point.y - seen.y).abs() <= jitter)
 }
 
-// A recording may be played again in a new session.
-fn Stream.is_starting_or_replaying(self) -> Bool {
-  @is_from_last_session(@held.last() else return true)
-}
-
-fn Stream.is_from_last_session(self, sample: Sample) -> Bool {
-  @last_session.any(dropped => dropped.has(sample))
-}
-
 fn Stream.was_dropped(self, sample: Sample) -> Bool {
-  @is_from_last_session(sample) or @last_clock.has(sample)
+  @last_session.any(dropped => dropped.has(sample)) or @last_clock.has(sample)
 }
 
 fn Stream.add_sample(edit self, sample: Sample) {

@@ -129,14 +129,10 @@ test "so is one that comes in a datagram by itself" {
   expect held_in_next_session(run(0, 5_000, ann), fresh) == fresh.join([])
 }
 
-test "a recording can be played again in a new session, with its gaps and its disorder" {
-  recorded = [run(0, 1_000, ann), run(2_100, 3_000, ann), run(2_000, 2_100, ann)]
-  expect held_in_next_session(recorded.join([]), recorded) == held_after(recorded)
-}
-
-test "so can one from before the last session's restart" {
+test "a recording that's played again in the next session is taken for repeats" {
   recorded = [run(0, 1_000, ann), run(2_000, 3_000, ann)]
-  expect held_in_next_session(recorded.join([]) + run(0, 500, bo), recorded) == recorded.join([])
+  after_restart: List<Sample> = each([], run(0, 500, bo))
+  expect held_in_next_session(recorded.join([]) + after_restart, recorded).is_empty()
 }
 
 // ## A network that loses, repeats and reorders
@@ -240,9 +236,17 @@ fn watch_cross(edit rng: random.Rng) -> List<Sample> {
   samples
 }
 
-test "a volunteer loses no sample to what the last one did at the same times" (seed: Int) {
+test "a volunteer loses only their first samples to what the last one did at the same times" (
+  seed: Int,
+) {
   var rng = random.new(seed)
   (earlier, fresh) = (watch_cross(edit rng), watch_cross(edit rng))
-  datagrams = fresh.chunks(each(1, 2, 10)).map(chunk => copy chunk)
-  expect held_in_next_session(earlier, datagrams) == fresh
+  size = each(1, 2, 10)
+  datagrams = fresh.chunks(size).map(chunk => copy chunk)
+
+  // A datagram's first sample only tells it from a repeat if it's alone.
+  lost_count = datagrams.find_where(
+    it => not it.last_items(max(size - 1, 1)).all(s => earlier.has(s))
+  ) else panic("the two differ")
+  expect held_in_next_session(earlier, datagrams) == fresh[lost_count * size..]
 }
