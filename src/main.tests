@@ -346,6 +346,24 @@ test "a position on the screen's edge is a look off the text" {
   })
 }
 
+test "on two lines, a trial is lost if over half of its first second is" {
+  with_server(() => {
+    (text, lost_from, lost_to, verdict) = each(
+      ("two", 0, 504, "lost 87"),
+      ("two", 0, 500, "usable 87"),
+      ("row", 0, 504, "usable 87"),
+      ("two", 200, 800, "lost 85"),
+    )
+    begin_session("ann", text: text)
+    send_samples(stare(0, lost_from, "150 115"))
+    send_samples(stare(lost_to, 4_100, "150 115"))
+    expect send("lab", "END ann 4000") == "OK 1 {verdict}"
+    expect send("lab", "LOOKS ann 1").ends_with("\n{lost_to} 4000 150 115 1 1")
+    expect send("lab", "UNUSABLE")
+      == if verdict.starts_with("lost") { "OK 1\nann 1 {verdict}" } else { "OK 0" }
+  })
+}
+
 test "the trials that were too poorly tracked are listed, with the reason" {
   with_server(() => {
     begin_first_trial()
