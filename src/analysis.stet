@@ -49,6 +49,13 @@ pub fn analyze(layout: Layout, recording: Recording, radius: Radius) -> Analysis
 
   claim (result.quality.tracked_percent == 100) == result.gaps.is_empty()
 
+  // A trial is lost if over a quarter of it wasn't tracked. On two or more lines, it's also lost if
+  // over 500 ms of its first second wasn't.
+  claim (result.quality.verdict is :lost)
+    == (4 * result.gaps.sum(gap => gap.span.end - gap.span.start)
+        > recording.trial.end - recording.trial.start
+      or (layout.lines.size >= 2 and quality.has_lost_start(recording.trial, result.gaps)))
+
   // **Rule 3.** The eye was tracked all the while that it passed a word that's called skipped.
   claim every word, measure in result.words {
     every time in recording.trial.start..recording.trial.end {

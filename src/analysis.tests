@@ -327,3 +327,23 @@ test "whatever the eye does before it goes to the first word, no word is wrongly
     if measure.status is :skipped { expect truth.was_skipped }
   }
 }
+
+test "a trial is lost exactly if its first second mostly was, unless it has one line" (seed: Int) {
+  var rng = random.new(seed)
+  (lines, start) = (each(1, 2, line_count), rng.below(100_000) * ms)
+  trial = Span { start, end: start + 8_000 * ms }
+
+  // In each 20 ms of the first two seconds, the eye is seen, or it's shut, or nothing arrives.
+  var samples = List<Sample>(), early_loss = 0
+  for time in 0..8_000 by 20 {
+    is_seen = time >= 2_000 or rng.below(2) == 0
+    if not is_seen and time < 1_000 { early_loss += 20 }
+    if is_seen or rng.below(2) == 0 {
+      gaze = if is_seen { some(middle_of(0)) } else { none }
+      samples.push(Sample { time: start + time * ms, gaze })
+    }
+  }
+
+  analysis = analyze(page(lines), Recording(trial, 50, samples), 15)
+  expect analysis.quality.verdict == if lines > 1 and early_loss > 500 { :lost } else { :usable }
+}

@@ -12,6 +12,11 @@ pub type Verdict =
 // The percentage is rounded down, so 100 means that there was no gap at all.
 pub data Quality { verdict: Verdict, tracked_percent: Int }
 
+// Whether over 500 ms of the trial's first second is in its gaps.
+pub spec fn has_lost_start(trial: Span, gaps: [Gap]) -> Bool {
+  gaps.sum(gap => max(min(gap.span.end, trial.start + 1_000_000) - gap.span.start, 0)) > 500_000
+}
+
 pub fn judge(trial: Span, looks: [Placed], gaps: [Gap]) -> Quality {
   // A trial in which nothing was seen is never usable.
   claim if result.verdict is :usable {
