@@ -19,9 +19,6 @@ SPEC.md is a brief, so these were decided here. The lab should confirm them befo
 - **Is a very late datagram worth a trial?** One that lands in a long hole looks like a restart, so
   the trial so far is dropped and comes out as lost. That takes a tenth of a second of samples that
   end over a second before the next one held. Waiting longer to be sure would weaken rule 5.
-- **Should a trial whose start was lost be unusable?** It isn't. But if the drift is over half a
-  line by the time the reader is first seen, every look may go to the wrong line, with no warning.
-  That happened in about 1 in 100 made-up readings with a lost start and heavy drift.
 - **Which stops on the way to a line's start aren't reading?** Only those below. After a second
   stop, one that noise splits in two, or one on the line that the eye came from, the line's first
   words are called skipped. Leaving out more stops would also hide real skips that are put right at

@@ -81,7 +81,9 @@ A word's **status** says what happened when the reader first came to it:
 - `unknown`: tracking was lost when it was passed, or may have been.
 - `unreached`: the trial ended first.
 
-**Returns** are the visits to a word other than its first pass, so they include coming back to a skipped word. A trial's **verdict** is `usable`, `lost` (over a quarter of its time wasn't tracked), `unsteady` (under half was steady looks) or `off_text` (over a quarter of its looks were off the text). NOTES.md has the other thresholds.
+**Returns** are the visits to a word other than its first pass, so they include coming back to a skipped word. A trial's **verdict** is `usable`, `lost` (over a quarter of its time wasn't tracked, or the text has two or more lines and over 500 ms of the trial's first second wasn't, blinks included), `unsteady` (under half was steady looks) or `off_text` (over a quarter of its looks were off the text). NOTES.md has the other thresholds.
+
+A shorter loss at the start can still mislead. If the drift is over half a line when the reader is first seen, the looks may all go to the wrong line, in a trial that's called `usable`.
 
 The limits are 2,000 words in a text, 2,000 trials in a session, 10,000 sessions and 100,000 texts. Each tracker's latest 600,000 samples are held in memory, so a longer trial loses its start, and a restart loses the running trial's samples so far. Either counts as lost tracking.
 

@@ -123,5 +123,10 @@ pub fn analyze(layout: Layout, recording: Recording, radius: Radius) -> Analysis
   placed = placing.place(layout, trial, looks.find(recording, radius), gaps)
   unseen = doubts.find(trial, placed, gaps)
   words = List.filled_by(layout.words.size, word => measures.measure(placed, unseen, trial, word))
-  Analysis { looks: placed, gaps, words, quality: quality.judge(trial, placed, gaps) }
+  Analysis {
+    looks: placed,
+    gaps,
+    words,
+    quality: quality.judge(trial, layout.lines.size, placed, gaps),
+  }
 }

@@ -344,6 +344,9 @@ test "a trial is lost exactly if its first second mostly was, unless it has one 
     }
   }
 
+  // The first sample stands for the time before it too, if it's only a period into the trial.
+  if samples[0].time == start + 20 * ms and samples[0].gaze is not none { early_loss -= 20 }
+
   analysis = analyze(page(lines), Recording(trial, 50, samples), 15)
   expect analysis.quality.verdict == if lines > 1 and early_loss > 500 { :lost } else { :usable }
 }

@@ -309,7 +309,7 @@ test "nor is one that was read unseen, just after the text appeared with the eye
   with_server(() => {
     begin_first_trial()
     send_samples(stare(1_000, 1_200, "350 115") + stare(1_800, 3_600, "450 115"))
-    expect send("lab", "END ann 3500") == "OK 1 usable 76"
+    expect send("lab", "END ann 3500") == "OK 1 lost 76"
     expect send("lab", "WORDS ann 1").lines()[1..4].join("\n") == """
       1 unknown - 0 0 0 The
       2 unknown - 0 0 0 horse

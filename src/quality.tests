@@ -10,7 +10,7 @@ fn judge_trial(look_time: Int = 150, off_text_count: Int = 0, lost_time: Int = 1
   })
 
   gap = Gap { span: Span { start: 1_000 - lost_time, end: 1_000 }, kind: :blink }
-  judge(Span { start: 0, end: 1_000 }, placed, [gap])
+  judge(Span { start: 0, end: 1_000 }, 1, placed, [gap])
 }
 
 expect judge_trial().tracked_percent == 99
@@ -23,6 +23,6 @@ expect judge_trial(off_text_count: 2).verdict is :off_text
 
 test "the longest trial can be judged" {
   trial = Span { start: 0, end: 4_000_000_000_000_000 }
-  expect judge(trial, [], [Gap { span: trial, kind: :lost }])
+  expect judge(trial, 2, [], [Gap { span: trial, kind: :lost }])
     == Quality { verdict: :lost, tracked_percent: 0 }
 }
