@@ -90,11 +90,14 @@ fn begin_first_trial() {
   expect send("lab", "BEGIN ann horse 1000") == "OK 1"
 }
 
+fn row_of(word_count: Size) -> Text {
+  List.filled_by(word_count, i => "{100 * i + 100} 100 {100 * i + 190} 130 w").join("\n")
+}
+
 // Defines `row`, which has eight words on one line, and `two`, which has two lines of two.
 fn add_plain_texts() {
-  row = List.filled_by(8, i => "{100 * i + 100} 100 {100 * i + 190} 130 w").join("\n")
   two = "100 100 190 130 w\n200 100 290 130 w\n100 160 190 190 w\n200 160 290 190 w"
-  expect send("lab", "TEXT row 8\n{row}") == "OK 1"
+  expect send("lab", "TEXT row 8\n{row_of(8)}") == "OK 1"
   expect send("lab", "TEXT two 4\n{two}") == "OK 2"
 }
 
@@ -361,6 +364,28 @@ test "on two lines, a trial is lost if over half of its first second is" {
     expect send("lab", "LOOKS ann 1").ends_with("\n{lost_to} 4000 150 115 1 1")
     expect send("lab", "UNUSABLE")
       == if verdict.starts_with("lost") { "OK 1\nann 1 {verdict}" } else { "OK 0" }
+  })
+}
+
+test "each trial is measured against its own text" {
+  with_server(() => {
+    // The first text may have as many words as the second, so that only their places differ.
+    first_text = each("row", "short_row")
+    expect send("lab", "TEXT short_row 4\n{row_of(4)}") == "OK 1"
+    begin_session("ann", text: first_text)
+    send_samples(stare(0, 1_000, "350 115"))
+    send_samples(stare(1_000, 1_500, "150 115"))
+    send_samples(stare(1_500, 2_100, "150 175"))
+    expect send("lab", "END ann 1000") == "OK 1 usable 100"
+    expect send("lab", "BEGIN ann two 1000") == "OK 2"
+    expect send("lab", "END ann 2000") == "OK 2 usable 100"
+    expect send("lab", "WORDS ann 2") == """
+      OK 4 usable 100
+      1 fixated 500 500 1 0 w
+      2 skipped - 0 0 0 w
+      3 fixated 500 500 1 0 w
+      4 unreached - 0 0 0 w
+      """
   })
 }
 
