@@ -100,12 +100,12 @@ The limits are 2,000 words in a text, 2,000 trials in a session, 10,000 sessions
 These start from the looks. Finding the looks, their lines and their words is only tested, and so is telling a blink from another gap, or `unsteady` from `off_text`.
 
 **Keeping volunteers apart:**
-- A trial's saved analysis is made only from samples that have times inside the trial, and bore the token of a tracker on which its session was then open. One tracker's datagrams never change what's held for another.
+- A trial's saved analysis is made against the trial's own text, and only from samples that have times inside the trial, and bore the token of a tracker on which its session was then open. One tracker's datagrams never change what's held for another.
 - Repeating samples that are held changes nothing. Nor does a datagram that only repeats those that were held in the last session or on the last clock, unless it comes just when it's due.
 - New samples that arrive in order are all held, while there's room, unless one is identical to a sample from the last session or clock.
 - Once a tenth of a second's worth of new samples arrive in order, each over a second earlier than the next one held, all that's later than them is dropped.
 
-That doesn't prove who was in the chair, since the last volunteer's samples may still be arriving when a session opens. Noticing a smaller restart of the clock, dropping the earlier samples too, fitting in late datagrams and telling an old repeat from a chance match are only tested. So is analyzing the samples at the session's rate and against the trial's text. NOTES.md says what can't be noticed at all.
+That doesn't prove who was in the chair, since the last volunteer's samples may still be arriving when a session opens. Noticing a smaller restart of the clock, dropping the earlier samples too, fitting in late datagrams and telling an old repeat from a chance match are only tested. So is analyzing the samples at the session's rate. NOTES.md says what can't be noticed at all.
 
 **Saved data,** for every command:
 - A text or an analysis is never changed or removed, and a session never loses or changes an ended trial.

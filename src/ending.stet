@@ -5,11 +5,10 @@ import server/listener
 import server/rules
 import ./analysis { Analysis }
 import ./feeds { Feeds }
-import ./layout { Layout }
 import ./looks { Radius }
 import ./recording { Recording }
 import ./sessions { Trial }
-import ./state { database }
+import ./state { database, State }
 import ./timing { Rate, Time }
 import ./units { Name }
 
@@ -20,14 +19,14 @@ const poll_interval = 10ms
 // Returns the trial's number. If a shutdown cuts this short, the trial is left running, and isn't
 // saved with some of its samples missing.
 pub fn end_trial(name: Name, end: Time, radius: Radius) -> Int {
-  // **Rule 5.** What's saved for a session's trial is the analysis of that session's samples.
+  // **Rule 5.** What's saved for a session's trial is the analysis of that session's samples,
+  // against the trial's own text.
   claim before save(saved_name, saved_trial, saved) {
     saved_name == name
       and last Feeds.samples_in(_, name, saved_trial.span) returned found
-      and any text: Layout {
-        any rate: Rate {
-          saved == analysis.analyze(text, Recording(saved_trial.span, rate, found), radius)
-        }
+      and last State.text(_, saved_trial.text) returned text
+      and any rate: Rate {
+        saved == analysis.analyze(text, Recording(saved_trial.span, rate, found), radius)
       }
   }
 
