@@ -50,7 +50,7 @@ for _ in range(7): print(replies.readline(), end="")
 ## The protocol
 Times are milliseconds **on the tracker's clock**, in markers too. Positions are pixels from the screen's top left. Both may have decimals. Names have up to 64 letters, digits, `-`, `_` and `.`. Trials, lines and words are numbered from 1.
 
-**UDP.** A datagram's first line is the tracker's token, and each other line is `time x y`, or `time . .` if the eye wasn't seen. A position that rounds to `0 0`, or has a coordinate that rounds to -32768, means the same as `. .`. Datagrams may be lost, repeated or reordered. There's no reply. If the tracker's clock goes back, its samples so far are dropped.
+**UDP.** A datagram's first line is the tracker's token, which may be followed by a space and a session's name. If it is, the datagram is dropped unless that's the session open on that tracker. Each other line is `time x y`, or `time . .` if the eye wasn't seen. A position that rounds to `0 0`, or has a coordinate that rounds to -32768, means the same as `. .`. Datagrams may be lost, repeated or reordered. There's no reply. If the tracker's clock goes back, its samples so far are dropped.
 
 **TCP.** A request is a line, and the reply is `OK …` or `ERR word explanation`. Every write is safe to send again straight away, and is on disk before its `OK`. The connection is closed after `ERR login`, `ERR unknown` or `ERR down`.
 

@@ -29,23 +29,38 @@ pub fn collect(socket: net.Socket, trackers: config.Tokens) {
   }
 }
 
-// Drops the datagram unless it's from a known tracker that has a session.
+// Drops the datagram unless it's from a known tracker, and for the session that's open there.
 fn file_datagram(bytes: [u8], trackers: config.Tokens) {
   // **Rule 5.** Samples are filed under the tracker whose token they bore, and its open session.
+  // If they bore a session's name too, it's that session's.
   claim before Feeds.add(sender, name, _, filed) {
     last samples.parse_datagram(bytes) returned some(parsed)
       and filed == parsed.samples
-      and last auth.verify_token_text(parsed.token, trackers) returned some(verified)
+      and last auth.verify_token_text(token, trackers) returned some(verified)
       and verified.subject == sender
       and last State.session_on(_, sender) returned some(open)
       and open == name
+      and (parsed.heading == token or parsed.heading.bytes == token.bytes + [' '] + name.bytes)
   }
 
   datagram = samples.parse_datagram(bytes) else return
-  proof_of_sender = auth.verify_token_text(datagram.token, trackers) else return
-  tracker = Name.of(proof_of_sender.subject) else return
+  (tracker, named_session) = identify(datagram.heading, trackers) else return
   state = database.state()
   session = state.session_on(tracker) else return
+  if named_session is some(name) and name != session { return }
   rate = state.sessions.read(session, it => it.rate) else panic("sessions are never removed")
   Feeds.add(tracker, session, rate, datagram.samples)
+}
+
+// Returns the tracker whose token is in the heading, and the session that it names, if any. A token
+// may have spaces of its own, so the whole heading is tried first.
+fn identify(heading: Str, trackers: config.Tokens) -> (Name, Str?)? {
+  if tracker_with(heading, trackers) is some(tracker) { return (tracker, none) }
+  (token, session) = heading.cut_last(' ')
+  name = try session
+  (try tracker_with(token, trackers), name)
+}
+
+fn tracker_with(token: Str, trackers: config.Tokens) -> Name? {
+  Name.of((try auth.verify_token_text(token, trackers)).subject)
 }

@@ -8,7 +8,7 @@ with scenarios
 
 const lab_token = "the-token-of-the-lab"
 const booth_token = "the-token-of-the-booth"
-const annex_token = "the-token-of-the-annex"
+const annex_token = "the token of the annex"
 
 // Starts the server, and signs in on the connection named "lab".
 fn with_server(scenario: fn()) {
@@ -152,6 +152,32 @@ test "samples are kept only from the session's own tracker, once it's open" {
     expect send("lab", "STATUS ann") == "OK 0 -"
     send_samples("8 10 10\n12.5 . .")
     expect send("lab", "STATUS ann") == "OK 2 12.5"
+  })
+}
+
+fn send_samples_for(session: Str, lines: Str) {
+  send_samples(lines, token: "{booth_token} {session}")
+}
+
+test "a datagram that names a session is kept only if that one is open on its tracker" {
+  with_server(() => {
+    for request in ["OPEN ann booth 250", "OPEN bob booth 250", "OPEN cy annex 250"] {
+      expect send("lab", request) == "OK"
+    }
+
+    send_samples_for(each("ann", "cy", "bo", "Bob", "bob bob", "b/b"), "4 10 10")
+    send_samples("4 10 10", token: each("{annex_token} bob", "{lab_token} bob", "bob"))
+    expect send("lab", "STATUS bob") == "OK 0 -" and send("lab", "STATUS cy") == "OK 0 -"
+    send_samples_for(each("bob", "bob\r"), "8 10 10")
+    expect send("lab", "STATUS bob") == "OK 1 8"
+  })
+}
+
+test "a token may have spaces in it, with or without a session's name after it" {
+  with_server(() => {
+    expect send("lab", "OPEN cy annex 250") == "OK"
+    send_samples("4 10 10", token: each(annex_token, "{annex_token} cy"))
+    expect send("lab", "STATUS cy") == "OK 1 4"
   })
 }
 

@@ -1,4 +1,4 @@
-// What a tracker sends: datagrams with its token on the first line, and a sample on each other.
+// What a tracker sends: datagrams with a heading on the first line, and a sample on each other.
 import ./timing { Time }
 import ./units { Pixel }
 
@@ -9,7 +9,8 @@ pub data Point { x: Pixel, y: Pixel }
 // `gaze` is none if the tracker couldn't see the eye.
 pub data Sample { time: Time, gaze: Point? }
 
-pub data Datagram { token: Text, samples: List<Sample> }
+// The heading is the tracker's token, perhaps with a space and a session's name after it.
+pub data Datagram { heading: Text, samples: List<Sample> }
 
 // A line that can't be read is left out, so it counts as lost tracking like any missing sample.
 pub fn parse_datagram(bytes: [u8]) -> Datagram? {
@@ -23,8 +24,8 @@ pub fn parse_datagram(bytes: [u8]) -> Datagram? {
   }
 
   text = bytes.utf8_lossy()
-  (token, rest) = text.cut('\n')
-  Datagram { token: token.trim(), samples: (try rest).lines().filter_map(parse_sample) }
+  (heading, rest) = text.cut('\n')
+  Datagram { heading: heading.trim(), samples: (try rest).lines().filter_map(parse_sample) }
 }
 
 // Reads "TIME X Y". Trackers mark a lost eye in many ways, such as ".", "nan" or 1e8, so anything
@@ -44,7 +45,7 @@ fn parse_point(x_text: Str, y_text: Str) -> Point? {
 test "a datagram's samples are read, whether or not they have a position" {
   datagram = parse_datagram("key\r\n4 10.4 -2\r\n8 . .\nnonsense\n12.5 1e8 7\n16 10")
   expect datagram == Datagram {
-    token: "key",
+    heading: "key",
     samples: [
       Sample { time: 4_000, gaze: Point { x: 10, y: -2 } },
       Sample { time: 8_000, gaze: none },
