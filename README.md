@@ -59,6 +59,7 @@ Times are milliseconds **on the tracker's clock**, in markers too. Positions are
 | `LOGIN token` | Has to come first. | `OK` |
 | `TEXT name n` | Defines a text. Then send `n` lines of `left top right bottom word`, in reading order. | `OK lines` |
 | `OPEN session tracker rate` | Starts a volunteer's session, and closes the tracker's last one. `rate` is its samples a second, from 30 to 10,000. | `OK` |
+| `OPEN session tracker rate named` | The same, but the session takes only datagrams that name it. Sending an `OPEN` again with `named` added or removed is `ERR exists`. | `OK` |
 | `STATUS session` | Shows whether samples are arriving. It counts those that are held, so not repeats. | `OK samples latest-time` |
 | `BEGIN session text time` | Marks the start of a trial. | `OK trial` |
 | `END session time` | Marks its end, waits up to 2 s for its last samples, and analyzes it. | `OK trial verdict tracked%` |

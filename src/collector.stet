@@ -32,24 +32,27 @@ pub fn collect(socket: net.Socket, trackers: config.Tokens) {
 // Drops the datagram unless it's from a known tracker, and for the session that's open there.
 fn file_datagram(bytes: [u8], trackers: config.Tokens) {
   // **Rule 5.** Samples are filed under the tracker whose token they bore, and its open session.
-  // If they bore a session's name too, it's that session's.
+  // **Rule 7.** They bore that session's name too, unless they bore none and it isn't a named
+  // session.
   claim before Feeds.add(sender, name, _, filed) {
     last samples.parse_datagram(bytes) returned some(parsed)
       and filed == parsed.samples
       and last auth.verify_token_text(token, trackers) returned some(verified)
       and verified.subject == sender
-      and last State.session_on(_, sender) returned some(open)
+      and last State.session_on(saved, sender) returned some(open)
       and open == name
-      and (parsed.heading == token or parsed.heading.bytes == token.bytes + [' '] + name.bytes)
+      and (parsed.heading.bytes == token.bytes + [' '] + name.bytes
+        or (parsed.heading == token and saved.sessions.row(name)?.is_named == false))
   }
 
   datagram = samples.parse_datagram(bytes) else return
   (tracker, named_session) = identify(datagram.heading, trackers) else return
   state = database.state()
   session = state.session_on(tracker) else return
-  if named_session is some(name) and name != session { return }
-  rate = state.sessions.read(session, it => it.rate) else panic("sessions are never removed")
-  Feeds.add(tracker, session, rate, datagram.samples)
+  (rate, is_named) = state.sessions.read(session, it => (it.rate, it.is_named))
+    else panic("sessions are never removed")
+  is_welcome = if named_session is some(name) { name == session } else { not is_named }
+  if is_welcome { Feeds.add(tracker, session, rate, datagram.samples) }
 }
 
 // Returns the tracker whose token is in the heading, and the session that it names, if any. A token

@@ -102,9 +102,9 @@ fn add_plain_texts() {
 }
 
 // Opens a session on the booth's tracker, and begins its first trial on `row` or `two`.
-fn begin_session(name: Str, start: Int = 0, text: Str = "row") {
+fn begin_session(name: Str, start: Int = 0, text: Str = "row", is_named: Bool = false) {
   add_plain_texts()
-  expect send("lab", "OPEN {name} booth 250") == "OK"
+  expect send("lab", "OPEN {name} booth 250{if is_named { " named" } else { "" }}") == "OK"
   expect send("lab", "BEGIN {name} {text} {start}") == "OK 1"
 }
 
@@ -123,6 +123,20 @@ test "a tracker has one session at a time" {
     expect send("lab", "BEGIN bo horse 0") == "OK 1"
     expect send("lab", "SESSIONS") == "OK 2\nann booth 250 1 idle\nbo booth 500 0 running"
     expect send("lab", "TRIALS ann") == "OK 1\n1 horse 1000 2000.5 lost 0"
+  })
+}
+
+test "a session can be opened again only as it was, named or not" {
+  with_server(() => {
+    (request, changed) = each(
+      ("OPEN ann booth 250 named", "OPEN ann booth 250"),
+      ("OPEN ann booth 250", "OPEN ann booth 250 named"),
+    )
+    expect send("lab", "OPEN ann booth 250 other").starts_with("ERR bad")
+    expect send("lab", request) == "OK"
+    expect send("lab", changed).starts_with("ERR exists")
+    expect send("lab", request) == "OK"
+    expect send("lab", "SESSIONS") == "OK 1\nann booth 250 0 idle"
   })
 }
 
@@ -289,6 +303,54 @@ test "a look that goes on into the next trial is cut at the marker" {
     expect send("lab", "END ann 1500").starts_with("OK 2")
     expect send("lab", "LOOKS ann 1") == "OK 1\n1000 1202 150 115 1 1"
     expect send("lab", "LOOKS ann 2") == "OK 1\n1202 1500 150 115 1 1"
+  })
+}
+
+// ## Named sessions
+
+// Bob's trial is running, and Ann's session was the last.
+fn send_under_each_name() {
+  send_samples_for("ann", stare(1_000, 1_200, "750 115"))
+  send_samples(stare(1_200, 1_400, "750 115"))
+  send_samples_for("bob", stare(1_400, 3_100, "150 115"))
+}
+
+test "a named session takes only datagrams that name it, even after a power failure" {
+  with_server(() => {
+    expect send("lab", "OPEN ann booth 250 named") == "OK"
+    begin_session("bob", start: 1_000, is_named: true)
+    if each(false, true) {
+      power_loss()
+      start([])
+    }
+
+    send_under_each_name()
+    expect send_on_new_connection("END bob 3000") == "OK 1 usable 80"
+    expect send("new", "LOOKS bob 1") == "OK 1\n1400 3000 150 115 1 1"
+  })
+}
+
+test "another session also takes those that name none" {
+  with_server(() => {
+    expect send("lab", "OPEN ann booth 250 named") == "OK"
+    begin_session("bob", start: 1_000)
+    send_under_each_name()
+    expect send("lab", "END bob 3000") == "OK 1 usable 90"
+    expect send("lab", "LOOKS bob 1") == "OK 2\n1200 1400 750 115 1 7\n1400 3000 150 115 1 1"
+  })
+}
+
+test "a datagram that arrives as the next named session opens is never that session's" {
+  with_server(() => {
+    expect send("lab", "OPEN ann booth 250 named") == "OK"
+    (opened, _) = simulate(only: [], () => {
+      tasks.all(
+        () => send("lab", "OPEN bob booth 250 named"),
+        () => send_samples_for("ann", stare(0, 100, "750 115")),
+      )
+    })
+
+    expect opened == "OK" and send("lab", "STATUS bob") == "OK 0 -"
   })
 }
 

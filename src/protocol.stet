@@ -8,7 +8,7 @@ import ./units { Name, Pixel }
 
 pub type Request =
   | text(name: Name, word_count: Size)  // A line for each word follows.
-  | open(session: Name, tracker: Name, rate: Rate)
+  | open(session: Name, tracker: Name, rate: Rate, is_named: Bool)
   | begin(session: Name, trial: Running)
   | end(session: Name, time: Time)
   | status(session: Name)
@@ -27,7 +27,9 @@ pub fn parse_request(line: [u8]) -> Request fails Rejection {
   match text.words().list() {
     ["TEXT", name, count] => :text(parse_name(name), parse_int(count, 1, layout.max_words))
     ["OPEN", session, tracker, rate] =>
-      :open(parse_name(session), parse_name(tracker), parse_rate(rate))
+      :open(parse_name(session), parse_name(tracker), parse_rate(rate), false)
+    ["OPEN", session, tracker, rate, "named"] =>
+      :open(parse_name(session), parse_name(tracker), parse_rate(rate), true)
     ["BEGIN", session, name, time] =>
       :begin(parse_name(session), Running { text: parse_name(name), start: parse_time(time) })
     ["END", session, time] => :end(parse_name(session), parse_time(time))
@@ -81,5 +83,10 @@ test "no line makes a parser panic" (line: List<u8>) {
 
 expect parse_request(each("TEXT a 0", "TEXT a 2001", "TEXT a/b 1", "TEXT a")) fails :bad
 expect parse_request(each("OPEN s t 29", "BEGIN s a -1", "END s", "SESSIONS s")) fails :bad
+
+expect parse_request(
+  each("OPEN s t 30 NAMED", "OPEN s t named", "OPEN s t 30 named named")
+) fails :bad
+
 expect parse_word("10 20 50.4 40 café").right == 50
 expect parse_word(each("10 20 10 40 a", "10 40 50 20 a", "10 20 50 40", "1 2 3 4 \0")) fails :bad

@@ -15,6 +15,7 @@ pub data Running { text: Name, start: Time }
 pub type Session {
   pub readonly tracker: Name,
   pub readonly rate: Rate,
+  pub readonly is_named: Bool = false,    // It takes only datagrams that name it.
   pub readonly trials: List<Trial> = [],  // Those that have ended.
   pub readonly running: Running? = none,
 }
@@ -26,16 +27,17 @@ pub type Session {
 
 pub Session is Bytes
 
-pub fn Session.new(tracker: Name, rate: Rate) -> Session {
+pub fn Session.new(tracker: Name, rate: Rate, is_named: Bool = false) -> Session {
   claim result.trials.is_empty()
 
-  Session { tracker, rate }
+  Session { tracker, rate, is_named }
 }
 
 // Whether this is the earlier session, with nothing about its ended trials lost or changed.
 pub fn Session.continues(self, earlier: Session) -> Bool {
   @tracker == earlier.tracker
     and @rate == earlier.rate
+    and @is_named == earlier.is_named
     and @trials.size >= earlier.trials.size
     and @trials[..earlier.trials.size] == earlier.trials
 }

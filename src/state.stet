@@ -53,7 +53,7 @@ pub State is saved_state.Stored {
     })
 
     kept_trials_are_kept =
-      tx.keeps_rule("a session keeps its tracker, its rate and its ended trials", trials_are_kept)
+      tx.keeps_rule("a session keeps its settings and its ended trials", trials_are_kept)
     proved require kept_trials_are_kept
 
     trials_are_analyzed = sessions.all_changes(before.sessions, (name, was, now) => {
@@ -114,16 +114,17 @@ pub fn State.session_on(self, tracker: Name) -> Name? { @trackers.get(tracker)?.
 
 // A tracker has one session at a time, so this closes its last one. Opening the same session again
 // does nothing.
-pub fn State.open_session(edit self, name: Name, tracker: Name, rate: Rate) fails Rejection {
+pub fn State.open_session(edit self, name: Name, tracker: Name, rate: Rate, is_named: Bool)
+    fails Rejection {
   if @sessions.get(name) is some(known) {
-    if known.tracker != tracker or known.rate != rate { fail :exists }
+    if known.tracker != tracker or known.rate != rate or known.is_named != is_named { fail :exists }
     if @session_on(tracker) != name { fail :closed }
     return
   }
 
   if @session_on(tracker) is some(last) and @session(last).running is not none { fail :running }
   if @sessions.size() >= max_sessions { fail :full }
-  @sessions.insert(name, Session(tracker, rate))
+  @sessions.insert(name, Session(tracker, rate, is_named))
   @trackers.put(tracker, Tracker { session: name })
 }
 

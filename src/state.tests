@@ -20,7 +20,7 @@ fn run_trial(edit state: State, span: Span) {
 fn broken_by(make_edit: fn(edit State) fails Rejection) -> Text {
   var before = State {}
   before.add_text("horse", page(1))
-  before.open_session("ann", "booth", 250)
+  before.open_session("ann", "booth", 250, is_named: false)
   run_trial(edit before, first)
 
   var after = copy before, tx = saved_state.fake_tx("", Moment.epoch())
@@ -40,8 +40,13 @@ test "a trial can be added, but its analysis and its text can't then change" {
   }) == rule
 }
 
-fn session_with(trials: [Span], tracker: Name = "booth", rate: Rate = 250) -> Session {
-  var session = Session(tracker, rate)
+fn session_with(
+  trials: [Span],
+  tracker: Name = "booth",
+  rate: Rate = 250,
+  is_named: Bool = false,
+) -> Session {
+  var session = Session(tracker, rate, is_named)
   for span in trials {
     _ = session.begin(Running { text: "horse", start: span.start })
     _ = session.end(Trial { text: "horse", span })
@@ -51,7 +56,7 @@ fn session_with(trials: [Span], tracker: Name = "booth", rate: Rate = 250) -> Se
 }
 
 test "an ended trial can't be dropped from its session, or moved" {
-  rule = "a session keeps its tracker, its rate and its ended trials"
+  rule = "a session keeps its settings and its ended trials"
   expect broken_by(state => state.sessions.remove("ann")) == rule
 
   changed = each(
@@ -59,6 +64,7 @@ test "an ended trial can't be dropped from its session, or moved" {
     session_with([second]),
     session_with([first], tracker: "annex"),
     session_with([first], rate: 500),
+    session_with([first], is_named: true),
   )
   expect broken_by(state => state.sessions.put("ann", changed)) == rule
 }

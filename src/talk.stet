@@ -67,9 +67,12 @@ fn refusal(reason: Rejection) -> Text { "ERR {reason.name} {reason.explanation}\
 fn respond(edit connection: listener.Connection, setup: Setup, request: Request) -> Text {
   match request {
     :text(name, word_count) => add_text(edit connection, name, word_count)
-    :open(session, tracker, rate) => {
+    :open(session, tracker, rate, is_named) => {
       if not setup.trackers.has(tracker) { fail Rejection.missing }
-      database.change(rules.no_caller(), (state, _) => state.open_session(session, tracker, rate))
+      database.change(rules.no_caller(), (state, _) => {
+        state.open_session(session, tracker, rate, is_named)
+      })
+
       "OK\n"
     }
     :begin(session, trial) => {
