@@ -354,6 +354,36 @@ test "a datagram that arrives as the next named session opens is never that sess
   })
 }
 
+// Sends a datagram for each stretch of time, under the session's name.
+fn send_stretches(session: Str, stretches: [(Int, Int)]) {
+  for (from, to) in stretches { send_samples_for(session, stare(from, to, "150 115")) }
+}
+
+test "a late datagram finds its place in a long hole" {
+  with_server(() => {
+    begin_session("ann", is_named: true)
+    send_stretches("ann", [(0, 4_000), (6_000, 9_000), (4_400, 4_600), (9_000, 10_100)])
+    expect send("lab", "END ann 10000") == "OK 1 usable 82"
+    expect send("lab", "GAPS ann 1") == "OK 2\n4000 4400 lost\n4600 6000 lost"
+
+    begin_session("bob", is_named: true)
+    send_stretches("bob", [(0, 1_000), (2_500, 4_000), (1_000, 2_500), (4_000, 5_200)])
+    expect send("lab", "END bob 5000") == "OK 1 usable 100"
+  })
+}
+
+test "a named session's clock can restart, and the next can be sent the same samples" {
+  with_server(() => {
+    for name in ["ann", "bob"] {
+      begin_session(name, is_named: true)
+      if name == "ann" { send_samples_for(name, stare(0, 1_000, "750 115")) }
+      send_stretches(name, [(0, 2_100)])
+      expect send("lab", "END {name} 2000") == "OK 1 usable 100"
+      expect send("lab", "LOOKS {name} 1") == "OK 1\n0 2000 150 115 1 1"
+    }
+  })
+}
+
 // ## Reading
 
 // The volunteer blinks past "raced", skips "the", and goes back from "fell." to "horse". The gaze
