@@ -38,6 +38,7 @@ SPEC.md is a brief, so these were decided here. The lab should confirm them befo
 5. One volunteer's gaze never ends up in another's trial.
 6. A trial whose end was confirmed is never lost or changed, even by a crash.
 7. A named session's trials hold only samples that were sent under its name.
+8. While there's room, a late datagram never costs a named session other samples.
 
 ## Other rules
 - A trial includes its start time but not its end time. A look that crosses a marker is cut there.

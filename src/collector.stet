@@ -34,7 +34,7 @@ fn file_datagram(bytes: [u8], trackers: config.Tokens) {
   // **Rule 5.** Samples are filed under the tracker whose token they bore, and its open session.
   // **Rule 7.** They bore that session's name too, unless they bore none and it isn't a named
   // session.
-  claim before Feeds.add(sender, name, _, filed) {
+  claim before Feeds.add(sender, name, _, filed, _) {
     last samples.parse_datagram(bytes) returned some(parsed)
       and filed == parsed.samples
       and last auth.verify_token_text(token, trackers) returned some(verified)
@@ -52,7 +52,7 @@ fn file_datagram(bytes: [u8], trackers: config.Tokens) {
   (rate, is_named) = state.sessions.read(session, it => (it.rate, it.is_named))
     else panic("sessions are never removed")
   is_welcome = if named_session is some(name) { name == session } else { not is_named }
-  if is_welcome { Feeds.add(tracker, session, rate, datagram.samples) }
+  if is_welcome { Feeds.add(tracker, session, rate, datagram.samples, is_named) }
 }
 
 // Returns the tracker whose token is in the heading, and the session that it names, if any. A token

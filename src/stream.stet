@@ -20,6 +20,7 @@ const jitter = 10
 pub type Stream {
   rate: Rate,
   limit: Size,
+  is_named: Bool,  // Every sample was sent under the session's name.
   pub readonly held: Track = Track(),
   pub readonly latest: Time? = none,  // The time of the sample that arrived last.
 
@@ -62,6 +63,25 @@ spec fn Stream.is_clear_of(self, datagram: [Sample]) -> Bool {
   }
 }
 
+// No sample that's held has this time, and no two on either side of it are on schedule.
+spec fn Stream.has_hole_at(self, time: Int) -> Bool {
+  every earlier in @held.all() {
+    every later in @held.all() {
+      if earlier.time <= time <= later.time {
+        later.time - earlier.time > 1_000_000 / @rate * 3 / 2
+      }
+    }
+  }
+}
+
+// The datagram's samples are in order, there's room for them, and each is a repeat or fills a hole.
+// The time before all that's held counts as a hole, and so does the time after it.
+spec fn Stream.can_fit(self, datagram: [Sample]) -> Bool {
+  track.are_in_order(datagram)
+    and @held.all().size + datagram.size <= @limit
+    and every sample in datagram { @held.all().has(sample) or @has_hole_at(sample.time) }
+}
+
 // The datagram starts within one and a half periods after the newest sample.
 spec fn Stream.is_due(self, datagram: [Sample]) -> Bool {
   datagram.size > 0
@@ -69,20 +89,25 @@ spec fn Stream.is_due(self, datagram: [Sample]) -> Bool {
     and 0 < datagram[0].time - newest.time <= 1_000_000 / @rate * 3 / 2
 }
 
-pub fn Stream.new(rate: Rate, limit: Size) -> Stream {
+pub fn Stream.new(rate: Rate, limit: Size, is_named: Bool = false) -> Stream {
   claim every sample: Sample { not result.knows(sample) }
 
-  Stream { rate, limit }
+  Stream { rate, limit, is_named }
 }
 
 // **Rule 5.** A new session starts with no samples, since the old ones could have the same times
 // as those to come.
-pub fn Stream.begin_session(edit self, rate: Rate) {
+pub fn Stream.begin_session(edit self, rate: Rate, is_named: Bool = false) {
   claim every sample: Sample { not @knows(sample) }
 
-  // What the last session could tell for a repeat of its own, this one can too.
+  // What the last session could tell for a repeat of its own, this one can too. But a named session
+  // gets none of those, so it mustn't take its own samples for them.
   claim every sample: Sample {
-    if (old @held).all().has(sample) or (old @last_clock).all().has(sample) { @remembers(sample) }
+    if is_named {
+      not @remembers(sample)
+    } else if (old @held).all().has(sample) or (old @last_clock).all().has(sample) {
+      @remembers(sample)
+    }
   }
 
   // A session that never held a sample doesn't count as the last.
@@ -90,7 +115,7 @@ pub fn Stream.begin_session(edit self, rate: Rate) {
     @last_session = [replace(edit @last_clock, Track()), replace(edit @held, Track())]
   }
 
-  self = Stream { rate, limit: @limit, last_session: replace(edit @last_session, []) }
+  self = Stream { rate, limit: @limit, is_named, last_session: replace(edit @last_session, []) }
 }
 
 pub fn Stream.add(edit self, datagram: [Sample]) {
@@ -115,6 +140,15 @@ pub fn Stream.add(edit self, datagram: [Sample]) {
     every sample: Sample {
       if (old @held).all().has(sample) or datagram.has(sample) { @held.all().has(sample) }
     }
+  }
+
+  // **Rule 8.** However late a datagram is, it costs a named session nothing, and finds its place.
+  claim if @is_named and (old self).can_fit(datagram) {
+    every held in (old @held).all() { @held.all().has(held) }
+  }
+
+  claim if @is_named and (old self).can_fit(datagram) and (old self).is_news(datagram) {
+    every sample in datagram { old @latest == sample.time or @held.all().has(sample) }
   }
 
   // **Rule 5.** Once the clock has gone back by over a second, for over a tenth of a second, none

@@ -250,3 +250,50 @@ test "a volunteer loses only their first samples to what the last one did at the
   ) else panic("the two differ")
   expect held_in_next_session(earlier, datagrams) == fresh[lost_count * size..]
 }
+
+// ## Named sessions
+
+fn held_if_named(datagrams: [List<Sample>], rate: Rate = 250) -> List<Sample> {
+  var stream = Stream(rate, 20_000, is_named: true)
+  stream.add_each(datagrams)
+  stream.all_held()
+}
+
+// Cuts the samples into datagrams of up to a second and a half, and loses a fifth of those. The
+// rest come in any order.
+fn scatter(edit rng: random.Rng, samples: [Sample], rate: Rate) -> List<List<Sample>> {
+  datagrams = samples.chunks(rng.between(3, rate * 3 / 2))
+  var arrivals = datagrams.filter_map(it => if rng.below(5) == 0 { none } else { some(copy it) })
+  rng.shuffle(edit arrivals)
+  arrivals
+}
+
+test "a named session holds every sample that arrives, in any order, whatever the last held" (
+  seed: Int,
+) {
+  var rng = random.new(seed)
+  rate: Rate = each(30, 250, 1_000)
+  samples = stare(0, 6_000 * ms, rate, ann)
+  var datagrams = scatter(edit rng, samples, rate)
+  arrived = datagrams.join([]).sorted_by(it => it.time)
+  if not datagrams.is_empty() { add_repeats(edit rng, edit datagrams) }
+
+  var stream = Stream(rate, 20_000, is_named: each(false, true))
+  stream.add(samples)
+  stream.begin_session(rate, is_named: true)
+  stream.add_each(datagrams)
+  expect stream.all_held() == arrived
+}
+
+test "so it does if they're taken unevenly" (seed: Int) {
+  var rng = random.new(seed)
+  rate: Rate = each(30, 250)
+  var samples = List<Sample>(), time = 0
+  for _ in 0..6 * rate {
+    samples.push(Sample { time, gaze: none })
+    time += rng.between(timing.period(rate) / 2, timing.patience(rate))
+  }
+
+  datagrams = scatter(edit rng, samples, rate)
+  expect held_if_named(datagrams, rate) == datagrams.join([]).sorted_by(it => it.time)
+}
