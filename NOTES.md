@@ -11,14 +11,6 @@ SPEC.md is a brief, so these were decided here. The lab should confirm them befo
   They're assumed to cover at most ten words a second, and no word in that range is called skipped.
   A reader who leapt further unseen, and came back, can't be told from one who didn't. One blink
   can hide such a leap, and did in about one made-up reading in 2,000.
-- **Can trackers name the session in each datagram?** They don't, so rule 5 rests on noticing that
-  a clock has restarted. That can't be done if under a tenth of a second of the new clock's samples
-  are strays (below), as when all of those before the old clock's last time are lost. Nor can a
-  sample be told from the next volunteer's if it first arrives after theirs have begun, or if an
-  abandoned trial is ended after they sit down. So restart the clock before opening the session.
-- **Is a very late datagram worth a trial?** One that lands in a long hole looks like a restart, so
-  the trial so far is dropped and comes out as lost. That takes a tenth of a second of samples that
-  end over a second before the next one held. Waiting longer to be sure would weaken rule 5.
 - **Which stops on the way to a line's start aren't reading?** Only those below. After a second
   stop, one that noise splits in two, or one on the line that the eye came from, the line's first
   words are called skipped. Leaving out more stops would also hide real skips that are put right at
@@ -48,18 +40,26 @@ SPEC.md is a brief, so these were decided here. The lab should confirm them befo
 - A sample whose position isn't a number within 100,000 pixels means that the eye wasn't seen. A
   line that can't be read is dropped, and so is a datagram with a wrong token or no open session.
 - A sample is a stray if it isn't a repeat, and is over 1 s earlier than the next one held, or is
-  for a time that was already tracked. The second kind is left out.
+  for a time that was already tracked. The second kind is left out, and is the only kind in a named
+  session. There, the samples of a datagram that's in order and fills holes can't make each other
+  strays.
 - If a tenth of a second's worth of strays arrive with no newest sample between them, the tracker
   has restarted its clock, and what it sent before is dropped. If that puts it before the last
   trial's end, open a new session. But if the strays carry on from within 100 ms of a sample, and
   into untracked time, only the samples ahead of them are dropped, as having wild times.
 - So a datagram finds its place in a hole of up to a second, however late it is. In a longer hole it
-  may cost the samples that overtook it, or all of them.
+  may cost the samples that overtook it, or all of them, unless the session is named.
+- A restart goes unnoticed if under a tenth of a second of the new clock's samples are strays, as
+  when all of those before the old clock's last time are lost. Nor can a sample that names no
+  session be told from the next volunteer's, if it first arrives after theirs have begun, or if an
+  abandoned trial is ended after they sit down. So restart the clock before opening the session.
 - Once a sample from a trial's end has arrived, the earlier ones have only 50 ms more to come.
 - A datagram is ignored if it only repeats samples, leaving aside its first, from before this
-  session's last restart or from the last session's last two clocks. But it's taken as chance if
-  it's due next, and the eye is unseen or within 10 pixels of where it was. A session's first
-  datagram is never due. A session that held no sample doesn't count as the last.
+  session's last restart or, unless this one is named, from the last session's last two clocks. But
+  it's taken as chance if it's due next, and the eye is unseen or within 10 pixels of where it was.
+  A session's first datagram is never due. A session that held no sample doesn't count as the last.
+- A datagram's whole first line is tried as a token before its last word is taken for a session's
+  name, since a token may have spaces in it.
 - A gap is a blink if it lasts 50 to 500 ms, and the tracker reported no eye for most of it. Blinks
   count as lost tracking.
 - A look lasts at least 50 ms. It carries on through one stray sample, or a dropout of up to 40 ms.

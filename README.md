@@ -23,7 +23,7 @@ TEXT horse 5
 300 100 390 130 raced
 100 160 190 190 and
 200 160 290 190 fell.
-OPEN ann booth 100
+OPEN ann booth 100 named
 BEGIN ann horse 0
 """)
 replies = lab.makefile()
@@ -33,7 +33,7 @@ for _ in range(4): replies.readline()
 looks = ["150 120", "350 135", "150 205", "250 215", "350 155"]
 samples = "".join(f"{t} {looks[t // 200]}\n" for t in range(0, 1000, 10))
 tracker = socket.socket(type=socket.SOCK_DGRAM)
-tracker.sendto(f"change-this-booth-token\n{samples}".encode(), ("127.0.0.1", 7001))
+tracker.sendto(f"change-this-booth-token ann\n{samples}".encode(), ("127.0.0.1", 7001))
 
 lab.sendall(b"END ann 1000\nWORDS ann 1\n")
 for _ in range(7): print(replies.readline(), end="")
@@ -50,7 +50,7 @@ for _ in range(7): print(replies.readline(), end="")
 ## The protocol
 Times are milliseconds **on the tracker's clock**, in markers too. Positions are pixels from the screen's top left. Both may have decimals. Names have up to 64 letters, digits, `-`, `_` and `.`. Trials, lines and words are numbered from 1.
 
-**UDP.** A datagram's first line is the tracker's token, which may be followed by a space and a session's name. If it is, the datagram is dropped unless that's the session open on that tracker. Each other line is `time x y`, or `time . .` if the eye wasn't seen. A position that rounds to `0 0`, or has a coordinate that rounds to -32768, means the same as `. .`. Datagrams may be lost, repeated or reordered. There's no reply. If the tracker's clock goes back, its samples so far are dropped.
+**UDP.** A datagram's first line is the tracker's token, which may be followed by a space and a session's name. If it is, the datagram is dropped unless that's the session open on that tracker. Each other line is `time x y`, or `time . .` if the eye wasn't seen. A position that rounds to `0 0`, or has a coordinate that rounds to -32768, means the same as `. .`. Datagrams may be lost, repeated or reordered. There's no reply. If the tracker's clock is seen to go back, its samples so far are dropped.
 
 **TCP.** A request is a line, and the reply is `OK …` or `ERR word explanation`. Every write is safe to send again straight away, and is on disk before its `OK`. The connection is closed after `ERR login`, `ERR unknown` or `ERR down`.
 
@@ -88,6 +88,14 @@ A shorter loss at the start can still mislead. If the drift is over half a line 
 
 The limits are 2,000 words in a text, 2,000 trials in a session, 10,000 sessions and 100,000 texts. Each tracker's latest 600,000 samples are held in memory, so a longer trial loses its start, and a restart loses the running trial's samples so far. Either counts as lost tracking.
 
+## Use named sessions
+Open each session with `named`, and have the tracker put the session's name after its token. Its trials then hold only what was sent under that name. A sample that fills a hole, or is earlier than all those held, finds its place however late it is. Nothing is ignored for matching another session's samples, so a recording can be played again. Only a tenth of a second of samples that clash with those held shows a restarted clock. So restart the clock before the tracker starts to use the name, or the old clock's samples stay until the new one's clash with them.
+
+In any other session, the server has to guess from the times whose samples they are. A wrong guess can cost you:
+- **A good trial.** A late datagram in a hole of over a second can be taken for a restarted clock. The samples so far are dropped, and the trial comes out `lost`.
+- **The wrong volunteer's gaze, with no warning.** The last volunteer's samples can get into a trial if they first arrive after the next session opens, if a restart of the clock goes unnoticed, or if they came late just before one. So can a repeat of them, if the server has restarted since, or it's from an earlier session than the last, or it comes just when it's due and fits where the eye was.
+- **Real samples.** Those that match the last session's can be taken for repeats, and ignored. That can be a session's first few samples, or all of a replay.
+
 ## What's proved
 **The analysis,** for any samples and any text:
 - No moment is in two looks, and a look has at most one word. Every look lies inside its trial, and a session's trials never overlap.
@@ -104,9 +112,11 @@ These start from the looks. Finding the looks, their lines and their words is on
 - A trial's saved analysis is made against the trial's own text, and only from samples that have times inside the trial, and bore the token of a tracker on which its session was then open. One tracker's datagrams never change what's held for another.
 - Repeating samples that are held changes nothing. Nor does a datagram that only repeats those that were held in the last session or on the last clock, unless it comes just when it's due.
 - New samples that arrive in order are all held, while there's room, unless one is identical to a sample from the last session or clock.
-- Once a tenth of a second's worth of new samples arrive in order, each over a second earlier than the next one held, all that's later than them is dropped.
+- A named session's samples all came in datagrams that named it, and no session takes one that names another. It ignores nothing for matching another session's.
+- While there's room, a datagram costs a named session no sample, if its own are in order and each is a repeat, fills a hole, or is earlier or later than all those held. If they're all new, they're all held, unless one is identical to a sample from the last clock, or has the time of the one that arrived just before it.
+- In any other session, once a tenth of a second's worth of new samples arrive in order, each over a second earlier than the next one held, all that's later than them is dropped.
 
-That doesn't prove who was in the chair, since the last volunteer's samples may still be arriving when a session opens. Noticing a smaller restart of the clock, dropping the earlier samples too, fitting in late datagrams and telling an old repeat from a chance match are only tested. So is analyzing the samples at the session's rate. NOTES.md says what can't be noticed at all.
+That doesn't prove who was in the chair, since the last volunteer's samples may still be arriving when a session opens. Noticing any other restart of the clock, dropping the earlier samples too, fitting in other late datagrams and telling an old repeat from a chance match are only tested. So is analyzing the samples at the session's rate. NOTES.md says what can't be noticed at all.
 
 **Saved data,** for every command:
 - A text or an analysis is never changed or removed, and a session never loses or changes an ended trial.

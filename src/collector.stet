@@ -52,7 +52,9 @@ fn file_datagram(bytes: [u8], trackers: config.Tokens) {
   (rate, is_named) = state.sessions.read(session, it => (it.rate, it.is_named))
     else panic("sessions are never removed")
   is_welcome = if named_session is some(name) { name == session } else { not is_named }
-  if is_welcome { Feeds.add(tracker, session, rate, datagram.samples, is_named) }
+  if is_welcome {
+    Feeds.add(tracker, session, rate, datagram.samples, is_named)
+  }
 }
 
 // Returns the tracker whose token is in the heading, and the session that it names, if any. A token

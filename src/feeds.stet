@@ -28,7 +28,14 @@ pub fn Buffers.new(limit: Size = capacity) -> Buffers {
   Buffers { limit }
 }
 
-pub fn Buffers.add(edit self, tracker: Name, session: Name, rate: Rate, samples: [Sample], is_named: Bool = false) {
+pub fn Buffers.add(
+  edit self,
+  tracker: Name,
+  session: Name,
+  rate: Rate,
+  samples: [Sample],
+  is_named: Bool = false,
+) {
   // **Rule 5.** A session gains no sample but those that are added for it.
   claim every its_tracker: Name {
     every its_session: Name {
@@ -46,7 +53,8 @@ pub fn Buffers.add(edit self, tracker: Name, session: Name, rate: Rate, samples:
     other == tracker or identical(@by_tracker.get(other), (old @by_tracker).get(other))
   }
 
-  edit feed = @by_tracker.get_or_insert(tracker, Feed { session, stream: Stream(rate, @limit, is_named) })
+  edit feed =
+    @by_tracker.get_or_insert(tracker, Feed { session, stream: Stream(rate, @limit, is_named) })
   if feed.session != session {
     feed.session = session
     feed.stream.begin_session(rate, is_named)

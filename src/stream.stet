@@ -4,11 +4,14 @@
 // that has restarted. Silence doesn't tell these apart, but the samples themselves do: a repeat is
 // already here, and a late one fills a hole. Any other is a stray. A few strays are a glitch, but
 // a tenth of a second of them means that the clock has gone back.
+//
+// A sample that's far behind the next may be from a restarted clock too, and another volunteer's.
+// But a named session is only sent its own, so there it's taken to be late.
 import ./samples { Sample }
 import ./timing { ms, Rate, Span, Time }
 import ./track { Track }
 
-// A late sample is a stray if the next one that's held is further ahead than this.
+// Unless the session is named, a late sample is a stray if the next one held is further ahead.
 const widest_hole = 1_000 * ms
 
 // A stream carries on where it left off, if it's missing no more than this.
@@ -111,7 +114,9 @@ pub fn Stream.begin_session(edit self, rate: Rate, is_named: Bool = false) {
   }
 
   // A session that never held a sample doesn't count as the last.
-  if @held.count() > 0 or @last_clock.count() > 0 {
+  if is_named {
+    @last_session = []
+  } else if @held.count() > 0 or @last_clock.count() > 0 {
     @last_session = [replace(edit @last_clock, Track()), replace(edit @held, Track())]
   }
 
@@ -151,16 +156,16 @@ pub fn Stream.add(edit self, datagram: [Sample]) {
     every sample in datagram { old @latest == sample.time or @held.all().has(sample) }
   }
 
-  // **Rule 5.** Once the clock has gone back by over a second, for over a tenth of a second, none
-  // of the samples that it went back past is held.
-  claim if (old self).is_news(datagram) and (old self).is_clear_of(datagram) {
+  // **Rule 5.** Once the clock has gone back by over a second, for over a tenth of a second, a
+  // session that isn't named holds none of the samples that it went back past.
+  claim if not @is_named and (old self).is_news(datagram) and (old self).is_clear_of(datagram) {
     if datagram.size > @rate / 10 {
       every held in @held.all() { held.time <= datagram[datagram.size - 1].time }
     }
   }
 
   // That's so for small datagrams too, since each sample adds to a count that has a limit.
-  claim if (old self).is_news(datagram) and (old self).is_clear_of(datagram) {
+  claim if not @is_named and (old self).is_news(datagram) and (old self).is_clear_of(datagram) {
     old @latest == datagram[0].time
       or @stray_count >= old @stray_count + datagram.size
       or every held in @held.all() { held.time <= datagram[datagram.size - 1].time }
@@ -168,9 +173,11 @@ pub fn Stream.add(edit self, datagram: [Sample]) {
 
   if @is_echo(datagram) { return }
 
+  has_place = @is_named and @has_place_for(datagram)
   spec start = self
   spec is_in_order = start.is_news(datagram) and start.is_followed_by(datagram)
-  spec is_behind = start.is_news(datagram) and start.is_clear_of(datagram)
+  spec is_behind = not @is_named and start.is_news(datagram) and start.is_clear_of(datagram)
+  spec is_late = @is_named and start.can_fit(datagram)
   spec twin_count = if start.latest == datagram.first()?.time { 1 } else { 0 }
   for index, sample in datagram {
     invariant index > 0 or @stray_count == start.stray_count
@@ -197,7 +204,19 @@ pub fn Stream.add(edit self, datagram: [Sample]) {
       }
     }
 
-    @add_sample(sample)
+    invariant if is_late {
+      @held.all().size <= start.held.all().size + index
+        and (every held in start.held.all() { @held.all().has(held) })
+        and every held in @held.all() { start.held.all().has(held) or datagram[..index].has(held) }
+    }
+
+    invariant if is_late and start.is_news(datagram) {
+      every i in 0..index {
+        start.latest == datagram[i].time or @held.all().has(datagram[i])
+      }
+    }
+
+    @add_sample(sample, has_place)
   }
 }
 
@@ -233,8 +252,22 @@ fn Stream.was_dropped(self, sample: Sample) -> Bool {
   @last_session.any(dropped => dropped.has(sample)) or @last_clock.has(sample)
 }
 
-fn Stream.add_sample(edit self, sample: Sample) {
+// Whether the datagram is in order, and clashes with nothing. That's asked before any of it is
+// added, since uneven samples could close up their hole before the last of them got in.
+fn Stream.has_place_for(self, datagram: [Sample]) -> Bool {
+  claim if @can_fit(datagram) { result }
+
+  for index, sample in datagram {
+    if index > 0 and sample.time < datagram[index - 1].time { return false }
+    if @fit(sample.time) is :clashes and not @held.has(sample) { return false }
+  }
+
+  true
+}
+
+fn Stream.add_sample(edit self, sample: Sample, has_place: Bool) {
   claim @rate == old @rate and @limit == old @limit and @latest == sample.time
+  claim @is_named == old @is_named
   claim every known: Sample {
     if @knows(known) { (old self).knows(known) or known == sample }
   }
@@ -256,7 +289,20 @@ fn Stream.add_sample(edit self, sample: Sample) {
     }
   }
 
-  claim if old @latest != sample.time and not (old self).knows(sample) {
+  claim if has_place and (old @held).all().size < @limit {
+    @held.all().size <= (old @held).all().size + 1
+      and (every held in (old @held).all() { @held.all().has(held) })
+      and (every held in @held.all() { held == sample or (old @held).all().has(held) })
+      and (@held.all().has(sample)
+        or old @latest == sample.time
+        or (old self).knows(sample)
+        or any held in (old @held).all() { held.time == sample.time })
+  }
+
+  claim if not @is_named
+      and not has_place
+      and old @latest != sample.time
+      and not (old self).knows(sample) {
     if every held in (old @held).all() {
       held.time < sample.time or held.time > sample.time + 1_000 * ms
     } {
@@ -273,7 +319,7 @@ fn Stream.add_sample(edit self, sample: Sample) {
     @held.add(sample, @limit)
     @forget_late()
   } else if not @held.has(sample) and not @late.has(sample) {
-    @add_late(sample)
+    @add_late(sample, if has_place { :fills_hole } else { @fit(sample.time) })
   }
 }
 
@@ -289,11 +335,10 @@ fn Stream.fit(self, time: Time) -> Fit {
     return :clashes
   }
 
-  if next - time > widest_hole { :far_behind } else { :fills_hole }
+  if next - time > widest_hole and not @is_named { :far_behind } else { :fills_hole }
 }
 
-fn Stream.add_late(edit self, sample: Sample) {
-  fit = @fit(sample.time)
+fn Stream.add_late(edit self, sample: Sample, fit: Fit) {
   @late.add(sample, @limit)
   if fit is not :clashes { @held.add(sample, @limit) }
   if fit is :fills_hole { return }

@@ -297,3 +297,21 @@ test "so it does if they're taken unevenly" (seed: Int) {
   datagrams = scatter(edit rng, samples, rate)
   expect held_if_named(datagrams, rate) == datagrams.join([]).sorted_by(it => it.time)
 }
+
+test "samples that are far behind show no restart in a named session, and nor do they push any out" {
+  arrivals = [run(5_000, 6_000, ann), run(900_000, 900_400, ann), run(0, 1_000, bo).reversed()]
+  expect held_if_named(arrivals) == arrivals.join([]).sorted_by(it => it.time)
+}
+
+test "a tenth of a second of clashes does show one, wherever and in whatever phase it comes" {
+  before = run(5_000, 6_000, ann)
+  fresh = run(each(0, 4_500, 5_000, 5_001, 5_500), 7_000, bo)
+  expect held_if_named(each([before, fresh], [before + fresh])) == fresh
+  expect held_if_named([before, run(5_500, 5_600, bo)]) == run(5_500, 5_600, bo)
+  expect held_if_named([before, run(5_500, 5_596, bo)]) == before
+}
+
+test "a repeat from before a named session's restart isn't taken for another restart" {
+  (before, fresh) = (run(0, 1_000, ann), run(0, 2_000, bo))
+  expect held_if_named([before, fresh, before]) == fresh
+}
