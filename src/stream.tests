@@ -315,3 +315,9 @@ test "a repeat from before a named session's restart isn't taken for another res
   (before, fresh) = (run(0, 1_000, ann), run(0, 2_000, bo))
   expect held_if_named([before, fresh, before]) == fresh
 }
+
+test "a named session's restart drops the old clock's late samples too" {
+  (overtaker, late) = (run(2_000, 3_000, ann), run(0, 2_000, ann))
+  fresh = run(0, 4_000, bo)
+  expect held_if_named([overtaker, late, fresh]) == fresh
+}
