@@ -321,3 +321,13 @@ test "a named session's restart drops the old clock's late samples too" {
   fresh = run(0, 4_000, bo)
   expect held_if_named([overtaker, late, fresh]) == fresh
 }
+
+test "it does in whatever order they came" (seed: Int) {
+  var rng = random.new(seed)
+  rate: Rate = each(30, 250, 1_000)
+  var before = scatter(edit rng, stare(0, 3_000 * ms, rate, ann), rate)
+  before.insert(rng.between(0, before.size), stare(4_000 * ms, 500 * ms, rate, ann))
+  fresh = stare(0, 5_000 * ms, rate, bo)
+  after = fresh.chunks(rng.between(1, rate)).map(chunk => copy chunk)
+  expect held_if_named(before + after, rate) == fresh
+}
