@@ -47,6 +47,8 @@ SPEC.md is a brief, so these were decided here. The lab should confirm them befo
   has restarted its clock, and what it sent before is dropped. If that puts it before the last
   trial's end, open a new session. But if the strays carry on from within 100 ms of a sample, and
   into untracked time, only the samples ahead of them are dropped, as having wild times.
+- Samples that came late just before a restart are kept as the new clock's. In a named session,
+  that's only those with times before its first stray.
 - So a datagram finds its place in a hole of up to a second, however late it is. In a longer hole it
   may cost the samples that overtook it, or all of them, unless the session is named.
 - A restart goes unnoticed if under a tenth of a second of the new clock's samples are strays, as

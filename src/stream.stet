@@ -339,6 +339,9 @@ fn Stream.fit(self, time: Time) -> Fit {
 }
 
 fn Stream.add_late(edit self, sample: Sample, fit: Fit) {
+  // If this stray begins a new clock, whatever came late from its time on was the old clock's.
+  if @is_named and fit is :clashes and @stray_count == 0 { @late.drop_after(sample.time - 1) }
+
   @late.add(sample, @limit)
   if fit is not :clashes { @held.add(sample, @limit) }
   if fit is :fills_hole { return }

@@ -103,7 +103,7 @@ pub fn Track.add(edit self, sample: Sample, limit: Size) {
   if @samples.size > limit { @samples.pop_front() }
 }
 
-pub fn Track.drop_after(edit self, time: Time) {
+pub fn Track.drop_after(edit self, time: Int) {
   claim every held in @all() { held.time <= time and (old self).all().has(held) }
 
   while @samples.last() is some(last) and last.time > time { @samples.pop_back() }
