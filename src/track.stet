@@ -1,9 +1,11 @@
-// Samples in order of time. One is cheap to add near either end, which is where they nearly all go.
+// Samples in order of time. One is cheap to add at either end, or near the last that went between
+// two others, which is where they nearly all go.
 import ./samples { Point, Sample }
 import ./timing { Span, Time }
 
-pub type Track { samples: Deque<Sample> = Deque() }
-  claim are_in_order(@samples.items())
+// The two parts meet where a sample last went between two others.
+pub type Track { front: Deque<Sample> = Deque(), back: Deque<Sample> = Deque() }
+  claim are_in_order(@front.items() + @back.items())
 
 pub spec fn are_in_order(samples: [Sample]) -> Bool {
   every i in 0..samples.size {
@@ -12,7 +14,7 @@ pub spec fn are_in_order(samples: [Sample]) -> Bool {
 }
 
 // The samples, for claims.
-pub spec fn Track.all(self) -> [Sample] { @samples.items() }
+pub spec fn Track.all(self) -> [Sample] { @front.items() + @back.items() }
 
 pub fn Track.new() -> Track {
   claim result.all().size == 0
@@ -23,19 +25,30 @@ pub fn Track.new() -> Track {
 pub fn Track.count(self) -> Size {
   claim result == @all().size
 
-  @samples.size
+  @front.size + @back.size
+}
+
+fn Track.at(self, index: Size) -> Sample {
+  require index < @count()
+  claim result == @all()[index]
+
+  if index < @front.size { @front[index] } else { @back[index - @front.size] }
+}
+
+fn Track.get(self, index: Int) -> Sample? {
+  if 0 <= index < @count() { @at(index) } else { none }
 }
 
 // Returns how many of the samples are earlier than this time.
 fn Track.count_before(self, time: Int) -> Size {
-  claim result <= @samples.size
-  claim every i in 0..@samples.size { (@samples[i].time < time) == (i < result) }
+  claim result <= @all().size
+  claim every i in 0..@all().size { (@all()[i].time < time) == (i < result) }
 
-  var low = 0, high = @samples.size
-  if @samples.last() is some(last) and last.time < time { return high }
+  var low = 0, high = @count()
+  if @last() is some(last) and last.time < time { return high }
   while low < high {
     middle = low + (high - low) / 2
-    if @samples[middle].time < time { low = middle + 1 } else { high = middle }
+    if @at(middle).time < time { low = middle + 1 } else { high = middle }
   }
 
   low
@@ -47,12 +60,12 @@ pub fn Track.has(self, sample: Sample) -> Bool {
   @first_from(sample.time) == sample
 }
 
-pub fn Track.last(self) -> Sample? { try @samples.last() }
+pub fn Track.last(self) -> Sample? { @get(@count() - 1) }
 
 // Where the eye was last seen.
 pub fn Track.last_gaze(self) -> Point? {
-  for index in reverse 0..@samples.size {
-    if @samples[index].gaze is some(point) { return point }
+  for index in reverse 0..@count() {
+    if @at(index).gaze is some(point) { return point }
   }
 
   none
@@ -64,7 +77,7 @@ pub fn Track.first_from(self, time: Time) -> Sample? {
     if sample.time >= time { result is some(first) and first.time <= sample.time }
   }
 
-  try @samples.get(@count_before(time))
+  @get(@count_before(time))
 }
 
 pub fn Track.last_before(self, time: Time) -> Sample? {
@@ -73,7 +86,7 @@ pub fn Track.last_before(self, time: Time) -> Sample? {
     if sample.time < time { result is some(last) and last.time >= sample.time }
   }
 
-  try @samples.get(@count_before(time) - 1)
+  @get(@count_before(time) - 1)
 }
 
 pub fn Track.samples_in(self, span: Span) -> List<Sample> {
@@ -83,7 +96,7 @@ pub fn Track.samples_in(self, span: Span) -> List<Sample> {
   }
 
   first = @count_before(span.start)
-  List.filled_by(@count_before(span.end) - first, i => @samples[first + i])
+  List.filled_by(@count_before(span.end) - first, i => @at(first + i))
 }
 
 // Does nothing if there's already a sample with that time. The earliest makes way, if there would
@@ -98,13 +111,32 @@ pub fn Track.add(edit self, sample: Sample, limit: Size) {
   claim @all().size <= (old self).all().size + 1
 
   index = @count_before(sample.time)
-  if index < @samples.size and @samples[index].time == sample.time { return }
-  @samples.insert(index, sample)
-  if @samples.size > limit { @samples.pop_front() }
+  if @get(index)?.time == sample.time { return }
+  if index == @count() {
+    @back.push_back(sample)
+  } else if index == 0 {
+    @front.push_front(sample)
+  } else {
+    @divide_at(index)
+    @front.push_back(sample)
+  }
+
+  if @count() > limit {
+    if @front.is_empty() { @back.pop_front() } else { @front.pop_front() }
+  }
+}
+
+fn Track.divide_at(edit self, index: Size) {
+  require index <= @count()
+  claim @all() == (old self).all() and @front.size == index
+
+  while @front.size < index and @back.pop_front() is some(sample) { @front.push_back(sample) }
+  while @front.size > index and @front.pop_back() is some(sample) { @back.push_front(sample) }
 }
 
 pub fn Track.drop_after(edit self, time: Int) {
   claim every held in @all() { held.time <= time and (old self).all().has(held) }
 
-  while @samples.last() is some(last) and last.time > time { @samples.pop_back() }
+  while @back.last() is some(last) and last.time > time { @back.pop_back() }
+  while @front.last() is some(last) and last.time > time { @front.pop_back() }
 }

@@ -1,6 +1,6 @@
 #!/usr/bin/env python3
-"""Runs the built server on real sockets: the largest trials, a full buffer, a live stream beside
-them, a kill and a shutdown. The test runner sets PROGRAM and PORT."""
+"""Runs the built server on real sockets: the largest trials, a full buffer, the longest backlog, a
+live stream beside them, a kill and a shutdown. The test runner sets PROGRAM and PORT."""
 import os
 import socket
 import subprocess
@@ -42,8 +42,9 @@ class Client:
         return [self.stream.readline().split() for _ in range(int(self.ask(request)[0]))]
 
 
-def send_samples(tracker, lines):
-    udp.sendto("\n".join([TRACKERS[tracker], *lines]).encode(), ("127.0.0.1", PORT + 1))
+def send_samples(tracker, lines, session=None):
+    heading = f"{TRACKERS[tracker]} {session}" if session else TRACKERS[tracker]
+    udp.sendto("\n".join([heading, *lines]).encode(), ("127.0.0.1", PORT + 1))
 
 
 def middle_of(word, per_line):
@@ -117,6 +118,24 @@ def check_full_buffer(client):
     assert client.rows("LOOKS full 1") == [["5000", "5999", "150", "50", "1", "3"]]
 
 
+def check_backlog(client):
+    """A named session's middle third arrives late, between the datagrams of its last third."""
+    client.ask("OPEN backlog booth 1000 named")
+    client.ask("BEGIN backlog steady 0")
+    third = MAX_SAMPLES // 3
+    firsts = list(range(0, third, 2_000))
+    firsts += [first + skip for first in firsts for skip in (2 * third, third)]
+
+    began = time.monotonic()
+    for index, first in enumerate(firsts):
+        send_samples("booth", (f"{t} 100 50" for t in range(first, first + 2_000)), "backlog")
+        while client.ask("STATUS backlog") != [str(2_000 * (index + 1)), str(first + 1_999)]:
+            assert time.monotonic() < began + 30, f"the datagram from {first} wasn't taken in time"
+
+    print(f"backlog: took it in {time.monotonic() - began:.1f} s")
+    assert client.ask(f"END backlog {MAX_SAMPLES - 1}") == ["1", "usable", "100"]
+
+
 def stream_until(stop, sent):
     """Sends a datagram every 20 ms, as a second tracker would."""
     while not stop.wait(0.02):
@@ -133,6 +152,7 @@ try:
     streamer.start()
     words = check_largest_trials(client)
     check_full_buffer(client)
+    check_backlog(client)
     stop.set()
     streamer.join()
     time.sleep(0.5)
