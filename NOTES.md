@@ -1,25 +1,12 @@
 # Notes
 
 ## Open questions
-SPEC.md is a brief, so these were decided here. The lab should confirm them before it publishes.
-
-- **What is first-pass time?** It's taken to be gaze duration: the looks on a word from first
-  entering it until first leaving it, provided that no later word was looked at before.
-- **How poor is too poor?** A trial is unusable if over a quarter of its time wasn't tracked, if
-  under half of its time was steady looks, or if over a quarter of its looks were off the text.
-- **What may have happened while tracking was lost?** The reader may have gone on and come back.
-  They're assumed to cover at most ten words a second, and no word in that range is called skipped.
-  A reader who leapt further unseen, and came back, can't be told from one who didn't. One blink
-  can hide such a leap, and did in about one made-up reading in 2,000.
-- **Which stops on the way to a line's start aren't reading?** Only those below. After a second
-  stop, one that noise splits in two, or one on the line that the eye came from, the line's first
-  words are called skipped. Leaving out more stops would also hide real skips that are put right at
-  once.
-- **Should raw samples be kept?** They aren't, so a trial can't be analyzed again with other
-  thresholds. Its looks, gaps and word measures are, but not the radius that they were found with.
-- **Which scripts?** Text is taken to run left to right, since the sweeps go to the left margin.
-- **Who may do what?** Anyone with a token in TOKENS may read and write everything. Nothing can be
-  deleted, which matters if a volunteer withdraws, or an end marker has the wrong time.
+- **Should a tracker get a new session's name whenever its clock restarts?** A name says whose the
+  samples are, but not which clock they're on. So if a named session's clock restarts, and a
+  datagram from the old clock first arrives after that, its samples clash and can count as another
+  restart. Rule 8 can't hold for it, since the two look the same. And a datagram that only repeats
+  the old clock's samples is ignored even if it would fill a hole. Neither can happen if the clock
+  is restarted before the tracker starts to use the name, as README.md advises.
 
 ## Rules that must always hold
 1. A steady look is counted for at most one word.
@@ -33,6 +20,13 @@ SPEC.md is a brief, so these were decided here. The lab should confirm them befo
 8. While there's room, a late datagram never costs a named session other samples.
 
 ## Other rules
+- First-pass time is gaze duration: the looks on a word from first entering it until first leaving
+  it, provided that no later word was looked at before.
+- Text runs left to right, since the sweeps go to the left margin.
+- Anyone with a token in TOKENS may read and write everything. Nothing can be deleted, even if a
+  volunteer withdraws, and an END can't be undone, even if it has the wrong time.
+- Raw samples aren't saved, so a trial can't be analyzed again with other thresholds. Its looks,
+  gaps and word measures are, but not the radius that they were found with.
 - A trial includes its start time but not its end time. A look that crosses a marker is cut there.
 - A sample that's over half a period late leaves a gap, so a session's rate has to be the true one.
   A 2,000 Hz tracker that stamps whole milliseconds should be opened as 1,000.
@@ -55,6 +49,8 @@ SPEC.md is a brief, so these were decided here. The lab should confirm them befo
   when all of those before the old clock's last time are lost. Nor can a sample that names no
   session be told from the next volunteer's, if it first arrives after theirs have begun, or if an
   abandoned trial is ended after they sit down. So restart the clock before opening the session.
+- When there's no room, the sample with the earliest time makes way, even if it has just arrived.
+  So a full named session keeps nothing from a clock that restarts before all that it holds.
 - Once a sample from a trial's end has arrived, the earlier ones have only 50 ms more to come.
 - A datagram is ignored if it only repeats samples, leaving aside its first, from before this
   session's last restart or, unless this one is named, from the last session's last two clocks. But
@@ -67,6 +63,9 @@ SPEC.md is a brief, so these were decided here. The lab should confirm them befo
 - A look lasts at least 50 ms. It carries on through one stray sample, or a dropout of up to 40 ms.
   Two looks with no time between them are one, if their middles are within the radius.
 - Over 120 ms with no steady look counts as lost tracking for a word's status.
+- While tracking is lost, the reader may go on and come back. They're assumed to cover at most ten
+  words a second, and no word in that range is called skipped. One who leapt further unseen, and
+  came back, can't be told from one who didn't. A single blink can hide such a leap.
 - Any gap makes a word that was passed in it unknown, but only one of over 40 ms makes a first pass
   doubtful.
 - A look of up to 180 ms on a new line may be where a sweep fell short. So any gap in it or just
@@ -92,6 +91,9 @@ SPEC.md is a brief, so these were decided here. The lab should confirm them befo
   earlier one, the looks until then get no word.
 - Nor does a look of up to 180 ms where a sweep to a new line fell short, if the next look is at an
   earlier word. Any jump that goes left and to a later line counts as a sweep for this.
+- Any other stop on the way to a line's start counts as reading. So after a second stop, one that
+  noise splits in two, or one on the line that the eye came from, the line's first words are called
+  skipped.
 - A visit ends with a look anywhere else, even off the text, but not with a gap.
 - A trial that was abandoned has to be ended before its tracker can have another trial or session.
 - A connection that's silent for an hour is closed.

@@ -86,7 +86,7 @@ A word's **status** says what happened when the reader first came to it:
 
 A shorter loss at the start can still mislead. If the drift is over half a line when the reader is first seen, the looks may all go to the wrong line, in a trial that's called `usable`.
 
-The limits are 2,000 words in a text, 2,000 trials in a session, 10,000 sessions and 100,000 texts. Each tracker's latest 600,000 samples are held in memory, so a longer trial loses its start, and a restart loses the running trial's samples so far. Either counts as lost tracking.
+The limits are 2,000 words in a text, 2,000 trials in a session, 10,000 sessions and 100,000 texts. Each tracker's latest 600,000 samples are held in memory, so a longer trial loses its start, and a restart loses the running trial's samples so far. Either counts as lost tracking. An `END` can't be undone.
 
 ## Use named sessions
 Open each session with `named`, and have the tracker put the session's name after its token. Its trials then hold only what was sent under that name. A sample that fills a hole, or is earlier than all those held, finds its place however late it is. Nothing is ignored for matching another session's samples, so a recording can be played again. Only a tenth of a second of samples that clash with those held shows a restarted clock. So restart the clock before the tracker starts to use the name, or the old clock's samples stay until the new one's clash with them.
@@ -110,13 +110,13 @@ These start from the looks. Finding the looks, their lines and their words is on
 
 **Keeping volunteers apart:**
 - A trial's saved analysis is made against the trial's own text, and only from samples that have times inside the trial, and bore the token of a tracker on which its session was then open. One tracker's datagrams never change what's held for another.
-- Repeating samples that are held changes nothing. Nor does a datagram that only repeats those that were held in the last session or on the last clock, unless it comes just when it's due.
+- Repeating samples that are held changes nothing. Nor does a datagram that only repeats samples remembered from the last session or clock, unless it comes just when it's due. A session that isn't named starts out remembering all that the last one held, and a named one starts out remembering nothing.
 - New samples that arrive in order are all held, while there's room, unless one is identical to a sample from the last session or clock.
-- A named session's samples all came in datagrams that named it, and no session takes one that names another. It ignores nothing for matching another session's.
+- A named session's samples all came in datagrams that named it, and no session takes one that names another.
 - While there's room, a datagram costs a named session no sample, if its own are in order and each is a repeat, fills a hole, or is earlier or later than all those held. If they're all new, they're all held, unless one is identical to a sample from the last clock, or has the time of the one that arrived just before it.
-- In any other session, once a tenth of a second's worth of new samples arrive in order, each over a second earlier than the next one held, all that's later than them is dropped.
+- In a session that isn't named, once a tenth of a second's worth of new samples arrive in order, each over a second earlier than the next one held, all that's later than them is dropped.
 
-That doesn't prove who was in the chair, since the last volunteer's samples may still be arriving when a session opens. Noticing any other restart of the clock, dropping the earlier samples too, fitting in other late datagrams and telling an old repeat from a chance match are only tested. So is analyzing the samples at the session's rate. NOTES.md says what can't be noticed at all.
+That doesn't prove who was in the chair, since the last volunteer's samples may still be arriving when a session opens. Noticing any other restart of the clock, dropping the earlier samples too, fitting in other late datagrams and telling an old repeat from a chance match are only tested. So are what a session remembers once it has begun, that its samples get the rules for its kind, named or not, and that they're analyzed at its rate. NOTES.md says what can't be noticed at all.
 
 **Saved data,** for every command:
 - A text or an analysis is never changed or removed, and a session never loses or changes an ended trial.
@@ -124,7 +124,7 @@ That doesn't prove who was in the chair, since the last volunteer's samples may 
 
 That an analysis fits its trial's time and has its text's number of words is checked at every write. These proofs take the store's word for what it does, so surviving crashes is only tested.
 
-**The protocol** is only tested, including reading samples and writing the numbers in replies. So is accuracy, on made-up readings with noise, drift, words of many sizes, second looks, short sweeps, glances away, blinks and lost samples. It **hasn't been compared with real recordings**. In those tests a look gains the ends of the jumps beside it, which is about 7 ms if words are far apart, and more if they're close. In about one reading in 30,000 at 60 samples a second, noise splits a look or hides a very brief one.
+**The protocol** never takes `0 0`, or a coordinate of -32768, for a position. The rest of it is only tested, including reading samples and writing the numbers in replies. So is accuracy, on made-up readings with noise, drift, words of many sizes, second looks, short sweeps, glances away, blinks and lost samples. It **hasn't been compared with real recordings**. In those tests a look gains the ends of the jumps beside it, which is about 7 ms if words are far apart, and more if they're close. In about one reading in 30,000 at 60 samples a second, noise splits a look or hides a very brief one.
 
 ## The code
 In src/, `collector` receives samples into `feeds`, which has a `stream` for each tracker and holds its samples in a `track`. `talk` serves connections by way of `protocol`, `ending` and `reports`. `state` and `sessions` hold what's saved. `analysis` runs `recording`, `looks`, `drift`, `placing`, `doubts`, `measures` and `quality`, in that order.
