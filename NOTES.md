@@ -1,12 +1,7 @@
 # Notes
 
 ## Open questions
-- **Should a tracker get a new session's name whenever its clock restarts?** A name says whose the
-  samples are, but not which clock they're on. So if a named session's clock restarts, and a
-  datagram from the old clock first arrives after that, its samples clash and can count as another
-  restart. Rule 8 can't hold for it, since the two look the same. And a datagram that only repeats
-  the old clock's samples is ignored even if it would fill a hole. Neither can happen if the clock
-  is restarted before the tracker starts to use the name, as README.md advises.
+None.
 
 ## Rules that must always hold
 1. A steady look is counted for at most one word.
@@ -17,7 +12,12 @@
 5. One volunteer's gaze never ends up in another's trial.
 6. A trial whose end was confirmed is never lost or changed, even by a crash.
 7. A named session's trials hold only samples that were sent under its name.
-8. While there's room, a late datagram never costs a named session other samples.
+8. While there's room, a late datagram never costs a named session other samples from the same
+   clock.
+9. A region's first-pass time never exceeds its go-past time or its total time.
+10. A region of one word has just the status, first-pass time, total and returns that WORDS gives
+    it.
+11. A region that was passed while tracking was lost is never called skipped.
 
 ## Other rules
 - First-pass time is gaze duration: the looks on a word from first entering it until first leaving
@@ -41,6 +41,10 @@
   has restarted its clock, and what it sent before is dropped. If that puts it before the last
   trial's end, open a new session. But if the strays carry on from within 100 ms of a sample, and
   into untracked time, only the samples ahead of them are dropped, as having wild times.
+- A tracker needs a new session whenever its clock restarts, since a name says whose the samples are
+  but not which clock they're on. Otherwise a datagram from the old clock that first arrives after
+  the restart can count as another restart, and cost samples. And one that only repeats the old
+  clock's samples is ignored, even if it would fill a hole.
 - Samples that came late just before a restart are kept as the new clock's. In a named session,
   that's only those with times before its first stray.
 - So a datagram finds its place in a hole of up to a second, however late it is. In a longer hole it
@@ -94,6 +98,19 @@
 - Any other stop on the way to a line's start counts as reading. So after a second stop, one that
   noise splits in two, or one on the line that the eye came from, the line's first words are called
   skipped.
-- A visit ends with a look anywhere else, even off the text, but not with a gap.
+- A visit ends with a look anywhere else, even off the text, but not with a gap. The one look that a
+  region's visit carries on through may be of any length, on or off the text, and the eye may be
+  going down a line or up.
+- A region's go-past period runs from the start of its first look to the start of the first look
+  beyond it, or to the trial's end. Any part of it in a gap of over 40 ms makes the path doubtful.
+- Regressed goes by the next look that has a word, so it's 0 if that's in the region again.
+- A region's measures come from the trial's saved looks and gaps. If it has one word, or no first
+  pass, its status is the one that was saved for its first word, even by an earlier version.
+- A study has one definition for each text, and it can't be changed or removed. Texts may share an
+  item or a condition.
+- REGIONS checks each line by itself first, then that the text exists, then that the regions fit it
+  and each other, and then whether it's defined already. As with TEXT, a bad first line is refused
+  at once, and the lines after it are taken for requests.
+- TABLE and MEANS show the study as it was when they were asked for.
 - A trial that was abandoned has to be ended before its tracker can have another trial or session.
 - A connection that's silent for an hour is closed.
