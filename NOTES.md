@@ -108,9 +108,9 @@ None.
   pass, its status is the one that was saved for its first word, even by an earlier version.
 - A study has one definition for each text, and it can't be changed or removed. Texts may share an
   item or a condition.
-- REGIONS checks each line by itself first, then that the text exists, then that the regions fit it
-  and each other, and then whether it's defined already. As with TEXT, a bad first line is refused
-  at once, and the lines after it are taken for requests.
+- REGIONS checks its lines first, then that the text exists, then that the regions are inside it,
+  and then whether it's defined already. As with TEXT, a bad first line is refused at once, and the
+  lines after it are taken for requests.
 - TABLE and MEANS show the study as it was when they were asked for.
 - A trial that was abandoned has to be ended before its tracker can have another trial or session.
 - A connection that's silent for an hour is closed.

@@ -522,6 +522,57 @@ test "the trials that were too poorly tracked are listed, with the reason" {
   })
 }
 
+// ## Studies
+
+const hard_regions = "REGIONS g row i1 hard 3\n1 2 subject\n3 5 verb\n7 8 end"
+
+test "a definition can be sent again, but not changed, even after a power failure" {
+  with_server(() => {
+    add_plain_texts()
+    expect send("lab", hard_regions) == "OK 3"
+    power_loss()
+    start([])
+    (from, to) = each(("hard", "easy"), ("3 5", "3 6"), ("i1", "i2"), ("verb", "noun"))
+    changed = hard_regions.replace(from, to)
+    expect send_on_new_connection(changed).starts_with("ERR exists")
+    expect send("new", hard_regions) == "OK 3"
+    expect send("new", changed.replace("REGIONS g", "REGIONS h")) == "OK 3"
+  })
+}
+
+test "bad regions define nothing, and the connection stays in step" {
+  with_server(() => {
+    add_plain_texts()
+    expect send("lab", "REGIONS h nothing i1 hard 1\n1 1 a").starts_with("ERR missing")
+    lines = each(
+      "1 3 a\n3 4 b",
+      "3 4 a\n1 2 b",
+      "1 2 a\n3 4 a",
+      "1 2 a\n3 4 b\n5 6 a",
+      "2 1 a",
+      "0 1 a",
+      "8 9 a",
+      "x\n3 4 b",
+    )
+    expect send("lab", "REGIONS h row i1 hard {lines.lines().size}\n{lines}")
+      == "ERR bad an argument is missing, extra, malformed or out of range"
+    expect send("lab", "REGIONS h row i1 hard 1\n8 8 a") == "OK 1"
+  })
+}
+
+test "when two clients define a text differently at once, only one succeeds" {
+  with_server(() => {
+    add_plain_texts()
+    for name in ["hard", "easy"] { log_in(name) }
+    replies = simulate(only: [], () => {
+      tasks.map(["hard", "easy"], name => send(name, hard_regions.replace("hard", name)))
+    })
+
+    expect replies.count(reply => reply == "OK 3") == 1
+    expect replies.count(reply => reply.starts_with("ERR exists")) == 1
+  })
+}
+
 // ## Failures and races
 
 fn send_on_new_connection(request: Str) -> Text {

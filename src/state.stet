@@ -4,6 +4,7 @@ import server/store
 import ./analysis { Analysis }
 import ./layout { Layout }
 import ./quality { Quality }
+import ./regions { Definition }
 import ./rejection { Rejection }
 import ./sessions { Running, Session, Trial }
 import ./timing { Rate }
@@ -11,6 +12,7 @@ import ./units { Name }
 
 const max_texts = 100_000
 const max_sessions = 10_000
+const max_definitions = 100_000
 
 data Tracker { session: Name }  // The session that was opened on it last.
 
@@ -28,6 +30,9 @@ pub type State {
   trackers: store.Table<Name, Tracker> = store.Table(),
   pub readonly sessions: store.Table<Name, Session> = store.Table(max_rows: max_sessions),
   analyses: store.Table<(Name, Int), Analysis, store.InMemory, AnalysisIndexes> = store.Table(),
+
+  // A definition is kept under its study's name and its text's.
+  definitions: store.Table<(Name, Name), Definition> = store.Table(max_rows: max_definitions),
 }
 
 pub State is store.Tables
@@ -36,7 +41,7 @@ pub const database = saved_state.Database<State>.new()
 
 pub State is saved_state.Stored {
   fn rules(before: State, after: State, edit tx: saved_state.Tx) {
-    State { texts, sessions, analyses, .. } = after
+    State { texts, sessions, analyses, definitions, .. } = after
     texts_are_fixed = texts.all_old_rows(before.texts, _ => false)
     kept_texts_are_fixed = tx.keeps_rule("a text never changes", texts_are_fixed)
     proved require kept_texts_are_fixed
@@ -84,6 +89,18 @@ pub State is saved_state.Stored {
     })
 
     tx.guard_rule("an analysis fits its trial's time and text", analyses_fit)
+
+    definitions_are_fixed = definitions.all_old_rows(before.definitions, _ => false)
+    kept_definitions_are_fixed =
+      tx.keeps_rule("a study's definition is never changed or removed", definitions_are_fixed)
+    proved require kept_definitions_are_fixed
+
+    definitions_fit = definitions.all_changes(before.definitions, ((_, name), _, now) => {
+      now is some(definition) and texts.get(name) is some(text) and definition.fits(text.words.size)
+    })
+
+    kept_definitions_fit = tx.keeps_rule("a study's regions are inside their text", definitions_fit)
+    proved require kept_definitions_fit
   }
 }
 
@@ -170,4 +187,19 @@ pub fn State.quality(self, session: Name, number: Int) -> Quality fails Rejectio
 
 pub fn State.unusable_trials(self) -> List<(Name, Int)> {
   @analyses.all_by(it => it.unusable).keys()
+}
+
+// ## Studies
+
+// Adding the same definition again does nothing.
+pub fn State.define_regions(edit self, study: Name, text: Name, definition: Definition)
+    fails Rejection {
+  if not definition.fits(@text(text).words.size) { fail :bad }
+  if @definitions.get((study, text)) is some(known) {
+    if known != definition { fail :exists }
+    return
+  }
+
+  if @definitions.size() >= max_definitions { fail :full }
+  @definitions.insert((study, text), definition)
 }

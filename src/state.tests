@@ -2,6 +2,7 @@
 import ./analysis { analyze }
 import ./pages { page }
 import ./recording { Recording }
+import ./regions { Region }
 import ./timing { Span }
 
 const first = Span { start: 0, end: 10 }
@@ -16,12 +17,17 @@ fn run_trial(edit state: State, span: Span) {
   state.end_trial("ann", Trial { text: "horse", span }, analysis_of(span))
 }
 
-// Returns the rule that this edit breaks, starting from a State with one ended trial.
+fn region_up_to(last: Size) -> Definition {
+  Definition("i1", "hard", [Region { name: "all", first: 0, last }])
+}
+
+// Returns the rule that this edit breaks, starting from a State with one ended trial and one study.
 fn broken_by(make_edit: fn(edit State) fails Rejection) -> Text {
   var before = State {}
   before.add_text("horse", page(1))
   before.open_session("ann", "booth", 250, is_named: false)
   run_trial(edit before, first)
+  before.define_regions("g", "horse", region_up_to(9))
 
   var after = copy before, tx = saved_state.fake_tx("", Moment.epoch())
   make_edit(edit after)
@@ -83,4 +89,25 @@ test "a trial can't be given the analysis of another time or text" {
     _ = state.begin_trial("ann", Running { text: "horse", start: second.start })
     state.end_trial("ann", Trial { text: "horse", span: second }, wrong)
   }) == "an analysis fits its trial's time and text"
+}
+
+test "a definition can't change, or reach outside its text" {
+  rule = "a study's definition is never changed or removed"
+  expect broken_by(state => state.definitions.remove(("g", "horse"))) == rule
+  expect broken_by(state => state.definitions.put(("g", "horse"), region_up_to(8))) == rule
+
+  (text, last) = each(("horse", 10), ("pony", 0))
+  expect broken_by(state => state.definitions.insert(("h", text), region_up_to(last)))
+    == "a study's regions are inside their text"
+}
+
+test "there's room for 100,000 definitions, and they can then still be sent again" {
+  var state = State {}
+  state.add_text("horse", page(1))
+  definition = region_up_to(0)
+  for study in 0..100_000 { state.define_regions("s{study}", "horse", definition) }
+
+  expect state.define_regions("another", "horse", definition) fails :full
+  expect state.define_regions("s0", "horse", region_up_to(1)) fails :exists
+  state.define_regions("s0", "horse", definition)
 }

@@ -10,7 +10,8 @@ import ./ending
 import ./feeds { Feeds }
 import ./layout { Layout }
 import ./looks { Radius }
-import ./protocol { Request }
+import ./protocol { RegionsHeading, Request }
+import ./regions { Definition }
 import ./rejection { Rejection }
 import ./reports
 import ./state { database }
@@ -67,6 +68,7 @@ fn refusal(reason: Rejection) -> Text { "ERR {reason.name} {reason.explanation}\
 fn respond(edit connection: listener.Connection, setup: Setup, request: Request) -> Text {
   match request {
     :text(name, word_count) => add_text(edit connection, name, word_count)
+    :regions(heading) => define_regions(edit connection, heading)
     :open(session, tracker, rate, is_named) => {
       if not setup.trackers.has(tracker) { fail Rejection.missing }
       database.change(rules.no_caller(), (state, _) => {
@@ -89,14 +91,27 @@ fn respond(edit connection: listener.Connection, setup: Setup, request: Request)
   }
 }
 
-fn add_text(edit connection: listener.Connection, name: Name, word_count: Size) -> Text {
-  // Every line is read before any is parsed, so that a bad one doesn't leave the rest unread.
+// Every line is read before any is parsed, so that a bad one doesn't leave the rest unread.
+fn read_lines(edit connection: listener.Connection, count: Size) -> List<List<u8>> {
   var lines = List<List<u8>>()
-  for _ in 0..word_count { lines.push(connection.read_line(max_line_size)) }
+  for _ in 0..count { lines.push(connection.read_line(max_line_size)) }
 
+  lines
+}
+
+fn add_text(edit connection: listener.Connection, name: Name, word_count: Size) -> Text {
+  lines = read_lines(edit connection, word_count)
   text = Layout(lines.map(line => protocol.parse_word(line)))
   database.change(rules.no_caller(), (state, _) => state.add_text(name, text))
   "OK {text.lines.size}\n"
+}
+
+fn define_regions(edit connection: listener.Connection, heading: RegionsHeading) -> Text {
+  RegionsHeading { study, text, item, condition, count } = heading
+  lines = read_lines(edit connection, count)
+  definition = Definition(item, condition, lines.map(line => protocol.parse_region(line)))
+  database.change(rules.no_caller(), (state, _) => state.define_regions(study, text, definition))
+  "OK {count}\n"
 }
 
 fn report_status(name: Name) -> Text {
