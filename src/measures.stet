@@ -217,7 +217,7 @@ pub fn measure(looks: [Placed], doubts: [Doubt], trial: Span, word: Size) -> Mea
 
 // The first pass is the looks from `landing` up to `leaving`. A dropout is too brief to spoil it,
 // unless it leaves open whether the first look was only where a sweep fell short.
-fn fixated_status(
+pub fn fixated_status(
   looks: [Placed],
   doubts: [Doubt],
   trial: Span,
