@@ -556,6 +556,7 @@ test "bad regions define nothing, and the connection stays in step" {
     )
     expect send("lab", "REGIONS h row i1 hard {lines.lines().size}\n{lines}")
       == "ERR bad an argument is missing, extra, malformed or out of range"
+    expect send("lab", "TABLE h") == "ERR missing no text has been put in that study"
     expect send("lab", "REGIONS h row i1 hard 1\n8 8 a") == "OK 1"
   })
 }
@@ -570,6 +571,121 @@ test "when two clients define a text differently at once, only one succeeds" {
 
     expect replies.count(reply => reply == "OK 3") == 1
     expect replies.count(reply => reply.starts_with("ERR exists")) == 1
+  })
+}
+
+// A step is how long it lasts, and what the tracker reports meanwhile.
+data Step { duration: Int, position: Text }
+
+const blink = Step { duration: 100, position: ". ." }
+
+fn look(position: Str, duration: Int = 200) -> Step { Step { duration, position } }
+
+fn words(numbers: [Int]) -> List<Step> { numbers.map(number => look("{100 * number + 50} 115")) }
+
+// Opens a named session, and sends the samples of its first trial. Returns when that ends.
+fn begin_reading(session: Str, steps: [Step], text: Str = "row") -> Int {
+  begin_session(session, text: text, is_named: true)
+  var now = 0
+  for step in steps {
+    send_samples_for(session, stare(now, now + step.duration, step.position))
+    now += step.duration
+  }
+
+  send_samples_for(session, stare(now, now + 20, steps[steps.size - 1].position))
+  now
+}
+
+fn read_row(session: Str, steps: [Step]) {
+  end = begin_reading(session, steps)
+  expect send("lab", "END {session} {end}").starts_with("OK 1")
+}
+
+const study_table = """
+  ann 1 i1 hard usable subject fixated 400 400 clear 0 600 1
+  ann 1 i1 hard usable verb fixated 400 800 clear 1 800 2
+  ann 1 i1 hard usable end fixated 200 600 clear 1 400 1
+  bob 1 i1 hard usable subject fixated 400 400 clear 0 400 0
+  bob 1 i1 hard usable verb skipped - - - - 200 1
+  bob 1 i1 hard usable end unreached - - - - 0 0
+  cy 1 i1 hard usable subject doubtful 400 400 doubtful 0 400 0
+  cy 1 i1 hard usable verb unknown - - - - 200 1
+  cy 1 i1 hard usable end unreached - - - - 0 0
+  di 1 i1 hard usable subject fixated 200 200 clear 0 600 1
+  di 1 i1 hard usable verb fixated 200 600 doubtful 1 200 0
+  di 1 i1 hard usable end fixated 200 200 clear 0 200 0
+  ed 1 i1 easy usable verb fixated 400 400 clear 0 400 0
+  fay 1 i1 hard usable subject fixated 200 200 clear 0 200 0
+  fay 1 i1 hard usable verb fixated 200 400 clear 0 400 1
+  fay 1 i1 hard usable end unreached - - - - 0 0
+  gus 1 i1 hard lost subject fixated 200 200 clear 0 200 0
+  gus 1 i1 hard lost verb fixated 200 200 clear 0 200 0
+  gus 1 i1 hard lost end doubtful 200 200 doubtful 0 200 0
+  """
+
+fn table_of(count: Size) -> Text { "OK {count}\n{study_table.lines()[..count].join("\n")}" }
+
+// Seven volunteers read for study g, whose table grows with each trial that ends.
+fn run_study() {
+  read_row("ann", words([1, 2, 3, 4, 2, 3, 6, 7, 4, 8]))
+  expect send("lab", "TABLE g").starts_with("ERR missing")
+  expect send("lab", hard_regions) == "OK 3"
+  expect send("lab", "TABLE g") == table_of(3)
+
+  read_row("bob", words([1, 2, 6, 4]))
+  read_row("cy", words([1, 2]) + [blink] + words([6, 4]))
+  expect send("lab", "TABLE g") == table_of(9)
+  read_row("di", words([1, 3, 2]) + [blink] + words([1, 6, 7]))
+
+  expect send("lab", "REGIONS g two i1 easy 1\n2 3 verb") == "OK 1"
+  steps = [look("150 115"), look("280 115"), look("220 175", 120), look("150 175"), look("250 175")]
+  end = begin_reading("ed", steps, text: "two")
+  expect send("lab", "TABLE g") == table_of(12)
+  expect send("lab", "END ed {end}") == "OK 1 usable 100"
+  expect send("lab", "TABLE g") == table_of(13)
+
+  read_row("fay", words([1, 3]) + [look("350 600")] + words([4, 6]))
+  read_row("gus", words([1, 3, 6, 7]) + [look(". .", 400)])
+  expect send("lab", "TABLE g") == table_of(19)
+}
+
+test "a study has every volunteer's regions, even after a power failure" {
+  with_server(() => {
+    run_study()
+    power_loss()
+    start([])
+    expect send_on_new_connection("TABLE g") == table_of(19)
+  })
+}
+
+test "another study can divide the same text differently" {
+  with_server(() => {
+    run_study()
+    other = each("h", "g2")
+    expect send("lab", "REGIONS {other} row i9 all 1\n4 4 noun") == "OK 1"
+    expect send("lab", "TABLE g") == table_of(19)
+    expect send("lab", "TABLE {other}")
+      .starts_with("OK 6\nann 1 i9 all usable noun fixated 200 600 clear 1 400 1\n")
+  })
+}
+
+test "a table goes by session and trial, and leaves out the trials on other texts" {
+  with_server(() => {
+    add_plain_texts()
+    expect send("lab", "REGIONS g2 row i1 hard 1\n1 2 a") == "OK 1"
+    expect send("lab", "TABLE g").starts_with("ERR missing")
+    expect send("lab", "TABLE g2") == "OK 0"
+    for session in ["bo", "al"] {
+      expect send("lab", "OPEN {session} booth 250") == "OK"
+      for number in 1..=10 {
+        text = if number is 2 | 10 { "row" } else { "two" }
+        expect send("lab", "BEGIN {session} {text} {number}000") == "OK {number}"
+        expect send("lab", "END {session} {number}500") == "OK {number} lost 0"
+      }
+    }
+
+    rows = ["al 2", "al 10", "bo 2", "bo 10"].map(id => "{id} i1 hard lost a unknown - - - - 0 0")
+    expect send("lab", "TABLE g2") == "OK 4\n{rows.join("\n")}"
   })
 }
 

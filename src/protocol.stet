@@ -18,7 +18,8 @@ pub type Request =
   | status(session: Name)
   | query(Query)
 
-const commands = "TEXT REGIONS OPEN BEGIN END STATUS SESSIONS TRIALS UNUSABLE GAPS LOOKS WORDS"
+const commands =
+  "TEXT REGIONS OPEN BEGIN END STATUS SESSIONS TRIALS UNUSABLE GAPS LOOKS WORDS TABLE"
 
 // Returns the token in a connection's first line.
 pub fn parse_login(line: [u8]) -> Text? {
@@ -51,6 +52,7 @@ pub fn parse_request(line: [u8]) -> Request fails Rejection {
     ["GAPS", session, number] => :query(:gaps(parse_trial(session, number)))
     ["LOOKS", session, number] => :query(:looks(parse_trial(session, number)))
     ["WORDS", session, number] => :query(:words(parse_trial(session, number)))
+    ["TABLE", study] => :query(:table(parse_name(study)))
     [command, ..] if commands.words().has(command) => fail :bad
     else => fail :unknown
   }

@@ -1,7 +1,10 @@
 // The replies that researchers read. Each is "OK", a count, and then that many lines.
 import ./analysis { Analysis }
 import ./quality { Quality }
+import ./region_measures { RegionMeasure }
+import ./regions { Definition }
 import ./state { State }
+import ./studies
 import ./timing { Span }
 import ./units { Name }
 
@@ -14,6 +17,7 @@ pub type Query =
   | gaps(TrialId)
   | looks(TrialId)
   | words(TrialId)
+  | table(study: Name)
 
 pub fn answer(state: State, query: Query) -> Text {
   match query {
@@ -23,6 +27,7 @@ pub fn answer(state: State, query: Query) -> Text {
     :gaps(id) => list_gaps(state.analysis(id.session, id.number))
     :looks(id) => list_looks(state.analysis(id.session, id.number))
     :words(id) => list_words(state, id)
+    :table(study) => list_regions(state, study)
   }
 }
 
@@ -97,4 +102,28 @@ fn list_words(state: State, id: TrialId) -> Text {
   }
 
   listing(rows, remark: " {show_quality(analysis.quality)}")
+}
+
+fn list_regions(state: State, study: Name) -> Text {
+  var rows = List<Text>()
+  studies.for_each_trial(state, study, trial => {
+    Definition { item, condition, regions } = trial.definition
+    heading = "{trial.session} {trial.number} {item} {condition} {trial.verdict.name}"
+    for index, measure in trial.measures {
+      rows.push("{heading} {regions[index].name} {show_region(measure)}")
+    }
+  })
+
+  listing(rows)
+}
+
+fn show_region(measure: RegionMeasure) -> Text {
+  first_pass = if measure.first_pass is some(pass) {
+    times = "{timing.show(pass.time)} {timing.show(pass.go_past)}"
+    "{times} {pass.path.name} {if pass.has_regressed { 1 } else { 0 }}"
+  } else {
+    "- - - -"
+  }
+
+  "{measure.status.name} {first_pass} {timing.show(measure.total)} {measure.returns}"
 }

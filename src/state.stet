@@ -203,3 +203,9 @@ pub fn State.define_regions(edit self, study: Name, text: Name, definition: Defi
   if @definitions.size() >= max_definitions { fail :full }
   @definitions.insert((study, text), definition)
 }
+
+pub fn State.has_study(self, study: Name) -> Bool { @definitions.count_under(study) > 0 }
+
+pub fn State.definition(self, study: Name, text: Name) -> Definition? {
+  @definitions.get((study, text))
+}

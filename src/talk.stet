@@ -63,7 +63,7 @@ fn read_login(edit connection: listener.Connection, tokens: config.Tokens) -> Bo
   auth_throttle.verify_token_text(connection.socket, token, tokens) is :valid(_)
 }
 
-fn refusal(reason: Rejection) -> Text { "ERR {reason.name} {reason.explanation}\n" }
+fn refusal(reason: Rejection) -> Text { "ERR {reason.word()} {reason.explanation}\n" }
 
 fn respond(edit connection: listener.Connection, setup: Setup, request: Request) -> Text {
   match request {
