@@ -623,12 +623,21 @@ const study_table = """
   gus 1 i1 hard lost end doubtful 200 200 doubtful 0 200 0
   """
 
+const study_means = """
+  OK 4
+  easy verb 1 0 400 1 400 0
+  hard end 2 0 200 2 400 1
+  hard subject 4 0 300 4 300 0
+  hard verb 3 1 267 2 600 1
+  """
+
 fn table_of(count: Size) -> Text { "OK {count}\n{study_table.lines()[..count].join("\n")}" }
 
 // Seven volunteers read for study g, whose table grows with each trial that ends.
 fn run_study() {
   read_row("ann", words([1, 2, 3, 4, 2, 3, 6, 7, 4, 8]))
   expect send("lab", "TABLE g").starts_with("ERR missing")
+  expect send("lab", "MEANS g").starts_with("ERR missing")
   expect send("lab", hard_regions) == "OK 3"
   expect send("lab", "TABLE g") == table_of(3)
 
@@ -638,6 +647,7 @@ fn run_study() {
   read_row("di", words([1, 3, 2]) + [blink] + words([1, 6, 7]))
 
   expect send("lab", "REGIONS g two i1 easy 1\n2 3 verb") == "OK 1"
+  expect send("lab", "MEANS g").lines()[1] == "easy verb 0 0 - 0 - 0"
   steps = [look("150 115"), look("280 115"), look("220 175", 120), look("150 175"), look("250 175")]
   end = begin_reading("ed", steps, text: "two")
   expect send("lab", "TABLE g") == table_of(12)
@@ -649,12 +659,14 @@ fn run_study() {
   expect send("lab", "TABLE g") == table_of(19)
 }
 
-test "a study has every volunteer's regions, even after a power failure" {
+test "a study has every volunteer's regions and their means, even after a power failure" {
   with_server(() => {
     run_study()
+    expect send("lab", "MEANS g") == study_means
     power_loss()
     start([])
     expect send_on_new_connection("TABLE g") == table_of(19)
+    expect send("new", "MEANS g") == study_means
   })
 }
 
@@ -663,7 +675,7 @@ test "another study can divide the same text differently" {
     run_study()
     other = each("h", "g2")
     expect send("lab", "REGIONS {other} row i9 all 1\n4 4 noun") == "OK 1"
-    expect send("lab", "TABLE g") == table_of(19)
+    expect send("lab", "TABLE g") == table_of(19) and send("lab", "MEANS g") == study_means
     expect send("lab", "TABLE {other}")
       .starts_with("OK 6\nann 1 i9 all usable noun fixated 200 600 clear 1 400 1\n")
   })
@@ -686,6 +698,28 @@ test "a table goes by session and trial, and leaves out the trials on other text
 
     rows = ["al 2", "al 10", "bo 2", "bo 10"].map(id => "{id} i1 hard lost a unknown - - - - 0 0")
     expect send("lab", "TABLE g2") == "OK 4\n{rows.join("\n")}"
+  })
+}
+
+test "means pool a condition's texts, are rounded only once, and go in byte order" {
+  with_server(() => {
+    add_plain_texts()
+    expect send("lab", "REGIONS g row i1 c 3\n1 1 b\n2 2 a9\n3 3 a10") == "OK 3"
+    expect send("lab", "REGIONS g two i2 c 2\n1 1 b\n2 2 Z") == "OK 2"
+    for (session, text, end) in [("ann", "row", "200.5"), ("bob", "two", "202.4")] {
+      _ = begin_reading(session, words([1]), text: text)
+      expect send("lab", "END {session} {end}") == "OK 1 usable 100"
+    }
+
+    expect send("lab", "TABLE g").lines()[1]
+      == "ann 1 i1 c usable b fixated 200.5 200.5 clear 0 200.5 0"
+    expect send("lab", "MEANS g") == """
+      OK 4
+      c Z 0 0 - 0 - 0
+      c a10 0 0 - 0 - 0
+      c a9 0 0 - 0 - 0
+      c b 2 0 201 2 201 0
+      """
   })
 }
 

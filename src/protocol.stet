@@ -19,7 +19,7 @@ pub type Request =
   | query(Query)
 
 const commands =
-  "TEXT REGIONS OPEN BEGIN END STATUS SESSIONS TRIALS UNUSABLE GAPS LOOKS WORDS TABLE"
+  "TEXT REGIONS OPEN BEGIN END STATUS SESSIONS TRIALS UNUSABLE GAPS LOOKS WORDS TABLE MEANS"
 
 // Returns the token in a connection's first line.
 pub fn parse_login(line: [u8]) -> Text? {
@@ -53,6 +53,7 @@ pub fn parse_request(line: [u8]) -> Request fails Rejection {
     ["LOOKS", session, number] => :query(:looks(parse_trial(session, number)))
     ["WORDS", session, number] => :query(:words(parse_trial(session, number)))
     ["TABLE", study] => :query(:table(parse_name(study)))
+    ["MEANS", study] => :query(:means(parse_name(study)))
     [command, ..] if commands.words().has(command) => fail :bad
     else => fail :unknown
   }
@@ -124,3 +125,4 @@ expect parse_request(
 
 expect parse_region("1 2000 all") == Region { name: "all", first: 0, last: 1_999 }
 expect parse_region(each("1 2001 a", "1 2", "1 2 a b", "1 2 a/b", "-1 2 a", "1.5 2 a")) fails :bad
+expect parse_request(each("TABLE", "TABLE g h", "MEANS", "MEANS g/")) fails :bad

@@ -1,5 +1,6 @@
 // The replies that researchers read. Each is "OK", a count, and then that many lines.
 import ./analysis { Analysis }
+import ./means { Mean }
 import ./quality { Quality }
 import ./region_measures { RegionMeasure }
 import ./regions { Definition }
@@ -18,6 +19,7 @@ pub type Query =
   | looks(TrialId)
   | words(TrialId)
   | table(study: Name)
+  | means(study: Name)
 
 pub fn answer(state: State, query: Query) -> Text {
   match query {
@@ -28,6 +30,7 @@ pub fn answer(state: State, query: Query) -> Text {
     :looks(id) => list_looks(state.analysis(id.session, id.number))
     :words(id) => list_words(state, id)
     :table(study) => list_regions(state, study)
+    :means(study) => list_means(state, study)
   }
 }
 
@@ -127,3 +130,13 @@ fn show_region(measure: RegionMeasure) -> Text {
 
   "{measure.status.name} {first_pass} {timing.show(measure.total)} {measure.returns}"
 }
+
+fn list_means(state: State, study: Name) -> Text {
+  listing(studies.summarize(state, study).map(((condition, region), summary) => {
+    first_pass = "{summary.first_pass.count} {summary.skipped} {show_mean(summary.first_pass)}"
+    go_past = "{summary.go_past.count} {show_mean(summary.go_past)} {summary.regressed}"
+    "{condition} {region} {first_pass} {go_past}"
+  }))
+}
+
+fn show_mean(mean: Mean) -> Text { mean.rounded().map(it => "{it}") else "-" }

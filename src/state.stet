@@ -206,6 +206,17 @@ pub fn State.define_regions(edit self, study: Name, text: Name, definition: Defi
 
 pub fn State.has_study(self, study: Name) -> Bool { @definitions.count_under(study) > 0 }
 
+// Returns each pair of a condition and a region's name that the study defines.
+pub fn State.cells(self, study: Name) -> Set<(Name, Name)> {
+  var cells = Set<(Name, Name)>()
+  for row in @definitions.all().under(study) {
+    definition = row.value()
+    for region in definition.regions { cells.add((definition.condition, region.name)) }
+  }
+
+  cells
+}
+
 pub fn State.definition(self, study: Name, text: Name) -> Definition? {
   @definitions.get((study, text))
 }

@@ -1,4 +1,5 @@
 // Gathers a study's measures from every volunteer's trials.
+import ./means { Summary }
 import ./quality { Verdict }
 import ./region_measures { RegionMeasure }
 import ./regions { Definition }
@@ -28,4 +29,19 @@ pub fn for_each_trial(state: State, study: Name, visit: fn(StudyTrial)) fails Re
       visit(StudyTrial { session, number, definition, verdict: analysis.quality.verdict, measures })
     }
   }
+}
+
+// Sums up the usable trials, for each condition and region in order.
+pub fn summarize(state: State, study: Name) -> Map<(Name, Name), Summary> fails Rejection {
+  var summaries = Map.of(state.cells(study).keys().sorted(), cell => (cell, Summary {}))
+  for_each_trial(state, study, trial => {
+    if trial.verdict is not :usable { return }
+    for index, region in trial.definition.regions {
+      edit summary =
+        summaries.get((trial.definition.condition, region.name)) else panic("the study defines it")
+      summary.add(trial.measures[index])
+    }
+  })
+
+  summaries
 }
