@@ -1,4 +1,5 @@
 // Handles one TCP connection. A write gets its reply only once it's safely on disk.
+import cores
 import error
 import net
 import tasks
@@ -13,7 +14,7 @@ import ./looks { Radius }
 import ./protocol { RegionsHeading, Request }
 import ./regions { Definition }
 import ./rejection { Rejection }
-import ./reports
+import ./reports { Query }
 import ./state { database }
 import ./timing
 import ./units { Name }
@@ -87,7 +88,7 @@ fn respond(edit connection: listener.Connection, setup: Setup, request: Request)
       "OK {number} {reports.show_quality(database.state().quality(session, number))}\n"
     }
     :status(session) => report_status(session)
-    :query(query) => reports.answer(database.state(), query)
+    :query(query) => answer(edit connection, query)
   }
 }
 
@@ -112,6 +113,16 @@ fn define_regions(edit connection: listener.Connection, heading: RegionsHeading)
   definition = Definition(item, condition, lines.map(line => protocol.parse_region(line)))
   database.change(rules.no_caller(), (state, _) => state.define_regions(study, text, definition))
   "OK {count}\n"
+}
+
+fn answer(edit connection: listener.Connection, query: Query) -> Text {
+  state = database.state()
+  if query is not (:table(_) | :means(_)) { return reports.answer(state, query) }
+
+  // A study can take seconds to measure. This work is paused regularly, so that datagrams are still
+  // received meanwhile.
+  connection.flush()
+  cores.compute(() => reports.answer(state, query)) else fail listener.EndReason.aborted
 }
 
 fn report_status(name: Name) -> Text {

@@ -1,15 +1,18 @@
 #!/usr/bin/env python3
 """Runs the built server on real sockets: the largest trials, a full buffer, the longest backlog, a
-live stream beside them, a kill and a shutdown. The test runner sets PROGRAM and PORT."""
+live stream beside them, a large study, a kill and a shutdown. The test runner sets PROGRAM and
+PORT."""
 import os
 import socket
 import subprocess
 import threading
 import time
+from concurrent.futures import ThreadPoolExecutor
 
 PORT = int(os.environ["PORT"])
 LAB = "the-token-of-the-lab"
-TRACKERS = {"booth": "the-token-of-the-booth", "annex": "the-token-of-the-annex"}
+VOLUNTEERS = [f"v{number:03}" for number in range(200)]
+TRACKERS = {name: f"the-token-of-the-{name}" for name in ["booth", "annex", *VOLUNTEERS]}
 MAX_WORDS = 2_000
 MAX_SAMPLES = 600_000
 udp = socket.socket(socket.AF_INET, socket.SOCK_DGRAM)
@@ -38,8 +41,11 @@ class Client:
         assert reply[:1] == ["OK"], f"{request[:40]} gave {reply}"
         return reply[1:]
 
+    def lines(self, request):
+        return [self.stream.readline() for _ in range(int(self.ask(request)[0]))]
+
     def rows(self, request):
-        return [self.stream.readline().split() for _ in range(int(self.ask(request)[0]))]
+        return [line.split() for line in self.lines(request)]
 
 
 def send_samples(tracker, lines, session=None):
@@ -51,11 +57,17 @@ def middle_of(word, per_line):
     return 50 + 50 * (word % per_line), 50 + 40 * (word // per_line)
 
 
+def add_text(client, name, word_count, per_line):
+    """Returns the middle of each word."""
+    middles = [middle_of(word, per_line) for word in range(word_count)]
+    boxes = [f"{x - 20} {y - 10} {x + 20} {y + 10} word" for x, y in middles]
+    client.ask("\n".join([f"TEXT {name} {word_count}", *boxes]))
+    return middles
+
+
 def run_largest_trial(client, name, per_line, rate, word_at):
     """`word_at` gives the word that each sample is on, or None for no eye. Returns the verdict."""
-    middles = [middle_of(word, per_line) for word in range(MAX_WORDS)]
-    boxes = [f"{x - 20} {y - 10} {x + 20} {y + 10} word" for x, y in middles]
-    client.ask("\n".join([f"TEXT {name} {MAX_WORDS}", *boxes]))
+    middles = add_text(client, name, MAX_WORDS, per_line)
     client.ask(f"OPEN {name} booth {rate}")
     client.ask(f"BEGIN {name} {name} 0")
 
@@ -143,6 +155,74 @@ def stream_until(stop, sent):
         sent.append(1)
 
 
+def define_regions(client, study, text, condition, count, size):
+    lines = [f"{i * size + 1} {(i + 1) * size} r{i}" for i in range(count)]
+    client.ask("\n".join([f"REGIONS {study} {text} {text} {condition} {count}", *lines]))
+
+
+def read_beside_trial(client, name, requests):
+    """Makes the requests at once, while a tracker sends four datagrams a millisecond. Returns their
+    rows, if none of its samples was lost."""
+    client.ask(f"OPEN {name} annex 4000 named")
+    client.ask(f"BEGIN {name} steady 0")
+    with ThreadPoolExecutor(len(requests)) as pool:
+        replies = [pool.submit(Client().lines, request) for request in requests]
+        began, count = time.monotonic(), 0
+        while count < 100 or not all(reply.done() for reply in replies):
+            send_samples("annex", [f"{count / 4} 50 50"], name)
+            count += 1
+            if count % 4 == 0:
+                time.sleep(0.001)
+
+    print(f"{name}: read in {time.monotonic() - began:.1f} s, beside {count} datagrams")
+    assert client.ask(f"END {name} {(count - 1) / 4}") == ["1", "usable", "100"], "samples were lost"
+    return [[line.split() for line in reply.result()] for reply in replies]
+
+
+def check_large_study(client):
+    """200 volunteers read 100 texts of 8 regions. Each look is 100 ms, and each trial has one
+    regression, from the fourth region to the third."""
+    path = [*range(8), 5, *range(6, 16), 15]
+    for item in range(100):
+        middles = add_text(client, f"t{item}", 16, 16)
+        define_regions(client, "large", f"t{item}", "ab"[item % 2], 8, 2)
+
+    samples = ["{} {} {}".format(20 * i, *middles[path[i // 5 % 20]]) for i in range(10_001)]
+    for name in VOLUNTEERS:
+        client.ask(f"OPEN {name} {name} 50 named")
+        for first in range(0, len(samples), 3_500):
+            send_samples(name, samples[first : first + 3_500], name)
+        deadline = time.monotonic() + 20
+        while int(client.ask(f"STATUS {name}")[0]) < len(samples):
+            assert time.monotonic() < deadline, "a datagram was lost"
+
+    def run_trials(name, own_client):
+        for item in range(100):
+            own_client.ask(f"BEGIN {name} t{item} {2_000 * item}")
+            own_client.ask(f"END {name} {2_000 * (item + 1)}")
+
+    with ThreadPoolExecutor(len(VOLUNTEERS)) as pool:
+        list(pool.map(run_trials, VOLUNTEERS, [Client() for _ in VOLUNTEERS]))
+
+    replies = read_beside_trial(client, "large", ["TABLE large", "MEANS large"] * 2)
+    table, means = replies[:2]
+    assert replies[2:] == [table, means]
+    assert len(table) == 160_000 and len(means) == 16
+    assert " ".join(table[-5]) == "v199 100 t99 b usable r3 fixated 200 500 clear 1 400 1"
+    assert " ".join(means[3]) == "a r3 10000 0 200 10000 500 10000"
+    return means
+
+
+def check_largest_regions(client, words):
+    """Each word of the largest trials is a region."""
+    for text in ["steady", "flicker", "restless"]:
+        define_regions(client, "largest", text, "c", MAX_WORDS, 1)
+
+    [table] = read_beside_trial(client, "largest", ["TABLE largest"])
+    regions = [row[6:8] + row[11:] for row in table if row[0] == "steady"]
+    assert regions == [row[1:4] + row[5:6] for row in words]
+
+
 server = start_server()
 stop, sent = threading.Event(), []
 try:
@@ -157,12 +237,15 @@ try:
     streamer.join()
     time.sleep(0.5)
     assert int(client.ask("STATUS beside")[0]) == len(sent), "the other tracker lost samples"
+    means = check_large_study(client)
+    check_largest_regions(client, words)
 
     server.kill()
     server.wait()
     server = start_server()
     client = Client()
     assert client.rows("WORDS steady 1") == words
+    assert client.rows("MEANS large") == means
     assert client.rows("UNUSABLE") == [["flicker", "1", "lost", "50"], ["full", "1", "lost", "49"]]
 
     server.terminate()
