@@ -12,6 +12,11 @@ fn Mean.add(edit self, time: Int) {
 
 // Rounds to whole milliseconds, with halves going up.
 pub fn Mean.rounded(self) -> Int? {
+  claim (result is none) == (@count == 0)
+  claim if result is some(mean) {
+    -500 * @count <= @total - 1_000 * mean * @count < 500 * @count
+  }
+
   if @count == 0 { return none }
   (@total + @count * ms / 2).floor_div(@count * ms)
 }

@@ -49,14 +49,14 @@ pub spec fn is_first_pass(looks: [Placed], index: Int, word: Int) -> Bool {
 }
 
 // Whether this look comes to the word from elsewhere, after the reader had got at least that far.
-spec fn is_return(looks: [Placed], index: Int, word: Int) -> Bool {
+pub spec fn is_return(looks: [Placed], index: Int, word: Int) -> Bool {
   0 < index < looks.size
     and looks[index].word == word
     and looks[index - 1].word != word
     and has_reached(looks, index, word)
 }
 
-spec fn first_pass_time(looks: [Placed], index: Int, word: Int) -> Int {
+pub spec fn first_pass_time(looks: [Placed], index: Int, word: Int) -> Int {
   if not is_first_pass(looks, index, word) { return 0 }
   looks[index].look.span.end - looks[index].look.span.start
 }
@@ -322,7 +322,7 @@ fn count_visits(looks: [Placed], word: Size) -> Size {
   visits
 }
 
-proof fn first_pass_adds_up(
+pub proof fn first_pass_adds_up(
   looks: [Placed],
   word: Size,
   landing: Size,
