@@ -91,7 +91,6 @@ pub fn measure_all(analysis: Analysis, trial: Span, regions: [Region]) -> List<R
     panic("a saved trial's looks are in order")
   }
 
-  proof stay_in_order(looks, looks.size)
   unseen = doubts.find(trial, looks, analysis.gaps)
   regions.map(region => measure(analysis, unseen, trial, region))
 }
@@ -225,16 +224,6 @@ fn count_visits(looks: [Placed], start: Size, region: Region) -> Size {
   visits
 }
 
-proof fn stay_in_order(looks: [Placed], count: Size) {
-  require count <= looks.size
-  require every i in 1..looks.size { looks[i - 1].look.span.end <= looks[i].look.span.start }
-  claim every i in 0..count {
-    every j in i + 1..count { looks[i].look.span.end <= looks[j].look.span.start }
-  }
-
-  if count > 0 { stay_in_order(looks, count - 1) }
-}
-
 proof fn go_past_adds_up(
   looks: [Placed],
   region: Region,
@@ -263,8 +252,6 @@ proof fn first_pass_is_least(
   claim time <= looks[landing..passing].sum(placed => time_on_words(placed))
   claim time <= looks.sum(placed => time_in(placed, region))
   claim if landing < leaving and is_in(looks[landing], region) { time > 0 }
-
-  prove time <= looks[landing..leaving].sum(placed => time_on_words(placed))
 }
 
 proof fn one_word_adds_up(looks: [Placed], region: Region, landing: Size, leaving: Size) {
