@@ -864,3 +864,36 @@ test "when a trial begins as another session opens on its tracker, only one succ
       or (begun.starts_with("ERR closed") and opened == "OK")
   })
 }
+
+test "whatever fails, a confirmed definition is kept, and another is whole or absent" {
+  with_server(() => {
+    read_row("ann", words([1, 2, 3, 4, 2, 3, 6, 7, 4, 8]))
+    reply = simulate(() => send("lab", hard_regions))
+    found = send_on_new_connection("TABLE g")
+    expect found == table_of(3) or (found.starts_with("ERR missing") and reply != "OK 3")
+    expect send("new", hard_regions) == "OK 3" and send("new", "TABLE g") == table_of(3)
+  })
+}
+
+test "a table that's read as a trial ends has all of that trial or none of it" {
+  with_server(() => {
+    read_row("ann", words([1, 2, 3, 4, 2, 3, 6, 7, 4, 8]))
+    expect send("lab", hard_regions) == "OK 3"
+    end = begin_reading("bob", words([1, 2, 6, 4]))
+    log_in("reader")
+    delay = each(0ms, 50ms, 100ms)
+    (ended, found) = simulate(only: [], () => {
+      tasks.all(
+        () => send("lab", "END bob {end}"),
+        () => {
+          wait(delay)
+          send("reader", "TABLE g")
+        },
+      )
+    })
+
+    expect ended == "OK 1 usable 100"
+    expect found == table_of(3) or found == table_of(6)
+    expect send("reader", "TABLE g") == table_of(6)
+  })
+}
