@@ -1,6 +1,6 @@
 # Which Word Was Being Read
 
-A server for reading studies. Eye trackers stream gaze to it over UDP, and the experiment sends word positions and trial markers over TCP. It separates steady looks from jumps and blinks, assigns them to lines despite vertical drift, and saves each word's first-pass time, skips and return visits. It also flags the trials that were too poorly tracked to use.
+A server for reading studies. Eye trackers stream gaze to it over UDP, and the experiment sends word positions and trial markers over TCP. It separates steady looks from jumps and blinks, assigns them to lines despite vertical drift, and saves each word's first-pass time, skips and return visits. It also flags the trials that were too poorly tracked to use, and compares regions of several words between a study's conditions.
 
 ## Running it
 
@@ -58,6 +58,7 @@ Times are milliseconds **on the tracker's clock**, in markers too. Positions are
 |-|-|-|
 | `LOGIN token` | Has to come first. | `OK` |
 | `TEXT name n` | Defines a text. Then send `n` lines of `left top right bottom word`, in reading order. | `OK lines` |
+| `REGIONS study text item condition n` | Puts a text in a study, before or after its trials. Then send `n` lines of `first last region`: two word numbers, inclusive, and a name. | `OK n` |
 | `OPEN session tracker rate` | Starts a volunteer's session, and closes the tracker's last one. `rate` is its samples a second, from 30 to 10,000. | `OK` |
 | `OPEN session tracker rate named` | The same, but the session takes only datagrams that name it. Sending an `OPEN` again with `named` added or removed is `ERR exists`. | `OK` |
 | `STATUS session` | Shows whether samples are arriving. It counts those that are held, so not repeats. | `OK samples latest-time` |
@@ -74,6 +75,8 @@ These reply with `OK n`, and then `n` lines. A `-` stands for none.
 | `WORDS session trial` | `number status first-pass total looks returns word`. The first line is `OK n verdict tracked%`. |
 | `LOOKS session trial` | `start end x y line word`, with `x` and `y` as the tracker gave them |
 | `GAPS session trial` | `start end blink`, or `lost` for the last |
+| `TABLE study` | `session trial item condition verdict region status first-pass go-past path regressed total returns` |
+| `MEANS study` | `condition region fixated skipped first-pass clear go-past regressed` |
 
 A word's **status** says what happened when the reader first came to it:
 - `fixated`: it was looked at before any later word.
@@ -86,10 +89,49 @@ A word's **status** says what happened when the reader first came to it:
 
 A shorter loss at the start can still mislead. If the drift is over half a line when the reader is first seen, the looks may all go to the wrong line, in a trial that's called `usable`.
 
-The limits are 2,000 words in a text, 2,000 trials in a session, 10,000 sessions and 100,000 texts. Each tracker's latest 600,000 samples are held in memory, so a longer trial loses its start, and a restart loses the running trial's samples so far. Either counts as lost tracking. An `END` can't be undone.
+The limits are 2,000 words in a text, 2,000 trials in a session, 10,000 sessions, 100,000 texts and 100,000 `REGIONS` definitions. Each tracker's latest 600,000 samples are held in memory, so a longer trial loses its start, and a restart loses the running trial's samples so far. Either counts as lost tracking. An `END` can't be undone.
+
+## Studies
+A study divides each of its texts into regions, which must be in reading order, inside the text, not overlapping and differently named. They may span lines and leave words out. A definition can be sent again but not changed, though another study may divide the same text differently. This carries on from the Python above:
+
+```python
+lab.sendall(b"""REGIONS garden horse item1 hard 3
+1 2 subject
+3 4 verb
+5 5 end
+TABLE garden
+MEANS garden
+""")
+for _ in range(9): print(replies.readline(), end="")
+```
+
+    OK 3
+    OK 3
+    ann 1 item1 hard usable subject fixated 200 200 clear 0 200 0
+    ann 1 item1 hard usable verb fixated 400 400 clear 0 600 1
+    ann 1 item1 hard usable end fixated 200 400 clear 1 200 0
+    OK 3
+    hard end 1 0 200 1 400 1
+    hard subject 1 0 200 1 200 0
+    hard verb 1 0 400 1 400 0
+
+Ann went back from "fell." to "raced". So `end` regressed, and that look counts toward its go-past time, and toward the total of `verb` as a return.
+
+`TABLE` has a line for each region of every ended trial on the study's texts, usable or not, by session, trial and reading order.
+- **Status, first-pass, total and returns** are as for a word, as if the region were one word. But a single look with no word, between looks in the region on different lines, doesn't end a visit and adds no time. It's usually a sweep that fell short.
+- **Go-past** is the time of all looks that have a word, from entering the region until the first look beyond it, or the trial's end.
+- **Path** is `doubtful` if the status is, or if any of that period is in a gap of over 40 ms or in over 120 ms without a look. Otherwise it's `clear`.
+- **Regressed** is 1 if, after the first pass, the next word looked at is before the region. Otherwise it's 0.
+- A region with no first pass has its first word's status, and `-` for first-pass, go-past, path and regressed.
+
+`MEANS` has a line for each pair of condition and region name that the study defines, sorted by both in byte order. It uses only `TABLE`'s `usable` lines. Means are rounded to whole milliseconds, halves up.
+- **Fixated** and **skipped** count the lines with that status, and **first-pass** is the mean of the fixated ones.
+- **Clear** counts those with a clear path, **go-past** is their mean, and **regressed** counts those of them that regressed.
+
+A study with no definitions is `ERR missing`. Samples are still received while one is read. A table is built in memory, which takes about three times its size, and the connection is closed if there isn't room.
 
 ## Use named sessions
-Open each session with `named`, and have the tracker put the session's name after its token. Its trials then hold only what was sent under that name. A sample that fills a hole, or is earlier than all those held, finds its place however late it is. Nothing is ignored for matching another session's samples, so a recording can be played again. Only a tenth of a second of samples that clash with those held shows a restarted clock. So restart the clock before the tracker starts to use the name, or the old clock's samples stay until the new one's clash with them.
+Open each session with `named`, and have the tracker put the session's name after its token. Its trials then hold only what was sent under that name. A sample that fills a hole, or is earlier than all those held, finds its place however late it is. Nothing is ignored for matching another session's samples, so a recording can be played again. Only a tenth of a second of samples that clash with those held shows a restarted clock. So restart the clock before the tracker starts to use the name, or the old clock's samples stay until the new one's clash with them. **A tracker needs a new session whenever its clock restarts.** The promise about late datagrams covers one clock, and one from the old clock can cost the new one's samples.
 
 In any other session, the server has to guess from the times whose samples they are. A wrong guess can cost you:
 - **A good trial.** A late datagram in a hole of over a second can be taken for a restarted clock. The samples so far are dropped, and the trial comes out `lost`.
@@ -108,6 +150,14 @@ In any other session, the server has to guess from the times whose samples they 
 
 These start from the looks. Finding the looks, their lines and their words is only tested, and so is telling a blink from another gap, or `unsteady` from `off_text`.
 
+**Regions,** for any samples and any regions:
+- A region has a first pass exactly if it was looked at before any later word. Its go-past time and total are exactly what its looks make them, and its first-pass time never exceeds either.
+- A region of one word has the status, first-pass time, total and returns that were saved for that word.
+- If a region is called skipped, the eye was tracked all the while that it passed any of its words.
+- A mean is its total over its count, to the nearest millisecond, halves up.
+
+The proofs about a single word and a skipped region take the trial to have been analyzed by this version. Path and regressed are only tested, against a plain model, and so are a longer region's exact first-pass time, its returns and whether it's `doubtful`. Which trials are in `TABLE`, and what `MEANS` counts, are only tested too.
+
 **Keeping volunteers apart:**
 - A trial's saved analysis is made against the trial's own text, and only from samples that have times inside the trial, and bore the token of a tracker on which its session was then open. One tracker's datagrams never change what's held for another.
 - Repeating samples that are held changes nothing. Nor does a datagram that only repeats samples remembered from the last session or clock, unless it comes just when it's due. A session that isn't named starts out remembering all that the last one held, and a named one starts out remembering nothing.
@@ -119,7 +169,8 @@ These start from the looks. Finding the looks, their lines and their words is on
 That doesn't prove who was in the chair, since the last volunteer's samples may still be arriving when a session opens. Noticing any other restart of the clock, dropping the earlier samples too, fitting in other late datagrams and telling an old repeat from a chance match are only tested. So are what a session remembers once it has begun, that its samples get the rules for its kind, named or not, and that they're analyzed at its rate. NOTES.md says what can't be noticed at all.
 
 **Saved data,** for every command:
-- A text or an analysis is never changed or removed, and a session never loses or changes an ended trial.
+- A study's regions are inside their text.
+- A text, a study's definition or an analysis is never changed or removed, and a session never loses or changes an ended trial.
 - A trial's end and its analysis are only saved together. Ending the running trial adds it to its session, with the analysis that was just made.
 
 That an analysis fits its trial's time and has its text's number of words is checked at every write. These proofs take the store's word for what it does, so surviving crashes is only tested.
@@ -127,4 +178,4 @@ That an analysis fits its trial's time and has its text's number of words is che
 **The protocol** never takes `0 0`, or a coordinate of -32768, for a position. The rest of it is only tested, including reading samples and writing the numbers in replies. So is accuracy, on made-up readings with noise, drift, words of many sizes, second looks, short sweeps, glances away, blinks and lost samples. It **hasn't been compared with real recordings**. In those tests a look gains the ends of the jumps beside it, which is about 7 ms if words are far apart, and more if they're close. In about one reading in 30,000 at 60 samples a second, noise splits a look or hides a very brief one.
 
 ## The code
-In src/, `collector` receives samples into `feeds`, which has a `stream` for each tracker and holds its samples in a `track`. `talk` serves connections by way of `protocol`, `ending` and `reports`. `state` and `sessions` hold what's saved. `analysis` runs `recording`, `looks`, `drift`, `placing`, `doubts`, `measures` and `quality`, in that order.
+In src/, `collector` receives samples into `feeds`, which has a `stream` for each tracker and holds its samples in a `track`. `talk` serves connections by way of `protocol`, `ending` and `reports`. `state`, `sessions` and `regions` hold what's saved. `analysis` runs `recording`, `looks`, `drift`, `placing`, `doubts`, `measures` and `quality`, in that order. `studies` gathers `region_measures` from the saved analyses, and sums them up in `means`.
