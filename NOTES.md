@@ -1,7 +1,10 @@
 # Notes
 
 ## Open questions
-None.
+- Should a word that was passed during a flicker be `skipped`? The ticket on flickers says that none
+  makes a word unknown. But a flicker is lost tracking, so SPEC.md and rules 3 and 11 forbid it, and
+  the ticket doesn't name them. They're kept, and such a word is still `unknown`. To change that,
+  reword those three to leave out flickers.
 
 ## Rules that must always hold
 1. A steady look is counted for at most one word.
@@ -70,13 +73,17 @@ None.
 - While tracking is lost, the reader may go on and come back. They're assumed to cover at most ten
   words a second, and no word in that range is called skipped. One who leapt further unseen, and
   came back, can't be told from one who didn't. A single blink can hide such a leap.
+- A flicker is a gap of 10 ms or less that doesn't touch the trial's start or end. Each gap is judged
+  alone. A flicker makes a word unknown only if the word was being passed then.
+- A word is being passed from the end of the last look at an earlier word, or else the trial's
+  start, until the first look at a later one.
 - Any gap makes a word that was passed in it unknown, but only one of over 40 ms makes a first pass
   doubtful.
-- A look of up to 180 ms on a new line may be where a sweep fell short. So any gap in it or just
-  after it makes the words that it passed unknown, and any gap around a first pass that begins with
-  it makes that doubtful.
-- The words before the trial's first look are unknown if tracking was lost before a second word was
-  looked at, since the eye may only have happened to start there.
+- A look of up to 180 ms on a new line may be where a sweep fell short. So any gap but a flicker, in
+  it or just after it, makes the words that it passed unknown. Any gap at all around a first pass
+  that begins with it makes that doubtful.
+- The words before the trial's first look are still being passed until a second word is looked at,
+  since the eye may only have happened to start there. So even a flicker then makes them unknown.
 - A line is as tall as its first word's box, so give every word on a line a box of much the same
   height. The reply to TEXT says how many lines were found.
 - A sweep goes left by at least a third of the text's width, and lands in its left third.
@@ -94,7 +101,8 @@ None.
 - If the eye is on a word within the trial's first 80 ms, and the next word that it looks at is an
   earlier one, the looks until then get no word.
 - Nor does a look of up to 180 ms where a sweep to a new line fell short, if the next look is at an
-  earlier word. Any jump that goes left and to a later line counts as a sweep for this.
+  earlier word, and there's no gap but a flicker in or beside it. Any jump that goes left and to a
+  later line counts as a sweep for this.
 - Any other stop on the way to a line's start counts as reading. So after a second stop, one that
   noise splits in two, or one on the line that the eye came from, the line's first words are called
   skipped.
