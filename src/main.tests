@@ -723,6 +723,61 @@ test "means pool a condition's texts, are rounded only once, and go in byte orde
   })
 }
 
+// ## Flickers
+
+// Runs a named session's one trial, with a sample every 2 ms, and returns the reply to its END. The
+// samples in the ranges, which include both ends, are missing, or have no eye if `is_eyeless`.
+fn read_with_losses(
+  session: Str,
+  steps: [Step],
+  losses: [(Int, Int)],
+  text: Str = "row",
+  is_eyeless: Bool = false,
+) -> Text {
+  add_plain_texts()
+  expect send("lab", "OPEN {session} booth 500 named") == "OK"
+  expect send("lab", "BEGIN {session} {text} 0") == "OK 1"
+  positions = steps.flat_map(step => List.filled(step.duration / 2, step.position))
+  var lines = ""
+  for index in 0..positions.size + 10 {
+    time = 2 * index
+    if not losses.any(((from, to)) => from <= time <= to) {
+      lines.add("{time} {positions[min(index, positions.size - 1)]}\n")
+    } else if is_eyeless {
+      lines.add("{time} . .\n")
+    }
+  }
+
+  send_samples_for(session, lines)
+  send("lab", "END {session} {2 * positions.size}")
+}
+
+// Returns each word's line, from its status to its returns.
+fn measures_of(session: Str) -> List<Text> {
+  send("lab", "WORDS {session} 1").lines()[1..].map(line => line.words().list()[1..6].join(" "))
+}
+
+const read_once = "fixated 200 200 1 0"
+
+test "a flicker doesn't hide that a sweep fell short, but a longer gap does" {
+  with_server(() => {
+    steps = [
+      look("150 115"),
+      look("280 115"),
+      look("220 175", 120),
+      look("150 175"),
+      look("250 175"),
+    ]
+    expect read_with_losses("gus", steps, [(460, 462)], text: "two") == "OK 1 usable 99"
+    expect send("lab", "GAPS gus 1") == "OK 1\n460 464 lost"
+    expect send("lab", "LOOKS gus 1").lines()[3] == "400 520 220 175 2 -"
+    expect measures_of("gus") == [read_once, read_once, read_once, read_once]
+
+    expect read_with_losses("hal", steps, [(460, 470)], text: "two") == "OK 1 usable 98"
+    expect measures_of("hal")[2..] == ["unknown - 200 1 1", "doubtful 120 320 2 1"]
+  })
+}
+
 // ## Failures and races
 
 fn send_on_new_connection(request: Str) -> Text {

@@ -2,7 +2,7 @@
 import ./drift { OnLine }
 import ./layout { Layout }
 import ./looks { Look }
-import ./recording { Gap }
+import ./recording { Gap, is_flicker }
 import ./timing { ms, Span, Time }
 
 // No reader can respond to a text this soon after it appears.
@@ -47,9 +47,10 @@ pub fn place(layout: Layout, trial: Span, looks: [Look], gaps: [Gap]) -> List<Pl
   // A look that the eye only made on its way to the start of a line gets no word. Otherwise the
   // words before it would seem to be skipped, and reading them would seem to be rereading.
   waiting_count = count_waiting(looks, words, trial)
+  hiding_gaps = gaps.filter(gap => not is_flicker(trial, gap.span))
   List.filled_by(looks.size, i => {
     goes_back = words[i] is some(word) and words.get(i + 1) is some(some(next)) and next < word
-    is_stopover = i < waiting_count or (goes_back and is_undershoot(looks, lines, gaps, i))
+    is_stopover = i < waiting_count or (goes_back and is_undershoot(looks, lines, hiding_gaps, i))
     Placed { look: looks[i], line: lines[i].line, word: if is_stopover { none } else { words[i] } }
   })
 }
@@ -64,7 +65,7 @@ fn count_waiting(looks: [Look], words: [Size?], trial: Span) -> Size {
 }
 
 // A sweep to a new line often falls short, and the eye stops briefly before it goes on. But a look
-// beside a gap may only seem brief.
+// beside one of these gaps may only seem brief.
 fn is_undershoot(looks: [Look], lines: [OnLine], gaps: [Gap], index: Size) -> Bool {
   before = looks.get(index - 1) else return false
   after = looks.get(index + 1) else return false

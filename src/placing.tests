@@ -77,3 +77,16 @@ test "a look that a gap may have cut short isn't taken for a stop" {
   gap = Gap { span: Span { start, end: start + 100 * ms }, kind: :lost }
   expect words_of([0, 9, 11, 10], gaps: [gap]) == [0, 9, 11, 10]
 }
+
+fn gap_at(start: Int, duration: Int) -> Gap {
+  Gap { span: Span { start: start * ms, end: (start + duration) * ms }, kind: :lost }
+}
+
+// The stop is from 600 to 750 ms.
+test "flickers in or beside a stop don't hide it, nor a longer gap among them" {
+  var gaps = [450, 590, 650, 750, 890].map(start => gap_at(start, 10))
+  expect words_of([0, 9, 11, 10], gaps: gaps) == [0, 9, none, 10]
+  longer = each(0..gaps.size)
+  gaps[longer] = gap_at(gaps[longer].span.start / ms, 11)
+  expect words_of([0, 9, 11, 10], gaps: gaps) == [0, 9, 11, 10]
+}

@@ -4,6 +4,7 @@ import ./timing { ms, Rate, Span, Time }
 
 const shortest_blink = 50 * ms
 const longest_blink = 500 * ms
+const longest_flicker = 10 * ms
 
 // A sample, and the stretch of time that it stands for.
 pub data Tick { span: Span, gaze: Point? }
@@ -152,6 +153,12 @@ fn gap_between(start: Time, end: Time, eyeless: Int) -> Gap {
   lasts_like_blink = shortest_blink <= span.duration() <= longest_blink
   is_blink = lasts_like_blink and eyeless > span.duration() / 2
   Gap { span, kind: if is_blink { :blink } else { :lost } }
+}
+
+// Whether a gap with this span is too brief to hide any reading. One at the trial's start or end
+// may be part of a longer one.
+pub fn is_flicker(trial: Span, span: Span) -> Bool {
+  span.duration() <= longest_flicker and trial.start < span.start and span.end < trial.end
 }
 
 pub spec fn Recording.saw_eye(self, time: Int) -> Bool {

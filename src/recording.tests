@@ -32,6 +32,18 @@ test "a gap is a blink only if the tracker saw no eye, for as long as a blink ta
   expect gaps_in(around) == [(1_100, end, :lost)]
 }
 
+test "a flicker lasts at most 10 ms, and doesn't touch the trial's start or end" {
+  (start, end, expected) = each(
+    (1_500 * ms, 1_510 * ms, true),
+    (1_500 * ms, 1_510 * ms + 1, false),
+    (trial.start + 1, trial.start + 2, true),
+    (trial.start, trial.start + 2, false),
+    (trial.end - 2, trial.end - 1, true),
+    (trial.end - 2, trial.end, false),
+  )
+  expect is_flicker(trial, Span { start, end }) == expected
+}
+
 test "a sample with no eye is always in a gap" (steps: List<(u16, Bool)>) {
   var samples = List<Sample>(), time = trial.start
   for (wait, has_eye) in steps {
