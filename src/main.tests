@@ -778,6 +778,72 @@ test "a flicker doesn't hide that a sweep fell short, but a longer gap does" {
   })
 }
 
+// The words of someone who reads 1, 2, 1 and 4.
+fn measures_with(third: Str) -> List<Text> {
+  seen: List<Text> = ["fixated 200 400 2 1", read_once, "{third} - 0 0 0", read_once]
+  seen + unfixated(4, "unreached")
+}
+
+fn unfixated(count: Size, status: Str) -> List<Text> { List.filled(count, "{status} - 0 0 0") }
+
+test "a flicker is still a gap, but doesn't make a word or its region unknown" {
+  with_server(() => {
+    steps = words([1, 2, 1, 4])
+    expect read_with_losses("ann", steps, [(500, 502)]) == "OK 1 usable 99"
+    expect send("lab", "GAPS ann 1") == "OK 1\n500 504 lost"
+    expect measures_of("ann") == measures_with(third: "skipped")
+
+    expect read_with_losses("bob", steps, [(500, 508)], is_eyeless: true) == "OK 1 usable 98"
+    expect send("lab", "GAPS bob 1") == "OK 1\n500 510 lost"
+    expect measures_of("bob") == measures_with(third: "skipped")
+
+    expect read_with_losses("cy", steps, [(500, 510)], is_eyeless: true) == "OK 1 usable 98"
+    expect send("lab", "GAPS cy 1") == "OK 1\n500 512 lost"
+    expect measures_of("cy") == measures_with(third: "unknown")
+
+    expect read_with_losses("di", steps, [(480, 488), (500, 508)]) == "OK 1 usable 97"
+    expect send("lab", "GAPS di 1") == "OK 2\n480 490 lost\n500 510 lost"
+    expect measures_of("di") == measures_with(third: "skipped")
+
+    expect read_with_losses("ed", steps[..3], [(500, 502)]) == "OK 1 usable 99"
+    expect measures_of("ed")[2..] == unfixated(6, "unreached")
+
+    expect read_with_losses("fay", steps[..3], [(596, 598)]) == "OK 1 usable 99"
+    expect send("lab", "GAPS fay 1") == "OK 1\n596 600 lost"
+    expect measures_of("fay")[2..] == unfixated(6, "unknown")
+
+    expect send("lab", "REGIONS f row i1 hard 1\n3 3 verb") == "OK 1"
+    expect send("lab", "TABLE f") == """
+      OK 6
+      ann 1 i1 hard usable verb skipped - - - - 0 0
+      bob 1 i1 hard usable verb skipped - - - - 0 0
+      cy 1 i1 hard usable verb unknown - - - - 0 0
+      di 1 i1 hard usable verb skipped - - - - 0 0
+      ed 1 i1 hard usable verb unreached - - - - 0 0
+      fay 1 i1 hard usable verb unknown - - - - 0 0
+      """
+    expect send("lab", "MEANS f") == "OK 1\nhard verb 0 3 - 0 - 0"
+  })
+}
+
+test "a word or a region that was passed in a flicker isn't called skipped" {
+  with_server(() => {
+    (loss, is_eyeless) = (each((598, 598), (600, 608)), each(false, true))
+    _ = read_with_losses("ann", words([1, 2, 1, 5]), [loss], is_eyeless: is_eyeless)
+    expect measures_of("ann")[2..4] == unfixated(2, "unknown")
+    expect send("lab", "REGIONS f row i1 hard 1\n3 4 verb") == "OK 1"
+    expect send("lab", "TABLE f") == "OK 1\nann 1 i1 hard usable verb unknown - - - - 0 0"
+  })
+}
+
+test "flickers alone can make a trial lost" {
+  with_server(() => {
+    losses = List.filled_by(30, i => (20 * i + 4, 20 * i + 12))
+    expect read_with_losses("ann", words([1, 2, 3]), losses) == "OK 1 lost 50"
+    expect send("lab", "GAPS ann 1").starts_with("OK 30\n4 14 lost\n")
+  })
+}
+
 // ## Failures and races
 
 fn send_on_new_connection(request: Str) -> Text {

@@ -2,6 +2,7 @@
 import ./doubts { Doubt, jump_end, jump_start }
 import ./looks { longest_dropout }
 import ./placing { Placed }
+import ./recording { is_flicker }
 import ./timing { ms, Span, Time }
 
 // What happened when the reader first came to a word.
@@ -235,8 +236,8 @@ pub fn fixated_status(
   if is_spoiled { :doubtful } else { :fixated }
 }
 
-// Any doubt counts, however brief, once the reader had got as far as they did before `landing`.
-// They may have gone on unseen and come back.
+// Any doubt but a flicker counts, once the reader had got as far as they did before `landing`. They
+// may have gone on unseen and come back.
 fn unfixated_status(
   looks: [Placed],
   doubts: [Doubt],
@@ -246,22 +247,35 @@ fn unfixated_status(
 ) -> Status {
   from = furthest(looks[..landing])?.end else trial.start
   to = looks.get(landing)?.look.span.start else trial.end
-  if doubts.any(doubt => clouds(doubt, word, from, to)) { return :unknown }
+  if doubts.any(doubt => clouds(doubt, word, from, to) and not is_flicker(trial, doubt.span)) {
+    return :unknown
+  }
 
   // If the sweep fell short, a doubt just after it may hide the jump back to this word.
   if placing.may_be_undershoot(looks, landing) {
     next = looks.get(landing + 1)?.look.span.start else trial.end
-    if doubts.any(doubt => doubt.span.overlaps(to, next)) { return :unknown }
+    if doubts.any(doubt => doubt.span.overlaps(to, next) and not is_flicker(trial, doubt.span)) {
+      return :unknown
+    }
   }
 
-  // So may one at the start, if the eye only happened to be beyond this word then.
-  if landing == 0 and looks.first() is some(first) {
-    second_word = looks.first_where(placed => placed.word is some(own) and first.word != own)
-    next = second_word?.look.span.start else trial.end
-    if doubts.any(doubt => doubt.span.overlaps(trial.start, next)) { return :unknown }
+  if landing == looks.size { return :unreached }
+
+  // **Rule 3.** Even a flicker counts while the word is being passed.
+  (left, arrived) = passing_times(looks, trial, landing)
+  if doubts.any(doubt => doubt.span.overlaps(left, arrived)) { :unknown } else { :skipped }
+}
+
+// Returns when the eye left the words before `landing`, and when it arrived there. If the trial
+// began there, it may only have happened to, so it doesn't arrive until it's at a second word.
+fn passing_times(looks: [Placed], trial: Span, landing: Size) -> (Time, Time) {
+  if landing == 0 {
+    second_word = looks.first_where(placed => placed.word is some(own) and looks[0].word != own)
+    return (trial.start, second_word?.look.span.start else trial.end)
   }
 
-  if landing < looks.size { :skipped } else { :unreached }
+  last_word = looks[..landing].last_where(placed => placed.word is not none)
+  (last_word?.look.span.end else trial.start, looks[landing].look.span.start)
 }
 
 // Whether the doubt falls between the two times, or could hide an earlier reading of the word.

@@ -48,11 +48,14 @@ test "a doubt before or after the passing leaves a skip a skip" {
 }
 
 test "so is one that the reader may have gone back to, unseen, after a sweep fell short" {
-  (duration, line, gap_start, status) = each(
-    (180, 1, 430, Status.unknown),
-    (181, 1, 431, :skipped),
-    (180, 0, 430, :skipped),
-    (180, 1, 600, :skipped),
+  (duration, line, gap_start, gap_end, status) = each(
+    (180, 1, 430, 450, Status.unknown),
+    (181, 1, 431, 451, :skipped),
+    (180, 0, 430, 450, :skipped),
+    (180, 1, 600, 620, :skipped),
+    (180, 1, 430, 441, :unknown),
+    (180, 1, 430, 440, :skipped),
+    (180, 1, 300, 310, :skipped),
   )
   placed = [(0, 200, 0, 0), (250, 250 + duration, line, 4), (500, 700, line, 5)].map(
     ((start, end, own_line, word)) => {
@@ -62,7 +65,7 @@ test "so is one that the reader may have gone back to, unseen, after a sweep fel
   )
 
   trial = Span { start: 0, end: 700 * ms }
-  gap = Gap { span: Span { start: gap_start * ms, end: (gap_start + 20) * ms }, kind: :lost }
+  gap = Gap { span: Span { start: gap_start * ms, end: gap_end * ms }, kind: :lost }
   expect measure(placed, doubts.find(trial, placed, [gap]), trial, 3).status == status
 }
 
@@ -91,4 +94,31 @@ test "a word that the reader had time to reach unseen isn't called skipped later
   expect measure_of(3, words, [(200, 500)]).status is :unknown
   expect measure_of(2, words, [(200, 500)]).status is :doubtful
   expect measure_of(4, words, [(200, 500)]).status is :fixated
+}
+
+test "a flicker leaves a skip a skip, unless the word was being passed" {
+  words: List<Size?> = [1, 0, none, 1, none, 3]
+  start = each(200, 300, 550, 700, 940)
+  expect measure_of(2, words, [(start, start + 10)]).status is :skipped
+  expect measure_of(2, words, [(start, start + 11)]).status is :unknown
+}
+
+test "a word that was passed in a flicker is never called skipped" {
+  start = each(950, 1_100, 1_240)
+  expect measure_of(2, [1, 0, none, 1, none, 3], [(start, start + 10)]).status is :unknown
+}
+
+test "a flicker leaves a word unreached, but a gap as brief at the trial's end doesn't" {
+  expect measure_of(2, [1, 0], [(200, 210), (300, 310), (450, 460), (539, 549)]).status
+    is :unreached
+  expect measure_of(2, [1, 0], [(549, 550)]).status is :unknown
+}
+
+test "over 120 ms without a look makes a word unknown, even with a flicker in it" {
+  (pause, status) = each((120, Status.unreached), (121, :unknown))
+  look = Look { span: Span { start: 0, end: 200 * ms }, at: Point { x: 0, y: 0 } }
+  placed: List<Placed> = [Placed { look, line: 0, word: 0 }]
+  trial = Span { start: 0, end: (200 + pause) * ms }
+  gap = Gap { span: Span { start: 250 * ms, end: 260 * ms }, kind: :lost }
+  expect measure(placed, doubts.find(trial, placed, [gap]), trial, 1).status == status
 }

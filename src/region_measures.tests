@@ -81,6 +81,13 @@ test "a single word keeps the status that an earlier version saved" {
   expect measure.status is :doubtful and measure.first_pass?.path == :doubtful
 }
 
+test "a region keeps the unknown that an earlier version saved for a flicker" {
+  var reading = reading_of([1, 0, 4], [span_of(300, 304)])
+  expect reading.measure(2, 3).status is :skipped
+  reading.analysis.words[2].status = :unknown
+  expect reading.measure(2, each(2, 3)).status is :unknown
+}
+
 // ## A plain model
 
 // The lengths of the looks, jumps and gaps are on both sides of each threshold.
