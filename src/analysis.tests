@@ -295,6 +295,78 @@ test "nor is one that a few lost samples spoil" {
   }
 }
 
+// ## Flickers
+
+// A plain model of when a word that has no first pass was being passed. It's none if it never was.
+fn passing_of(looks: [Placed], word: Int) -> (Int, Int)? {
+  var left = 0, began_on: Size? = none
+  for index, placed in looks {
+    own = placed.word else continue
+    if index == 0 and own > word { began_on = own }
+    if own == began_on { continue }
+    if own > word or began_on is not none { return (left, placed.look.span.start) }
+    left = placed.look.span.end
+  }
+
+  if began_on is none { none } else { (0, Int.max_value()) }
+}
+
+// The flickers are inside the looks, and the jumps take no time, so the looks keep their times and
+// places. The trial may begin beyond the first word, and end before the last.
+test "with flickers in its looks, a reading has the same words, save those being passed" {
+  var rng = random.new(each(0..300))
+  text = make_text(edit rng)
+  all = read_text(edit rng, text)
+  reading = all[rng.below(3)..all.size - rng.below(10)]
+  flickers = reading.filter(_ => rng.below(2) == 0).map(look => {
+    start = look.span.start + rng.between(10, 70) * ms
+    Span { start, end: start + rng.between(1, 10) * ms }
+  })
+
+  trial = Span { start: reading[0].span.start, end: reading[reading.size - 1].span.end }
+  var samples = List<Sample>()
+  for time in trial.start..trial.end by ms {
+    index = reading.partition_point(look => look.span.end <= time)
+    samples.push(Sample { time, gaze: reading[index].at })
+  }
+
+  whole = analyze(text, Recording(trial, 1_000, samples), 15)
+  samples.retain(sample => not flickers.any(flicker => flicker.has(sample.time)))
+  flickering = analyze(text, Recording(trial, 1_000, samples), 15)
+  expect flickering.gaps.map(gap => gap.span) == flickers
+  expect flickering.looks.map(it => (it.look.span, it.line, it.word))
+    == whole.looks.map(it => (it.look.span, it.line, it.word))
+
+  for word, measure in whole.words {
+    found = flickering.words[word]
+    expect Measure { ..found, status: measure.status } == measure
+    if measure.status is :fixated {
+      expect found.status is :fixated | :doubtful
+    } else {
+      was_passed_unseen = passing_of(whole.looks, word) is some((from, to))
+        and flickers.any(flicker => flicker.start < to and from < flicker.end)
+      expect found.status == if was_passed_unseen { :unknown } else { measure.status }
+    }
+  }
+}
+
+test "with 1% of samples dropped, a word that's called fixated or skipped really was" {
+  var rng = random.new(each(0..100))
+  text = make_text(edit rng)
+  reading = read_text(edit rng, text)
+  losses = List
+    .filled_by(reading[reading.size - 1].span.end / (2 * ms), i => {
+      Span { start: 2 * ms * i, end: 2 * ms * (i + 1) }
+    })
+    .filter(_ => rng.below(100) == 0)
+
+  analysis = track(edit rng, reading, 500, losses, text: text)
+  for word, truth in true_measures(reading, text.words.size) {
+    measure = analysis.words[word]
+    if measure.status is :fixated | :skipped { expect_true_measure(measure, truth, 500) }
+  }
+}
+
 // ## The start of a trial
 
 // Puts a look at each of the places before the reading. The reader isn't reading there.

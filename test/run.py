@@ -98,6 +98,11 @@ def check_largest_trials(client):
     assert verdict == "lost"
     assert len(client.rows("GAPS flicker 1")) == MAX_SAMPLES // 2 - 1
 
+    # As many flickers, and nearly every word has to be checked against them all.
+    verdict = run_largest_trial(client, "stare", 40, 1_000, lambda i: None if i % 2 else 0)
+    assert verdict == "lost"
+    assert {row[1] for row in client.rows("WORDS stare 1")[1:]} == {"unreached"}
+
     # The most looks, on the most lines.
     assert run_largest_trial(client, "restless", 1, 30, lambda i: i // 2 % MAX_WORDS) == "usable"
     assert len(client.rows("LOOKS restless 1")) == MAX_SAMPLES // 2 - 1
@@ -246,7 +251,8 @@ try:
     client = Client()
     assert client.rows("WORDS steady 1") == words
     assert client.rows("MEANS large") == means
-    assert client.rows("UNUSABLE") == [["flicker", "1", "lost", "50"], ["full", "1", "lost", "49"]]
+    unusable = [" ".join(row) for row in client.rows("UNUSABLE")]
+    assert unusable == ["flicker 1 lost 50", "full 1 lost 49", "stare 1 lost 50"]
 
     server.terminate()
     assert server.wait(20) == 0, "the server didn't stop cleanly"
