@@ -4,11 +4,11 @@ import ./layout { Layout }
 import ./looks { Radius }
 import ./measures {
   follows_undershoot, had_got_as_far, has_finished, is_yet_to_begin, Measure, precedes, spoils,
-  was_passing,
+  was_passing, was_passing_during,
 }
 import ./placing { Placed }
 import ./quality { Quality }
-import ./recording { Gap, is_in_gap, Recording }
+import ./recording { Gap, is_in_gap, only_flickers, Recording }
 import ./timing { Span }
 
 // `words` has a measure for each word of the text.
@@ -65,11 +65,13 @@ pub fn analyze(layout: Layout, recording: Recording, radius: Radius) -> Analysis
     }
   }
 
-  // **Rule 3.** Nor could the reader have read it in another gap, going ahead or going back.
+  // **Rule 3.** Nor could the reader have read it in another gap, going ahead or going back. A
+  // flicker is too brief for that.
   claim every word, measure in result.words {
     if measure.status is :skipped | :unreached {
       not any gap in result.gaps {
-        follows_undershoot(result.looks, recording.trial, word, gap.span)
+        (follows_undershoot(result.looks, recording.trial, word, gap.span)
+            and not only_flickers(recording.trial, gap.span))
           or (precedes(result.looks, recording.trial, word, gap.span)
             and could_reach(result.looks, gap.span, word))
       }
@@ -79,7 +81,9 @@ pub fn analyze(layout: Layout, recording: Recording, radius: Radius) -> Analysis
   claim every measure in result.words {
     every time in recording.trial.start..recording.trial.end {
       if measure.status is :unreached and has_finished(result.looks, time) {
-        recording.saw_eye(time)
+        recording.saw_eye(time) or any gap in result.gaps {
+          gap.span.has(time) and only_flickers(recording.trial, gap.span)
+        }
       }
     }
   }
@@ -91,10 +95,13 @@ pub fn analyze(layout: Layout, recording: Recording, radius: Radius) -> Analysis
     }
   }
 
+  // A flicker makes a word unknown only if it was being passed then.
   claim every word, measure in result.words {
     if measure.status is :unknown {
       any span: Span {
         result.is_in_doubt(recording.trial, span)
+          and (not only_flickers(recording.trial, span)
+            or was_passing_during(result.looks, word, span))
           and (follows_undershoot(result.looks, recording.trial, word, span)
             or is_yet_to_begin(result.looks, word, span.start)
             or (precedes(result.looks, recording.trial, word, span)

@@ -2,7 +2,7 @@
 import ./doubts { Doubt, jump_end, jump_start }
 import ./looks { longest_dropout }
 import ./placing { Placed }
-import ./recording { is_flicker }
+import ./recording { is_flicker, only_flickers }
 import ./timing { ms, Span, Time }
 
 // What happened when the reader first came to a word.
@@ -35,6 +35,10 @@ pub spec fn was_passing(looks: [Placed], word: Int, time: Int) -> Bool {
         if looks[i].word is some(earlier) { earlier < word and looks[i].look.span.end <= time }
       }
   }
+}
+
+pub spec fn was_passing_during(looks: [Placed], word: Int, span: Span) -> Bool {
+  any time in span.start..span.end { was_passing(looks, word, time) }
 }
 
 // Whether any of the first `count` looks is at the word or a later one.
@@ -128,6 +132,16 @@ pub spec fn follows_undershoot(looks: [Placed], trial: Span, word: Int, span: Sp
   }
 }
 
+// Whether the doubt could have hidden a first look at the word. A flicker only counts if the word
+// was being passed in it.
+spec fn could_hide(looks: [Placed], trial: Span, word: Int, doubt: Doubt) -> Bool {
+  (not only_flickers(trial, doubt.span) or was_passing_during(looks, word, doubt.span))
+    and (follows_undershoot(looks, trial, word, doubt.span)
+      or is_yet_to_begin(looks, word, doubt.span.start)
+      or (precedes(looks, trial, word, doubt.span)
+        and (word <= doubt.horizon or had_got_as_far(looks, word, doubt.span.end))))
+}
+
 // Whether the reader has left the last word that they're seen to look at.
 pub spec fn has_finished(looks: [Placed], time: Int) -> Bool {
   every placed in looks { placed.word is none or placed.look.span.end <= time }
@@ -144,25 +158,23 @@ pub fn measure(looks: [Placed], doubts: [Doubt], trial: Span, word: Size) -> Mea
 
   // A word is only called unknown for a doubt that could have hidden a first look at it.
   claim if result.status is :unknown {
-    any doubt in doubts {
-      follows_undershoot(looks, trial, word, doubt.span)
-        or is_yet_to_begin(looks, word, doubt.span.start)
-        or (precedes(looks, trial, word, doubt.span)
-          and (word <= doubt.horizon or had_got_as_far(looks, word, doubt.span.end)))
-    }
+    any doubt in doubts { could_hide(looks, trial, word, doubt) }
   }
 
   claim if result.status is :skipped | :unreached {
     not any doubt in doubts {
-      follows_undershoot(looks, trial, word, doubt.span)
-        or (precedes(looks, trial, word, doubt.span) and word <= doubt.horizon)
+      not only_flickers(trial, doubt.span)
+        and (follows_undershoot(looks, trial, word, doubt.span)
+          or (precedes(looks, trial, word, doubt.span) and word <= doubt.horizon))
     }
   }
 
   claim if result.status is :unreached {
     every time in trial.start..trial.end {
       if has_finished(looks, time) {
-        not any doubt in doubts { doubt.span.has(time) }
+        not any doubt in doubts {
+          doubt.span.has(time) and not only_flickers(trial, doubt.span)
+        }
       }
     }
   }
@@ -245,6 +257,15 @@ fn unfixated_status(
   word: Size,
   landing: Size,
 ) -> Status {
+  proved require placing.are_in_order(looks)
+  proved require every placed in looks { trial.covers(placed.look.span) }
+  proved require landing <= looks.size and every i in 0..landing { not looks[i].reaches(word) }
+  proved require landing == looks.size or looks[landing].reaches(word + 1)
+
+  claim if result is :unknown {
+    any doubt in doubts { could_hide(looks, trial, word, doubt) }
+  }
+
   from = furthest(looks[..landing])?.end else trial.start
   to = looks.get(landing)?.look.span.start else trial.end
   if doubts.any(doubt => clouds(doubt, word, from, to) and not is_flicker(trial, doubt.span)) {
@@ -263,6 +284,14 @@ fn unfixated_status(
 
   // **Rule 3.** Even a flicker counts while the word is being passed.
   (left, arrived) = passing_times(looks, trial, landing)
+  prove every time in left..arrived { was_passing(looks, word, time) }
+  prove every doubt in doubts {
+    if doubt.span.overlaps(left, arrived) {
+      was_passing(looks, word, max(doubt.span.start, left))
+        and could_hide(looks, trial, word, doubt)
+    }
+  }
+
   if doubts.any(doubt => doubt.span.overlaps(left, arrived)) { :unknown } else { :skipped }
 }
 

@@ -155,9 +155,16 @@ fn gap_between(start: Time, end: Time, eyeless: Int) -> Gap {
   Gap { span, kind: if is_blink { :blink } else { :lost } }
 }
 
+// Whether the span lasts 10 ms or less, and touches neither end of the trial.
+pub spec fn only_flickers(trial: Span, span: Span) -> Bool {
+  span.end - span.start <= 10_000 and span.start > trial.start and span.end < trial.end
+}
+
 // Whether a gap with this span is too brief to hide any reading. One at the trial's start or end
 // may be part of a longer one.
 pub fn is_flicker(trial: Span, span: Span) -> Bool {
+  claim result == only_flickers(trial, span)
+
   span.duration() <= longest_flicker and trial.start < span.start and span.end < trial.end
 }
 
