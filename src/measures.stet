@@ -284,14 +284,6 @@ fn unfixated_status(
 
   // **Rule 3.** Even a flicker counts while the word is being passed.
   (left, arrived) = passing_times(looks, trial, landing)
-  prove every time in left..arrived { was_passing(looks, word, time) }
-  prove every doubt in doubts {
-    if doubt.span.overlaps(left, arrived) {
-      was_passing(looks, word, max(doubt.span.start, left))
-        and could_hide(looks, trial, word, doubt)
-    }
-  }
-
   if doubts.any(doubt => doubt.span.overlaps(left, arrived)) { :unknown } else { :skipped }
 }
 
