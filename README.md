@@ -89,6 +89,10 @@ A word's **status** says what happened when the reader first came to it:
 
 A shorter loss at the start can still mislead. If the drift is over half a line when the reader is first seen, the looks may all go to the wrong line, in a trial that's called `usable`.
 
+A **flicker** is a gap of 10 ms or less, whether its samples were missing or had no eye. Each gap is judged alone, and one that touches the trial's start or end is never a flicker. Nobody reads a word that quickly, so a flicker leaves a word `skipped` or `unreached`, as it would be without that gap, and regions follow. Nor does it stop a sweep that fell short from being recognized, so that look still gets no word.
+
+**A word that was being passed during a flicker is still `unknown`,** since a word passed during lost tracking is never called skipped. That's from the end of the last look at an earlier word, or else the trial's start, until the first look at a later one. If the trial's first look is beyond the word, it's until the eye is at another word. Flickers also count like any gap in `GAPS`, the tracked percentage, the verdict and whether a word is `doubtful`. Trials that an earlier version saved keep their answers.
+
 The limits are 2,000 words in a text, 2,000 trials in a session, 10,000 sessions, 100,000 texts and 100,000 `REGIONS` definitions. Each tracker's latest 600,000 samples are held in memory, so a longer trial loses its start, and a restart loses the running trial's samples so far. Either counts as lost tracking. An `END` can't be undone.
 
 ## Studies
@@ -143,12 +147,12 @@ In any other session, the server has to guess from the times whose samples they 
 - No moment is in two looks, and a look has at most one word. Every look lies inside its trial, and a session's trials never overlap.
 - A word's first-pass time, total, count of looks and returns are exactly what its looks make them, and its first-pass time never exceeds its total.
 - A word is `fixated` or `doubtful` exactly if it was looked at before any later word. It's `skipped` only if a later word was looked at first, and `unreached` only if neither it nor a later word was looked at.
-- If a word is called skipped, the eye was tracked from the end of the last look at an earlier word until the first look at a later one. If the trial began with the eye beyond it, it was tracked until it moved to another word. Nor could the reader have reached it, at ten words a second, in an earlier gap. If it's `unreached`, the eye was tracked from the last look at any word to the trial's end.
-- A word is `doubtful` exactly when NOTES.md says, and `unknown` only if a gap or an unsteady stretch could have hidden a first look at it. A trial with no gap, and never over 120 ms without a look, has neither.
+- If a word is called skipped, the eye was tracked, without even a flicker, from the end of the last look at an earlier word until the first look at a later one. If the trial began with the eye beyond it, it was tracked until it moved to another word. Nor could the reader have reached it, at ten words a second, in an earlier gap. If it's `unreached`, the eye was tracked from the last look at any word to the trial's end, apart from flickers.
+- A word is `doubtful` exactly when NOTES.md says, and `unknown` only if a gap or an unsteady stretch could have hidden a first look at it. A flicker counts for that only if the word was being passed in it. A trial with no gap, and never over 120 ms without a look, has neither.
 - The gaps are exactly the untracked time, and a trial is 100% tracked exactly if it has none. A moment is tracked only if it's within one and a half periods of a sample that has a position. It's untracked only if a sample was missing there, or one that near had no position.
 - Given a trial's looks and gaps, it's judged `usable` or `lost` exactly by the thresholds above.
 
-These start from the looks. Finding the looks, their lines and their words is only tested, and so is telling a blink from another gap, or `unsteady` from `off_text`.
+These start from the looks. Finding the looks, their lines and their words is only tested, including a sweep that fell short beside a flicker. So is telling a blink from another gap, or `unsteady` from `off_text`.
 
 **Regions,** for any samples and any regions:
 - A region has a first pass exactly if it was looked at before any later word. Its go-past time and total are exactly what its looks make them, and its first-pass time never exceeds either.
