@@ -147,12 +147,14 @@ In any other session, the server has to guess from the times whose samples they 
 - No moment is in two looks, and a look has at most one word. Every look lies inside its trial, and a session's trials never overlap.
 - A word's first-pass time, total, count of looks and returns are exactly what its looks make them, and its first-pass time never exceeds its total.
 - A word is `fixated` or `doubtful` exactly if it was looked at before any later word. It's `skipped` only if a later word was looked at first, and `unreached` only if neither it nor a later word was looked at.
-- If a word is called skipped, the eye was tracked, without even a flicker, from the end of the last look at an earlier word until the first look at a later one. If the trial began with the eye beyond it, it was tracked until it moved to another word. Nor could the reader have reached it, at ten words a second, in an earlier gap. If it's `unreached`, the eye was tracked from the last look at any word to the trial's end, apart from flickers.
-- A word is `doubtful` exactly when NOTES.md says, and `unknown` only if a gap or an unsteady stretch could have hidden a first look at it. A flicker counts for that only if the word was being passed in it. A trial with no gap, and never over 120 ms without a look, has neither.
+- If a word is called skipped, the eye was tracked, without even a flicker, from the end of the last look at an earlier word until the first look at a later one. If the trial began with the eye beyond it, it was tracked until it moved to another word. Nor could the reader have reached it, at ten words a second, in an earlier gap.
+- If a word is `unreached`, the eye was tracked from the last look at any word to the trial's end, apart from flickers.
+- A first pass is `doubtful` exactly if a gap of over 40 ms, or over 120 ms without a look, touches it or the jumps beside it, or could hide an earlier reading of the word. If it begins with a look of up to 180 ms on a new line, a gap of any length counts.
+- A word is `unknown` only if a gap, or over 120 ms without a look, could have hidden a first look at it. A flicker counts for that only if the word was being passed in it. A trial with no gap, and never over 120 ms without a look, has no `unknown` or `doubtful` word.
 - The gaps are exactly the untracked time, and a trial is 100% tracked exactly if it has none. A moment is tracked only if it's within one and a half periods of a sample that has a position. It's untracked only if a sample was missing there, or one that near had no position.
 - Given a trial's looks and gaps, it's judged `usable` or `lost` exactly by the thresholds above.
 
-These start from the looks. Finding the looks, their lines and their words is only tested, including a sweep that fell short beside a flicker. So is telling a blink from another gap, or `unsteady` from `off_text`.
+**These proofs take the looks as they were found.** Finding the looks, their lines and their words is only tested, and so is recognizing a sweep that fell short. If a look is missed or put on the wrong line, a word that was read can still be called `skipped`, in a `usable` trial. Even a flicker can split a look or hide a brief one. Telling a blink from another gap, or `unsteady` from `off_text`, is only tested too.
 
 **Regions,** for any samples and any regions:
 - A region has a first pass exactly if it was looked at before any later word. Its go-past time and total are exactly what its looks make them, and its first-pass time never exceeds either.
@@ -164,13 +166,18 @@ The proofs about a single word and a skipped region take the trial to have been 
 
 **Keeping volunteers apart:**
 - A trial's saved analysis is made against the trial's own text, and only from samples that have times inside the trial, and bore the token of a tracker on which its session was then open. One tracker's datagrams never change what's held for another.
-- Repeating samples that are held changes nothing. Nor does a datagram that only repeats samples remembered from the last session or clock, unless it comes just when it's due. A session that isn't named starts out remembering all that the last one held, and a named one starts out remembering nothing.
-- New samples that arrive in order are all held, while there's room, unless one is identical to a sample from the last session or clock.
+- A datagram that only repeats samples that are held leaves them as they are. So does one that only repeats samples remembered from the last session or clock, unless it comes just when the next sample is due. A session that isn't named starts out remembering all that the last one held, and a named one starts out remembering nothing.
+- New samples that are each later than all before them are all held, while there's room, unless one is identical to a sample from the last session or clock.
 - A named session's samples all came in datagrams that named it, and no session takes one that names another.
 - While there's room, a datagram costs a named session no sample, if its own are in order and each is a repeat, fills a hole, or is earlier or later than all those held. If they're all new, they're all held, unless one is identical to a sample from the last clock, or has the time of the one that arrived just before it.
 - In a session that isn't named, once a tenth of a second's worth of new samples arrive in order, each over a second earlier than the next one held, all that's later than them is dropped.
 
-That doesn't prove who was in the chair, since the last volunteer's samples may still be arriving when a session opens. Noticing any other restart of the clock, dropping the earlier samples too, fitting in other late datagrams and telling an old repeat from a chance match are only tested. So are what a session remembers once it has begun, that its samples get the rules for its kind, named or not, and that they're analyzed at its rate. NOTES.md says what can't be noticed at all.
+These leave out three things:
+- **Who was in the chair.** The last volunteer's samples may still be arriving when a session opens.
+- **Long sessions.** "While there's room" means until a session has sent 600,000 samples, which is ten minutes at 1,000 a second, however many trials have ended. After that the earliest make way, and keeping the rest is only tested.
+- **Samples that share a time.** Only the first is held. If many of the others come late or again, they look like a restarted clock, and even a named session can lose all its samples.
+
+That a good datagram reaches its session at all is only tested, and so is waiting for a trial's last samples. Noticing any other restart of the clock, dropping the earlier samples too, fitting in other late datagrams and telling an old repeat from a chance match are only tested too. So are what a session remembers once it has begun, that its samples get the rules for its kind, named or not, and that they're analyzed at its rate. NOTES.md says what can't be noticed at all.
 
 **Saved data,** for every command:
 - A study's regions are inside their text.
@@ -179,7 +186,7 @@ That doesn't prove who was in the chair, since the last volunteer's samples may 
 
 That an analysis fits its trial's time and has its text's number of words is checked at every write. These proofs take the store's word for what it does, so surviving crashes is only tested.
 
-**The protocol** never takes `0 0`, or a coordinate of -32768, for a position. The rest of it is only tested, including reading samples and writing the numbers in replies. So is accuracy, on made-up readings with noise, drift, words of many sizes, second looks, short sweeps, glances away, blinks and lost samples. It **hasn't been compared with real recordings**. In those tests a look gains the ends of the jumps beside it, which is about 7 ms if words are far apart, and more if they're close. In about one reading in 30,000 at 60 samples a second, noise splits a look or hides a very brief one.
+**The protocol** never takes `0 0`, or a coordinate of -32768, for a position. The rest of it is only tested, including reading samples and writing the numbers in replies. So is accuracy, on made-up readings with noise, drift, words of many sizes, second looks, short sweeps, glances away, blinks and lost samples. It **hasn't been compared with real recordings**. The made-up readers look within about 5 pixels of a line's middle, on lines 60 pixels apart. With more scatter than that, whole lines of looks can go to the wrong line without warning. In the tests a look gains the ends of the jumps beside it, which is about 7 ms if words are far apart, and more if they're close. In about one reading in 30,000 at 60 samples a second, noise splits a look or hides a very brief one.
 
 ## The code
 In src/, `collector` receives samples into `feeds`, which has a `stream` for each tracker and holds its samples in a `track`. `talk` serves connections by way of `protocol`, `ending` and `reports`. `state`, `sessions` and `regions` hold what's saved. `analysis` runs `recording`, `looks`, `drift`, `placing`, `doubts`, `measures` and `quality`, in that order. `studies` gathers `region_measures` from the saved analyses, and sums them up in `means`.
