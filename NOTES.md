@@ -1,11 +1,5 @@
 # Notes
 
-## Open questions
-- Should a word that was passed during a flicker be `skipped`? The ticket on flickers says that none
-  makes a word unknown. But a flicker is lost tracking, so SPEC.md and rules 3 and 11 forbid it, and
-  the ticket doesn't name them. They're kept, and such a word is still `unknown`. To change that,
-  reword those three to leave out flickers.
-
 ## Rules that must always hold
 1. A steady look is counted for at most one word.
 2. A steady look never spans two trials, and no moment belongs to two trials.
