@@ -1,3 +1,4 @@
+import random
 import ./pages { middle_of, page, words_per_line }
 import ./timing { ms }
 
@@ -109,4 +110,30 @@ test "a text of one line is followed too" {
   points = drifted(through(0, 9), Drift { start: 50, slant: 80 })
   expect lines_of(points, line_count: 1).all(line => line == 0)
   expect lines_of([], line_count: 1).is_empty()
+}
+
+// ## Looks that are out of place
+
+// Moves each look up or down by a normal draw, but by less than half a line.
+fn scattered(edit rng: random.Rng, points: [Point], deviation: F64) -> List<Point> {
+  points.map(point => {
+    Point { x: point.x, y: point.y + (deviation * rng.normal()).round().to_int_clamped(-29, 29) }
+  })
+}
+
+// Whether five or more of the looks are put on the wrong line.
+fn goes_wrong(points: [Point], words: [Int], line_count: Size) -> Bool {
+  (found, expected) = (lines_of(points, line_count), true_lines(words))
+  List.filled_by(words.size, i => found[i] != expected[i]).count(it => it) >= 5
+}
+
+test "with a scatter of 10 pixels, at most 10 trials in 500 go wrong" {
+  var rng = random.new(1), wrong_count = 0
+  words = through(0, 79)
+  for _ in 0..500 {
+    points = scattered(edit rng, drifted(words, Drift {}), 10.0)
+    if goes_wrong(points, words, line_count: 8) { wrong_count += 1 }
+  }
+
+  expect wrong_count <= 10
 }

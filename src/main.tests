@@ -844,6 +844,30 @@ test "flickers alone can make a trial lost" {
   })
 }
 
+// ## Lines
+
+// Defines a text whose boxes are 100 pixels apart along a line, and begin at 100 100.
+fn add_grid(name: Str, line_count: Size, per_line: Size, spacing: Int, height: Int) {
+  boxes = List.filled_by(line_count * per_line, i => {
+    (left, top) = (100 + 100 * (i % per_line), 100 + spacing * (i / per_line))
+    "{left} {top} {left + 90} {top + height} w"
+  })
+
+  expect send("lab", "TEXT {name} {boxes.size}\n{boxes.join("\n")}") == "OK {line_count}"
+}
+
+test "a sweep that lands a little high or low doesn't move the rest of the text" {
+  with_server(() => {
+    add_grid("tight", 4, per_line: 6, spacing: 40, height: 40)
+    var steps = List.filled_by(24, i => look("{150 + 100 * (i % 6)} {120 + 40 * (i / 6)}"))
+    (seventh, eighth) = each(("150 172", "250 151"), ("150 148", "250 169"))
+    steps[6] = look(seventh)
+    steps[7] = look(eighth)
+    expect read_with_losses("ann", steps, [], text: "tight") == "OK 1 usable 100"
+    expect measures_of("ann") == List<Text>.filled(24, read_once)
+  })
+}
+
 // ## Failures and races
 
 fn send_on_new_connection(request: Str) -> Text {
