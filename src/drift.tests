@@ -137,3 +137,51 @@ test "with a scatter of 10 pixels, at most 10 trials in 500 go wrong" {
 
   expect wrong_count <= 10
 }
+
+// The drifts that a reading has to be followed through, whatever the reader does.
+fn everyday_drift(edit rng: random.Rng) -> Drift {
+  Drift { start: rng.between(-20, 20), growth: rng.between(-10, 10), slant: rng.between(-36, 36) }
+}
+
+// The reader mostly goes on. Sometimes they skip a word, go back a few, start the line again, go
+// back to any word, or return to where they had got to.
+fn wander(edit rng: random.Rng, word_count: Int) -> List<Int> {
+  var words = List<Int>(), word = 0, furthest = 0
+  while word < word_count {
+    words.push(word)
+    furthest = max(furthest, word)
+    word = match rng.below(30) {
+      0..=4 => word + 2
+      5..=7 if word >= 3 => word - rng.between(1, 3)
+      8 => word - word % words_per_line
+      9 => rng.between(0, word)
+      10..=14 => furthest + 1
+      else => word + 1
+    }
+  }
+
+  words
+}
+
+test "nor do more, if the reader goes back and the tracker drifts as well" {
+  var rng = random.new(2), wrong_count = 0
+  for _ in 0..500 {
+    (words, drift) = (wander(edit rng, 80), everyday_drift(edit rng))
+    points = scattered(edit rng, drifted(words, drift), 10.0)
+    if goes_wrong(points, words, line_count: 8) { wrong_count += 1 }
+  }
+
+  expect wrong_count <= 10
+}
+
+test "any two looks in a row can be a third of a line high or low, and every look keeps its line" {
+  words = through(0, 39)
+  errors = [-20, -10, 0, 10, 20]
+  (first, second) = (each(errors), each(errors))
+  for index in 1..words.size {
+    var points = drifted(words, Drift {})
+    points[index - 1].y += first
+    points[index].y += second
+    expect lines_of(points) == true_lines(words)
+  }
+}
