@@ -868,6 +868,40 @@ test "a sweep that lands a little high or low doesn't move the rest of the text"
   })
 }
 
+// Reads each range of `page`'s words, which includes both ends. The tracker reports each word of a
+// line `slant` pixels lower than the one before.
+fn page_looks(ranges: [(Int, Int)], slant: Int = 0) -> List<Step> {
+  ranges.flat_map(((first, last)) => {
+    List.filled_by(last - first + 1, i => {
+      (line, column) = ((first + i - 1) / 10, (first + i - 1) % 10)
+      look("{150 + 100 * column} {115 + 60 * line + slant * column}")
+    })
+  })
+}
+
+// Returns the measures of `page`'s words.
+fn read_page(steps: [Step]) -> List<Text> {
+  add_grid("page", 4, per_line: 10, spacing: 60, height: 30)
+  expect read_with_losses("ann", steps, [], text: "page") == "OK 1 usable 100"
+  measures_of("ann")
+}
+
+const reread = "fixated 200 400 2 1"
+
+// The measures of `page`, if the words from `first` to `last` are reread.
+fn page_with_reread(first: Int, last: Int) -> List<Text> {
+  List<Text>.filled_by(40, i => if first <= i + 1 <= last { reread } else { read_once })
+}
+
+test "going back to reread under a slanting drift makes no word skipped" {
+  with_server(() => {
+    (slant, furthest, back_to, on_from, last_reread) =
+      each((4, 9, 1, 10, 2), (4, 11, 9, 11, 11), (-4, 18, 11, 19, 12))
+    steps = page_looks([(1, furthest), (back_to, back_to + 1), (on_from, 40)], slant)
+    expect read_page(steps) == page_with_reread(back_to, last_reread)
+  })
+}
+
 // ## Failures and races
 
 fn send_on_new_connection(request: Str) -> Text {
