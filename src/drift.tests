@@ -185,3 +185,20 @@ test "any two looks in a row can be a third of a line high or low, and every loo
     expect lines_of(points) == true_lines(words)
   }
 }
+
+// ## Going back
+
+test "under a slant, the reader can go back from any word to any other, and then carry on" {
+  drift = Drift { slant: each(-45, -36, 36, 45) }
+  for furthest in 3..39 {
+    for back_to in 0..furthest {
+      words = through(0, furthest) + [back_to, back_to + 1] + through(furthest + 1, 39)
+      expect_true_lines(words, drift)
+    }
+  }
+}
+
+test "a reader who wanders is followed through a drift that starts off, grows and slants" {
+  var rng = random.new(each(0..200))
+  expect_true_lines(wander(edit rng, 40), everyday_drift(edit rng))
+}
