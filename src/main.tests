@@ -902,6 +902,21 @@ test "going back to reread under a slanting drift makes no word skipped" {
   })
 }
 
+test "two looks just above the text don't move the reading that follows" {
+  with_server(() => {
+    steps = page_looks([(1, 10)]) + [look("150 80"), look("175 80")] + page_looks([(11, 40)])
+    expect read_page(steps)[1..] == List<Text>.filled(39, read_once)
+  })
+}
+
+test "nor do two just below it" {
+  with_server(() => {
+    steps = page_looks([(1, 40)]) + [look("150 335"), look("250 335")] + page_looks([(11, 40)])
+    (found, expected) = (read_page(steps), page_with_reread(11, 40))
+    expect found[..30] == expected[..30] and found[32..] == expected[32..]
+  })
+}
+
 // ## Failures and races
 
 fn send_on_new_connection(request: Str) -> Text {
