@@ -186,6 +186,43 @@ test "any two looks in a row can be a third of a line high or low, and every loo
   }
 }
 
+// The lines of the reading, when the strays come before its look at `index`.
+fn lines_around(points: [Point], index: Size, strays: [Point]) -> List<Size?> {
+  lines = lines_of(copy points[..index] + copy strays + copy points[index..])
+  copy lines[..index] + copy lines[index + strays.size..]
+}
+
+test "two looks at any height, at any point in a reading, move none of it" {
+  words = through(0, 39) + through(10, 29)
+  points = drifted(words, Drift {})
+  (x, step) = each((150, 25), (150, 100), (650, 100), (950, -100))
+  for index in [0, 2, 5, 9, 10, 11, 25, 30, 39, 40, 45, 57] {
+    for y in 125..=455 by 5 {
+      strays = [Point { x, y }, Point { x: x + step, y }]
+      expect lines_around(points, index, strays) == true_lines(words)
+    }
+  }
+}
+
+test "nor do one or two anywhere, while the reader wanders and the tracker drifts" {
+  var rng = random.new(each(0..500))
+  words = wander(edit rng, 40)
+  points = drifted(words, everyday_drift(edit rng))
+  first = Point { x: rng.between(100, 1_100), y: rng.between(100, 480) }
+  second = Point { x: first.x + rng.between(-100, 200), y: first.y + rng.between(-25, 25) }
+  index = rng.below(words.size)
+  lines = lines_around(points, index, [first, second][..rng.between(1, 2)])
+  expect lines[index..] == true_lines(words[index..])
+}
+
+test "nor do two at the start, when the drift is over a line" {
+  words = through(0, 39)
+  drift = each(-120, -70, 70, 120)
+  y = middle_of(0).y + drift + each(-70, -40, 40, 220)
+  strays = [Point { x: 150, y }, Point { x: 250, y }]
+  expect lines_around(drifted(words, Drift { start: drift }), 0, strays) == true_lines(words)
+}
+
 // ## Going back
 
 test "under a slant, the reader can go back from any word to any other, and then carry on" {
