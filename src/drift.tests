@@ -106,6 +106,54 @@ test "but a slip that lifts the first line's reading out of the text is followed
   expect lines_of(points) == true_lines(through(0, 39))
 }
 
+// From the look at `index` on, the tracker reports this much lower.
+fn slipped(points: [Point], index: Int, slip: Int) -> List<Point> {
+  List.filled_by(points.size, i => {
+    Point { x: points[i].x, y: points[i].y + if i >= index { slip } else { 0 } }
+  })
+}
+
+test "a slip of under half a line is followed wherever it comes, and so is one on every line" {
+  words = through(0, 39)
+  slip = each(-25, -15, 15, 25)
+  for first in 1..words.size {
+    var points = drifted(words, Drift {})
+    for index in first..words.size by words_per_line {
+      points = slipped(points, index, slip)
+      expect lines_of(points) == true_lines(words)
+    }
+  }
+}
+
+test "so is a larger one, if it takes the first or last line out of the text" {
+  words = through(0, 39) + through(0, 39)
+  (index, direction) = each((2, -1), (7, -1), (30, 1), (35, 1), (40, -1))
+  points = slipped(drifted(words, Drift {}), index, direction * each(35, 40, 45))
+  expect lines_of(points) == true_lines(words)
+}
+
+test "growth and slant are followed if the reader skims, or looks at each word three times" {
+  words = each(
+    List.filled_by(20, i => 2 * i),
+    List.filled_by(4, line => 10 * line).flat_map(first => [first, first + 4, first + 9]),
+    List.filled_by(120, i => i / 3),
+  )
+  amount = each(-30, 30)
+  expect_true_lines(
+    words,
+    each(Drift { slant: amount }, Drift { growth: amount * 40 / words.size }),
+  )
+}
+
+test "a long stay at a question below the text doesn't move the text to meet it" {
+  words = through(0, 39)
+  y = middle_of(39).y + each(60, 90, 120)
+  question = List.filled_by(25, i => Point { x: 150 + 100 * (i % 8), y })
+  points = drifted(words, Drift {})
+  expect lines_of(points + question + points)
+    == true_lines(words) + List<Size?>.filled(question.size, none) + true_lines(words)
+}
+
 test "a text of one line is followed too" {
   points = drifted(through(0, 9), Drift { start: 50, slant: 80 })
   expect lines_of(points, line_count: 1).all(line => line == 0)
