@@ -748,7 +748,7 @@ fn read_with_losses(
     }
   }
 
-  send_samples_for(session, lines)
+  for datagram in lines.lines().chunks(2_000) { send_samples_for(session, datagram.join("\n")) }
   send("lab", "END {session} {2 * positions.size}")
 }
 
