@@ -83,10 +83,13 @@
 - A sweep goes left by at least a third of the text's width, and lands in its left third.
 - A look is off the text if, once corrected, it's over three quarters of the line spacing from any
   line, or over one spacing to the side. A text of one line has a spacing of three times its height.
-- If the reader has had time to get to a later line, at ten words a second, when they're first seen
-  near the margin, the smallest drift that fits is believed. A larger one needs three more looks.
-- A look that's over half the line spacing from any line doesn't change the drift, unless the eye
-  stepped along a line to get there.
+- One or two looks that are out of place don't move the reading that carries on after them. So a
+  slip in the drift is only believed if more looks bear it out, and it's followed up to half a line,
+  or three quarters if it takes the first or last line out of the text.
+- If a look could be on either of two lines, it's likelier to carry on the reading than to leap. To
+  carry on is to keep to a line without sweeping back, or to go from its end to the next one's start.
+- If the reader has had time to get to a later line, at ten words a second, when they're first seen,
+  the smallest drift that fits is believed. A larger one needs three more looks.
 - Drift at the start of a trial is corrected up to three quarters of a line, and up to two lines if
   that puts at least three more looks on the text. It's measured afresh in each trial, from when the
   eye first steps along a line: right by over a fiftieth of the text's width, and level to within a

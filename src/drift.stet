@@ -1,17 +1,31 @@
 // Assigns looks to lines of text, despite vertical drift: the distance from a line down to where
 // the tracker reports a look at it.
 //
-// Drift grows with time, and often with x too. Along a line it changes little from one look to the
-// next, so it can be followed. A long sweep back to the left margin is where the reader may change
-// lines, and where the drift is measured afresh.
+// Drift grows with time, and often with x too. The long sweeps back to the left margin tell those
+// apart, since they undo only the second. No look settles its own line: several accounts of the
+// reading are kept, each with its own estimate of the drift, and the least surprising one wins. So
+// the reading that follows a stray look outweighs it.
 import ./doubts { quickest_word }
-import ./layout { Layout }
+import ./estimate { Estimate }
+import ./layout { Layout, Line }
 import ./looks { Look }
 import ./samples { Point }
 import ./timing { Span }
 
 // How many more looks it has to put on the text, for a large drift at the start to be believed.
 const convincing_look_count = 3
+
+// One or two looks in a row may just be out of place.
+const most_strays = 2
+
+const most_accounts = 6
+
+// What an account is charged for each of these, on the scale of `Estimate.add`. Two strays have to
+// cost less than a drift that slips by a whole line, and a line of them more than any slip that's
+// within reach.
+const stray_cost = 5.0
+const leap_cost = 2.0
+const absence_cost = 1.0  // For each further look, while the eye stays off the text.
 
 // The measures of a text that the thresholds depend on, so that they suit any font and screen.
 type Page { layout: read Layout, left: Int, right: Int, line_spacing: Int }
@@ -39,10 +53,14 @@ fn Page.is_sweep(self, from: Point, to: Point) -> Bool {
   from.x - to.x >= @third() and @is_near_margin(to)
 }
 
+fn Page.is_level(self, from: Point, to: Point) -> Bool {
+  (to.y - from.y).abs() <= @line_spacing / 3
+}
+
 // Whether the eye goes on along a line, as it does in reading. A move of a letter or so is just
 // unsteadiness.
 fn Page.is_step(self, from: Point, to: Point) -> Bool {
-  to.x - from.x > (@right - @left) / 50 and (to.y - from.y).abs() <= @line_spacing / 3
+  to.x - from.x > (@right - @left) / 50 and @is_level(from, to)
 }
 
 // Counts the looks before the first step. They're wherever the eye happened to be when the text
@@ -64,63 +82,160 @@ fn Page.line_at(self, point: Point, drift: Int) -> Size? {
   if (@offset(point, nearest) - drift).abs() <= @reach() { nearest } else { none }
 }
 
+fn Page.across(self, point: Point) -> F64 { F64(point.x - @left) / F64(@right - @left) }
+
+fn Page.in_lines(self, pixels: Int) -> F64 { F64(pixels) / F64(@line_spacing) }
+
+fn Page.drift_at(self, estimate: Estimate, point: Point) -> Int {
+  pixels = estimate.at(@across(point)) * F64(@line_spacing)
+  pixels.round().to_int() else panic("an estimate stays near the looks that it was made from")
+}
+
+// A look that's taken for reading, and its line.
+data Stop { at: Point, line: Size }
+
+// Returns how surprising the stop was.
+fn Page.learn(self, edit estimate: Estimate, stop: Stop) -> F64 {
+  estimate.add(@across(stop.at), @in_lines(@offset(stop.at, stop.line)))
+}
+
+// Whether the eye keeps to its line without sweeping back, or goes from its end to the next one's
+// start.
+fn Page.carries_on(self, from: Stop, to: Stop) -> Bool {
+  if to.line == from.line { return from.at.x - to.at.x < @third() }
+  line_end = @layout.words[@layout.lines[from.line].end_word - 1].right
+  to.line == from.line + 1 and from.at.x >= line_end - @third() and @is_near_margin(to.at)
+}
+
+// A look's line in some account, or none if it's a stray there. `previous` is the index of that
+// account's choice for the look before.
+data Choice { line: Size?, previous: Size? }
+
+// One way of explaining the looks so far. `stray_count` is how many have come since `last_stop`.
+data Account {
+  estimate: Estimate,
+  cost: F64 = 0.0,
+  last_stop: Stop? = none,
+  stray_count: Size = 0,
+  choice: Choice = Choice { line: none, previous: none },
+}
+
+// The looks from the reader's first step on, and when the time that they've had for reading began.
+data Reading { looks: [Look], start: Int }
+
+// Whether the reader has had time to get to the line, by the start of the look.
+fn Reading.could_be_on(self, line: Line, look: Look) -> Bool {
+  line.first_word <= (look.span.start - @start) / quickest_word
+}
+
+// Adds each way in which the account can explain one more look: as a stray, or as reading on a line
+// within reach.
+fn Page.branch(self, reading: Reading, look: Look, from: Account, edit found: List<Account>) {
+  drift = @drift_at(from.estimate, look.at)
+  nearest = @line_at(look.at, drift)
+  is_absent = nearest is none and from.stray_count >= most_strays
+  found.push(Account {
+    ..from,
+    cost: from.cost + if is_absent { absence_cost } else { stray_cost },
+    stray_count: from.stray_count + 1,
+    choice: Choice { ..from.choice, line: none },
+  })
+
+  middle = nearest else return
+  for line in max(middle - 1, 0)..min(middle + 2, @layout.lines.size) {
+    (stop, distance) = (Stop { at: look.at, line }, (@offset(look.at, line) - drift).abs())
+    if distance > @reach() { continue }
+
+    move_cost = match from.last_stop {
+      some(last) => if @carries_on(last, stop) { 0.0 } else { leap_cost }
+      none => if reading.could_be_on(@layout.lines[line], look) { 0.0 } else { stray_cost }
+    }
+
+    // A slip seldom comes just as the eye leaps.
+    slip_cost = if move_cost > 0.0 and distance > @line_spacing / 2 { leap_cost } else { 0.0 }
+    var estimate = from.estimate
+    cost = from.cost + move_cost + slip_cost + @learn(edit estimate, stop)
+    found.push(Account { estimate, cost, last_stop: stop, choice: Choice { ..from.choice, line } })
+  }
+}
+
+// Returns the least surprising account of each look, which is none for a stray.
+fn Page.find_stops(self, reading: Reading, first: Estimate) -> List<Stop?> {
+  var accounts: List<Account> = [Account { estimate: first }]
+  var branches = List<Account>(), choices = List<Choice>()
+  for look in reading.looks {
+    branches.clear()
+    for account in accounts {
+      choices.push(account.choice)
+      from = Account { ..account, choice: Choice { line: none, previous: choices.size - 1 } }
+      @branch(reading, look, from, edit branches)
+    }
+
+    branches.sort_by(account => account.cost)
+    branches.truncate(most_accounts)
+    swap(edit accounts, edit branches)
+  }
+
+  var stops = List<Stop?>(), choice = accounts[0].choice
+  for look in reverse reading.looks {
+    stops.push(choice.line.map(line => Stop { at: look.at, line }))
+    choice = choices[choice.previous else panic("every look had a choice before it")]
+  }
+
+  stops.reversed()
+}
+
 // `line` is none for a look that's off the text. `ends_sweep` says that a sweep landed there.
 pub data OnLine { line: Size?, ends_sweep: Bool }
 
-fn Page.follow(self, points: [Point], first_drift: Int) -> List<OnLine> {
-  claim result.size == points.size
+// Places all of the looks, of which the reading's come last. Any that isn't taken for reading goes
+// to the line that's nearest once it's corrected, and doesn't change the drift.
+fn Page.follow(self, looks: [Look], reading: Reading, first_drift: Int) -> List<OnLine> {
+  claim result.size == looks.size
 
-  var found = List<OnLine>(), previous: Point? = none
-  var drift = first_drift, drift_at_margin = first_drift
-  idle_count = @count_idle(points)
-  for index, point in points {
-    // A sweep undoes the drift that came with x, but not the drift that came with time. Nothing
-    // says which it was, and halfway is within half a line of both if they're under a whole line.
-    ends_sweep = previous is some(from) and @is_sweep(from, point)
-    guess = if ends_sweep { (drift + drift_at_margin) / 2 } else { drift }
-    line = @line_at(point, guess)
-    found.push(OnLine { line, ends_sweep })
+  var estimate = Estimate(@in_lines(first_drift))
+  idle = List<Stop?>.filled(looks.size - reading.looks.size, none)
+  stops = idle + @find_stops(reading, estimate)
 
-    // A look that's over half a line out is just a glance outside the text, unless it's a step.
-    offset = @offset(point, line else continue)
-    is_step = points.get(index - 1) is some(last) and @is_step(last, point)
-    if (offset - guess).abs() > @line_spacing / 2 and not is_step { continue }
-    previous = point
-    if index < idle_count { continue }
-    drift = if ends_sweep { offset } else { (drift + offset) / 2 }
-    if @is_near_margin(point) { drift_at_margin = drift }
+  // The looks before the first stop are corrected as the first few stops are.
+  var opening = copy estimate
+  for stop in stops.filter_map(it => it).first_items(most_strays + 1) {
+    _ = @learn(edit opening, stop)
+  }
+
+  var found = List<OnLine>(), previous: Point? = none, has_begun = false
+  for index, look in looks {
+    drift = @drift_at(if has_begun { estimate } else { opening }, look.at)
+    line = stops[index]?.line else @line_at(look.at, drift)
+    found.push(OnLine { line, ends_sweep: previous is some(from) and @is_sweep(from, look.at) })
+    if line is not none { previous = look.at }
+    _ = @learn(edit estimate, stops[index] else continue)
+    has_begun = true
   }
 
   found
 }
 
-fn Page.count_off_text(self, reading: [Point], first_drift: Int) -> Size {
-  @follow(reading, first_drift).count(it => it.line is none)
-}
-
-// Reading is taken to start on the first line. Its first look near the margin may be on any line
-// that the reader has had time to get to, and each of those gives a guess at the drift. The
-// smallest is believed if it's within reach. A larger one may be right too, and the looks that each
-// guess leaves off the text decide.
-fn Page.first_drift(self, trial: Span, looks: [Look]) -> Int {
-  idle_count = @count_idle(looks.map(look => look.at))
-  start = looks[idle_count..].first_where(look => @is_near_margin(look.at)) else return 0
-  idle_time = looks[..idle_count].sum(look => look.span.duration())
-  furthest_word = (start.span.start - trial.start - idle_time) / quickest_word
-  possible_lines = @layout.lines.filter(line => line.first_word <= furthest_word)
-  guesses = possible_lines
+// The reading's first look near the margin may be on any line that the reader has had time to get
+// to, and each of those gives a guess at the drift. Returns the smallest first.
+fn Page.guess_first_drifts(self, reading: Reading) -> List<Int> {
+  looks = reading.looks[@count_first_strays(reading.looks)..]
+  start = looks.first_where(look => @is_near_margin(look.at)) else return []
+  @layout.lines
+    .filter(line => reading.could_be_on(line, start))
     .map(line => start.at.y - line.middle)
     .filter(guess => guess.abs() <= 2 * @line_spacing)
     .sorted_by(guess => guess.abs())
+}
 
-  reading = looks[idle_count..].map(look => look.at)
-  var best = 0
-  for index, guess in guesses {
-    needed = if index == 0 and guess.abs() <= @reach() { 0 } else { convincing_look_count }
-    if @count_off_text(reading, best) - @count_off_text(reading, guess) >= needed { best = guess }
+// Counts the one or two looks, if any, that come before the first three to be level.
+fn Page.count_first_strays(self, looks: [Look]) -> Size {
+  for count in 0..min(most_strays + 1, looks.size - most_strays) {
+    run = looks[count..count + most_strays + 1]
+    if run.all(look => @is_level(run[0].at, look.at)) { return count }
   }
 
-  best
+  0
 }
 
 // Returns where each look was.
@@ -128,5 +243,21 @@ pub fn assign_lines(layout: Layout, trial: Span, looks: [Look]) -> List<OnLine> 
   claim result.size == looks.size
 
   page = Page(layout)
-  page.follow(looks.map(look => look.at), page.first_drift(trial, looks))
+  idle_count = page.count_idle(looks.map(look => look.at))
+  idle_time = looks[..idle_count].sum(look => look.span.duration())
+  reading = Reading { looks: looks[idle_count..], start: trial.start + idle_time }
+
+  // A first drift that's within reach needs no guess. A larger one may be right too, and the looks
+  // that each guess leaves off the text decide.
+  var best = page.follow(looks, reading, 0)
+  for guess in page.guess_first_drifts(reading) {
+    most_off_text = count_off_text(best[idle_count..]) - convincing_look_count
+    if most_off_text < 0 { break }
+    other = page.follow(looks, reading, guess)
+    if count_off_text(other[idle_count..]) <= most_off_text { best = other }
+  }
+
+  best
 }
+
+fn count_off_text(looks: [OnLine]) -> Size { looks.count(look => look.line is none) }

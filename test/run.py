@@ -65,15 +65,18 @@ def add_text(client, name, word_count, per_line):
     return middles
 
 
-def run_largest_trial(client, name, per_line, rate, word_at):
-    """`word_at` gives the word that each sample is on, or None for no eye. Returns the verdict."""
+def run_largest_trial(client, name, per_line, rate, word_at, drift_at=lambda i: 0):
+    """`word_at` gives the word that each sample is on, or None for no eye, and `drift_at` how much
+    too low it's reported. Returns the verdict."""
     middles = add_text(client, name, MAX_WORDS, per_line)
     client.ask(f"OPEN {name} booth {rate}")
     client.ask(f"BEGIN {name} {name} 0")
 
     def sample(i):
-        x, y = (".", ".") if word_at(i) is None else middles[word_at(i)]
-        return f"{i * 1000 / rate:.3f} {x} {y}"
+        if word_at(i) is None:
+            return f"{i * 1000 / rate:.3f} . ."
+        x, y = middles[word_at(i)]
+        return f"{i * 1000 / rate:.3f} {x} {y + drift_at(i)}"
 
     # Each datagram waits for the last to be taken, so that the system drops none.
     for first in range(0, MAX_SAMPLES, 2_000):
@@ -92,6 +95,13 @@ def check_largest_trials(client):
     assert run_largest_trial(client, "steady", 40, 1_000, lambda i: i // 300) == "usable"
     words = client.rows("WORDS steady 1")
     assert all(row[1:6] == ["fixated", "300", "300", "1", "0"] for row in words[:-1])
+
+    # The drift starts over a line off, grows and slants, and each look lands a little high or low.
+    def drift_at(i):
+        return 50 + i // 3_000 + i // 300 % 40 // 2 + [0, 9, -9, 4, -6, 0, 7][i // 300 % 7]
+
+    assert run_largest_trial(client, "drifting", 40, 1_000, lambda i: i // 300, drift_at) == "usable"
+    assert client.rows("WORDS drifting 1") == words
 
     # The most gaps that a trial can have.
     verdict = run_largest_trial(client, "flicker", 40, 1_000, lambda i: None if i % 2 else i // 300)
