@@ -86,6 +86,9 @@
 - One or two looks that are out of place don't move the reading that carries on after them. So a
   slip in the drift is only believed if more looks bear it out, and it's followed up to half a line,
   or three quarters if it takes the first or last line out of the text.
+- A look that's over half the line spacing from any line, but not off the text, is a glance. It has
+  the nearest line but no word, unless the reading has slipped out there. Three such looks in a row,
+  or a trial's last two, may be taken for that.
 - If a look could be on either of two lines, it's likelier to carry on the reading than to leap. To
   carry on is to keep to a line without sweeping back, or to go from its end to the next one's start.
 - If the reader has had time to get to a later line, at ten words a second, when they're first seen,

@@ -186,7 +186,19 @@ fn Page.find_stops(self, reading: Reading, first: Estimate) -> List<Stop?> {
 }
 
 // `line` is none for a look that's off the text. `ends_sweep` says that a sweep landed there.
-pub data OnLine { line: Size?, ends_sweep: Bool }
+// `is_glance` says that it was over half a line from any, and wasn't reading that had slipped.
+pub data OnLine { line: Size?, ends_sweep: Bool, is_glance: Bool }
+
+fn Page.is_outside(self, point: Point, drift: Int) -> Bool {
+  (@offset(point, @layout.nearest_line(point.y - drift)) - drift).abs() > @line_spacing / 2
+}
+
+// Whether the look is a stray, or the drift that it suggests is gone again two looks later.
+fn Page.is_passing(self, stops: [Stop?], index: Size) -> Bool {
+  stop = stops[index] else return true
+  some(some(later)) = stops.get(index + most_strays) else return false
+  (@offset(stop.at, stop.line) - @offset(later.at, later.line)).abs() > @line_spacing / 2
+}
 
 // Places all of the looks, of which the reading's come last. Any that isn't taken for reading goes
 // to the line that's nearest once it's corrected, and doesn't change the drift.
@@ -203,14 +215,17 @@ fn Page.follow(self, looks: [Look], reading: Reading, first_drift: Int) -> List<
     _ = @learn(edit opening, stop)
   }
 
-  var found = List<OnLine>(), previous: Point? = none, has_begun = false
+  first_stop = stops.find_where(stop => stop is not none) else 0
+  var found = List<OnLine>(), previous: Point? = none
   for index, look in looks {
-    drift = @drift_at(if has_begun { estimate } else { opening }, look.at)
+    drift = @drift_at(if index < first_stop { opening } else { estimate }, look.at)
     line = stops[index]?.line else @line_at(look.at, drift)
-    found.push(OnLine { line, ends_sweep: previous is some(from) and @is_sweep(from, look.at) })
-    if line is not none { previous = look.at }
+    ends_sweep = previous is some(from) and @is_sweep(from, look.at)
+    is_glance = @is_outside(look.at, drift) and @is_passing(stops, index)
+    found.push(OnLine { line, ends_sweep, is_glance })
+    if line is none or is_glance { continue }
+    previous = look.at
     _ = @learn(edit estimate, stops[index] else continue)
-    has_begun = true
   }
 
   found

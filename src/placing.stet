@@ -42,7 +42,9 @@ pub fn place(layout: Layout, trial: Span, looks: [Look], gaps: [Gap]) -> List<Pl
   claim every i in 0..looks.size { result[i].look == looks[i] }
 
   lines = drift.assign_lines(layout, trial, looks)
-  words = List.filled_by(looks.size, i => layout.word_at(try lines[i].line, looks[i].at.x))
+  words = List.filled_by(looks.size, i => {
+    if lines[i].is_glance { none } else { layout.word_at(try lines[i].line, looks[i].at.x) }
+  })
 
   // A look that the eye only made on its way to the start of a line gets no word. Otherwise the
   // words before it would seem to be skipped, and reading them would seem to be rereading.

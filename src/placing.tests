@@ -3,23 +3,51 @@ import ./samples { Point }
 
 const trial = Span { start: 0, end: 60_000 * ms }
 
-// Each look is at the middle of a word, and they all last as long.
+// The looks all last as long.
+fn looks_at(points: [Point], duration: Int = 150, first_at: Int = 0) -> List<Look> {
+  List.filled_by(points.size, i => {
+    start = (first_at + 300 * i) * ms
+    Look { span: Span { start, end: start + duration * ms }, at: points[i] }
+  })
+}
+
+// Each look is at the middle of a word.
 fn words_of(
   targets: [Int],
   duration: Int = 150,
   first_at: Int = 0,
   gaps: [Gap] = [],
 ) -> List<Size?> {
-  found = List.filled_by(targets.size, i => {
-    start = (first_at + 300 * i) * ms
-    Look { span: Span { start, end: start + duration * ms }, at: middle_of(targets[i]) }
-  })
-
+  found = looks_at(targets.map(middle_of), duration, first_at)
   place(page(3), trial, found, gaps).map(placed => placed.word)
 }
 
 test "a look has the word that it's on, unless it's off the text" {
   expect words_of([0, 4, 2, 9, 10, 95, 12]) == [0, 4, 2, 9, 10, none, 12]
+}
+
+test "one or two looks over half a line outside the text have its nearest line, but no word" {
+  (line, direction) = each((0, -1), (2, 1))
+  y = middle_of(10 * line).y + direction * each(31, 38, 45)
+  x = each(150, 850)
+  glances = [Point { x, y }, Point { x: x + 100, y }].first_items(each(1, 2))
+  reading = List.filled_by(30, word => middle_of(word))
+  for index in 1..reading.size - 1 {
+    points = copy reading[..index] + copy glances + copy reading[index..]
+    placed = place(page(3), trial, looks_at(points), [])
+    expect placed[index..index + glances.size].all(it => it.word is none and it.line == line)
+    expect placed.filter_map(it => it.word) == List.filled_by(30, word => word)
+  }
+}
+
+test "but reading that has slipped out there has its words" {
+  (first, slip) = (each(20..30), each(31, 38, 45))
+  points = List.filled_by(40, i => {
+    Point { x, y } = middle_of(if i < 30 { i } else { i - 10 })
+    Point { x, y: if i < first { y } else { y + slip } }
+  })
+
+  expect place(page(3), trial, looks_at(points), []).all(placed => placed.word is not none)
 }
 
 test "a brief stop where a sweep fell short has no word" {
