@@ -758,6 +758,7 @@ fn measures_of(session: Str) -> List<Text> {
 }
 
 const read_once = "fixated 200 200 1 0"
+const reread = "fixated 200 400 2 1"
 
 test "a flicker doesn't hide that a sweep fell short, but a longer gap does" {
   with_server(() => {
@@ -836,6 +837,35 @@ test "a word or a region that was passed in a flicker isn't called skipped" {
   })
 }
 
+// The look's one sample at `offset` is somewhere else.
+fn with_stray(step: Step, offset: Int, position: Str) -> List<Step> {
+  after = step.duration - offset - 2
+  [look(step.position, offset), look(position, 2), look(step.position, after)]
+}
+
+test "a stray sample just before a flicker doesn't split a look" {
+  with_server(() => {
+    is_eyeless = each(false, true)
+    steps = [look("150 115"), look("280 115")]
+      + with_stray(look("220 175", 120), 60, "220 200")
+      + [look("150 175"), look("250 175")]
+    expect read_with_losses("ann", steps, [(462, 462)], "two", is_eyeless) == "OK 1 usable 99"
+    expect send("lab", "GAPS ann 1") == "OK 1\n462 464 lost"
+    expect send("lab", "LOOKS ann 1").lines()[3] == "400 520 220 175 2 -"
+    expect measures_of("ann") == [read_once, read_once, read_once, read_once]
+  })
+}
+
+test "nor does it hide a brief one" {
+  with_server(() => {
+    is_eyeless = each(false, true)
+    steps = words([1, 2]) + with_stray(look("350 115", 90), 44, "350 140") + words([2, 4])
+    expect read_with_losses("ann", steps, [(446, 446)], "row", is_eyeless) == "OK 1 usable 99"
+    expect send("lab", "GAPS ann 1") == "OK 1\n446 448 lost"
+    expect measures_of("ann")[1..3] == [reread, "fixated 90 90 1 0"]
+  })
+}
+
 test "flickers alone can make a trial lost" {
   with_server(() => {
     losses = List.filled_by(30, i => (20 * i + 4, 20 * i + 12))
@@ -885,8 +915,6 @@ fn read_page(steps: [Step]) -> List<Text> {
   expect read_with_losses("ann", steps, [], text: "page") == "OK 1 usable 100"
   measures_of("ann")
 }
-
-const reread = "fixated 200 400 2 1"
 
 // The measures of `page`, if the words from `first` to `last` are reread.
 fn page_with_reread(first: Int, last: Int) -> List<Text> {
