@@ -350,6 +350,40 @@ test "with flickers in its looks, a reading has the same words, save those being
   }
 }
 
+// Trackers often give a bad position just as they lose the eye, or find it again. The flickers are
+// anywhere but the trial's first and last 20 ms, and may be close together.
+test "a flicker gives the same looks and words whether its samples were missing or had no eye" (
+  seed: Int,
+) {
+  var rng = random.new(seed)
+  rate: Rate = each(250, 500, 1_000)
+  text = make_text(edit rng)
+  reading = read_text(edit rng, text)
+  trial = Span { start: 0, end: reading[reading.size - 1].span.end }
+  period = timing.period(rate)
+  var samples = List.filled_by(trial.end / period, i => {
+    Sample { time: i * period, gaze: true_gaze(reading, i * period) }
+  })
+
+  margin = 20 * ms / period
+  var start = margin
+  while start < samples.size - 2 * margin {
+    end = start + rng.between(1, 10 * ms / period)
+    for index in start..end { samples[index].gaze = none }
+    for index in [start - 1, end] {
+      if rng.below(2) == 0 and edit samples[index].gaze is some(point) {
+        point.y += rng.between(-60, 60)
+      }
+    }
+
+    start = end + rng.between(1, 200 * ms / period)
+  }
+
+  eyeless = analyze(text, Recording(trial, rate, samples), 15)
+  samples.retain(sample => sample.gaze is not none)
+  expect eyeless == analyze(text, Recording(trial, rate, samples), 15)
+}
+
 test "with 1% of samples dropped, a word that's called fixated or skipped really was" {
   var rng = random.new(each(0..100))
   text = make_text(edit rng)
