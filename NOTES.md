@@ -61,14 +61,18 @@
   name, since a token may have spaces in it.
 - A gap is a blink if it lasts 50 to 500 ms, and the tracker reported no eye for most of it. Blinks
   count as lost tracking.
-- A look lasts at least 50 ms. It carries on through one stray sample, or a dropout of up to 40 ms.
-  Two looks with no time between them are one, if their middles are within the radius.
+- A look lasts at least 50 ms. It carries on through one stray sample, a dropout of up to 40 ms, or
+  both together if they come to no more than that. Two looks with no time between them are one, if
+  their middles are within the radius.
 - Over 120 ms with no steady look counts as lost tracking for a word's status.
 - While tracking is lost, the reader may go on and come back. They're assumed to cover at most ten
   words a second, and no word in that range is called skipped. One who leapt further unseen, and
   came back, can't be told from one who didn't. A single blink can hide such a leap.
 - A flicker is a gap of 10 ms or less that doesn't touch the trial's start or end. Each gap is judged
   alone. A flicker makes a word unknown only if the word was being passed then.
+- A flicker gives the same looks and words whether its samples were missing or had no eye. But a
+  missing sample is taken to have been on time. So if a tracker's times are uneven, the gap's start,
+  and the end of a look just before it, can differ by part of a period.
 - A word is being passed from the end of the last look at an earlier word, or else the trial's
   start, until the first look at a later one.
 - Any gap makes a word that was passed in it unknown, but only one of over 40 ms makes a first pass

@@ -92,8 +92,10 @@ pub fn find(recording: Recording, radius: Radius) -> List<Look> {
         continue
       }
 
-      // One stray sample is noise, since the eye can't leave and come back so quickly.
-      if ticks.get(index + 1) is some(next) and cluster.accepts(next, radius) { continue }
+      // One stray sample is noise, since the eye can't leave and come back so quickly. Samples
+      // with no eye are passed over, as missing ones are.
+      next_seen = ticks[index + 1..].first_where(later => later.gaze is not none)
+      if next_seen is some(next) and cluster.accepts(next, radius) { continue }
       keep_if_steady(edit steady, cluster, radius)
     }
 
