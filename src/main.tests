@@ -384,6 +384,64 @@ test "a named session's clock can restart, and the next can be sent the same sam
   })
 }
 
+// A 2,000 Hz tracker's two samples for each whole millisecond, up to and including `last`.
+fn pairs_until(last: Int, x: Int = 150) -> List<Text> {
+  List.filled_by(2 * (last + 1), i => "{i / 2} {x + i % 2} 115")
+}
+
+fn begin_paired_session() {
+  add_plain_texts()
+  expect send("lab", "OPEN ann booth 1000 named") == "OK"
+  expect send("lab", "BEGIN ann row 0") == "OK 1"
+}
+
+fn send_each(datagrams: [Text]) {
+  for datagram in datagrams { send_samples_for("ann", datagram) }
+}
+
+fn in_fives(samples: [Text]) -> List<Text> { samples.chunks(5).map(five => five.join("\n")) }
+
+test "repeats of samples that share their times aren't taken for a restart" {
+  with_server(() => {
+    begin_paired_session()
+    datagrams = in_fives(pairs_until(4_000))
+    send_each(datagrams + datagrams.last_items(250).reversed())
+    expect send("lab", "STATUS ann") == "OK 4001 4000"
+    expect send("lab", "END ann 4000") == "OK 1 usable 100"
+  })
+}
+
+test "nor are such samples that come a little late" {
+  with_server(() => {
+    begin_paired_session()
+    send_each(pairs_until(3_900))
+    for x in [150, 151] { send_each(List.filled_by(100, i => "{3_901 + i} {x} 115")) }
+    expect send("lab", "STATUS ann") == "OK 4001 4000"
+    expect send("lab", "END ann 4000") == "OK 1 usable 100"
+  })
+}
+
+test "that's so after a sample with a wild time too" {
+  with_server(() => {
+    begin_paired_session()
+    var samples = pairs_until(4_000)
+    for time in 1_020..=3_480 by 20 { samples.swap(2 * time + 1, 2 * time + 2) }
+    samples.insert(2 * 1_000, "99999 150 115")
+    send_each(samples)
+    expect send("lab", "END ann 4000") == "OK 1 usable 100"
+    expect send("lab", "GAPS ann 1") == "OK 0"
+  })
+}
+
+test "but such a tracker's restart is still noticed" {
+  with_server(() => {
+    begin_paired_session()
+    send_each(in_fives(pairs_until(1_000, x: 750) + pairs_until(2_100)))
+    expect send("lab", "END ann 2000") == "OK 1 usable 100"
+    expect send("lab", "LOOKS ann 1") == "OK 1\n0 2000 150 115 1 1"
+  })
+}
+
 // ## Reading
 
 // The volunteer blinks past "raced", skips "the", and goes back from "fell." to "horse". The gaze
