@@ -331,3 +331,92 @@ test "it does in whatever order they came" (seed: Int) {
   after = fresh.chunks(rng.between(1, rate)).map(chunk => copy chunk)
   expect held_if_named(before + after, rate) == fresh
 }
+
+// ## Samples that share a time
+
+// A tracker that stamps whole milliseconds, and takes `count` samples in each.
+fn shared_times(from: Int, to: Int, x: Int, count: Int = 2) -> List<Sample> {
+  List.filled_by(count * (to - from), i => {
+    Sample { time: (from + i / count) * ms, gaze: Point { x: x + i % count, y: 0 } }
+  })
+}
+
+fn in_datagrams(samples: [Sample], size: Int) -> List<List<Sample>> {
+  samples.chunks(size).map(chunk => copy chunk)
+}
+
+// Delays some of the datagrams, so that no sample is over 250 ms behind any that overtakes it.
+fn delay(edit rng: random.Rng, datagrams: [List<Sample>]) -> List<List<Sample>> {
+  // Late ones may come one by one, or all together when a link recovers.
+  (share, recovery) = (rng.between(1, 4), if rng.below(2) == 0 { 1 } else { 240 * ms })
+  arrivals = datagrams.map(datagram => {
+    (first, last) = (datagram[0].time, datagram[datagram.size - 1].time)
+    latest = first + 250 * ms
+    late = if recovery == 1 { rng.between(last, latest) } else { latest - latest % recovery }
+    (if rng.below(5) < share { late } else { last }, copy datagram)
+  })
+
+  arrivals.sorted_by(((time, _)) => time).map(((_, datagram)) => copy datagram)
+}
+
+// A plain model of what's held: the first sample to arrive for each time.
+fn first_for_each_time(datagrams: [List<Sample>]) -> List<Sample> {
+  datagrams.join([]).sorted_by(it => it.time).chunks_by(it => it.time).map(same => same[0])
+}
+
+test "no repeat, and nothing up to 250 ms late, costs a named session a sample" (seed: Int) {
+  var rng = random.new(seed)
+  samples = shared_times(1_000, 4_000, ann, count: rng.between(2, 4))
+  var datagrams = delay(edit rng, in_datagrams(samples, each(1, 3, 5)))
+
+  // A wild time may be early, a little ahead or far ahead.
+  for _ in 0..each(0, 1, 3) {
+    time = [rng.below(1_000), rng.between(4_101, 5_000), rng.between(5_000, 900_000)][rng.below(3)]
+    datagrams.insert(rng.below(datagrams.size), shared_times(time, time + 1, bo))
+  }
+
+  for _ in 0..3 {
+    end = rng.below(datagrams.size)
+    var repeats = copy datagrams[rng.between(0, end)..end]
+    if rng.below(2) == 0 { rng.shuffle(edit repeats) }
+    index = rng.between(end, datagrams.size)
+    datagrams = copy datagrams[..index] + repeats + copy datagrams[index..]
+  }
+
+  expect held_if_named(datagrams, 1_000) == first_for_each_time(datagrams)
+}
+
+test "that holds for a full 250 ms, after a stray, a burst of wild times or many lone ones" {
+  (firsts, seconds) = (shared_times(0, 4_001, ann, 1), shared_times(3_750, 4_001, ann + 1, 1))
+  odd_ones: List<Sample> = each(
+    [],
+    shared_times(1_000, 1_099, bo, 1),
+    shared_times(4_101, 4_102, bo, 1),
+    shared_times(9_000, 9_099, bo, 1),
+    List.filled_by(300, i => Sample { time: (9_000 + 20 * i) * ms, gaze: none }),
+  )
+  datagrams = in_datagrams(firsts + odd_ones + seconds, each(1, 5_000))
+  expect held_if_named(datagrams, 1_000) == first_for_each_time(datagrams)
+}
+
+test "a clock that goes any further back is noticed, even after a wild time" {
+  wild: List<Sample> = each([], shared_times(99_999, 100_000, ann))
+  fresh = shared_times(4_000 - each(251, 300, 350, 1_000, 4_000), 5_000, bo)
+  datagrams = in_datagrams(shared_times(0, 4_001, ann) + wild + fresh, each(1, 5))
+  expect held_if_named(datagrams, 1_000) == first_for_each_time([fresh])
+}
+
+test "repeats from any earlier clock aren't taken for a restart" {
+  clocks = [ann, ann + 10, bo].map(x => in_datagrams(shared_times(0, 2_000, x), 1))
+  size = each(1, 5)
+  repeats = in_datagrams(clocks[each(0..3)].join([]), size)
+  arrivals = clocks[0] + clocks[1] + copy clocks[2][..2_000] + copy repeats[..repeats.size / 2]
+  ending = each(repeats.reversed(), copy repeats)
+  expect held_if_named(arrivals + copy clocks[2][2_000..] + ending, 1_000)
+    == first_for_each_time(clocks[2])
+}
+
+test "the late datagram that shows a restart doesn't cost those that overtook it" {
+  fresh = [(0, 60), (280, 310), (60, 280), (310, 2_000)].map(((a, b)) => shared_times(a, b, bo))
+  expect held_if_named([shared_times(0, 1_000, ann)] + fresh, 1_000) == first_for_each_time(fresh)
+}
