@@ -9,8 +9,8 @@
 5. One volunteer's gaze never ends up in another's trial.
 6. A trial whose end was confirmed is never lost or changed, even by a crash.
 7. A named session's trials hold only samples that were sent under its name.
-8. While there's room, a late datagram never costs a named session other samples from the same
-   clock.
+8. While there's room, no repeat, and nothing up to 250 ms late, costs a named session other samples
+   from the same clock. Nor does a later datagram, if its samples fill holes.
 9. A region's first-pass time never exceeds its go-past time or its total time.
 10. A region of one word has just the status, first-pass time, total and returns that WORDS gives
     it.
@@ -34,6 +34,15 @@
   for a time that was already tracked. The second kind is left out, and is the only kind in a named
   session. There, the samples of a datagram that's in order and fills holes can't make each other
   strays.
+- In a named session, a repeat of any sample that has arrived is never a stray, even if that was left
+  out or was on an earlier clock. It remembers at least the last 600,000 that it doesn't hold. A
+  datagram that only repeats is ignored, so it doesn't change the time in STATUS.
+- Nor is a sample a stray there if it's up to 250 ms behind all that are held, leaving aside wild
+  times. So a clock that goes back no further goes unnoticed. One that does is noticed, since a
+  sample that's due just after a stray is one too. Samples that share a time, and first arrive over
+  250 ms late, look the same, and may be taken for a restart.
+- For that rule, a time is wild if nothing is held in the 100 ms before it, and under a tenth of a
+  second's worth in the second from it.
 - If a tenth of a second's worth of strays arrive with no newest sample between them, the tracker
   has restarted its clock, and what it sent before is dropped. If that puts it before the last
   trial's end, open a new session. But if the strays carry on from within 100 ms of a sample, and
@@ -43,7 +52,8 @@
   the restart can count as another restart, and cost samples. And one that only repeats the old
   clock's samples is ignored, even if it would fill a hole.
 - Samples that came late just before a restart are kept as the new clock's. In a named session,
-  that's only those with times before its first stray.
+  that's only those with times before its first stray. It also keeps those that came after that
+  stray, and are up to 250 ms ahead of the one that showed the restart.
 - So a datagram finds its place in a hole of up to a second, however late it is. In a longer hole it
   may cost the samples that overtook it, or all of them, unless the session is named.
 - A restart goes unnoticed if under a tenth of a second of the new clock's samples are strays, as

@@ -7,6 +7,11 @@
 //
 // A sample that's far behind the next may be from a restarted clock too, and another volunteer's.
 // But a named session is only sent its own, so there it's taken to be late.
+//
+// Samples may share a time, and then only the first is held. So a late one may fill no hole, and a
+// repeat may not be here. A named session remembers those that it left out, and lets a sample be a
+// little late without calling it a stray.
+import ./recent { Recent }
 import ./samples { Sample }
 import ./timing { ms, Rate, Span, Time }
 import ./track { Track }
@@ -16,6 +21,9 @@ const widest_hole = 1_000 * ms
 
 // A stream carries on where it left off, if it's missing no more than this.
 const longest_hiccup = 100 * ms
+
+// In a named session, a sample that's only this far behind those that overtook it is just late.
+const longest_delay = 250 * ms
 
 // How many pixels a still eye may seem to move, from one sample to another.
 const jitter = 10
@@ -30,11 +38,15 @@ pub type Stream {
   // What has arrived since the newest sample did, leaving out repeats.
   late: Track = Track(),
   stray_count: Size = 0,
+  last_stray: Time? = none,
 
   // What was dropped when this session began, and when its clock last restarted. A datagram from
   // then can still be repeated. The last session has a track for each of its last two clocks.
   last_session: List<Track> = [],
   last_clock: Track = Track(),
+
+  // Whatever else has arrived in a named session, and isn't held.
+  left_out: Recent = Recent(),
 }
   claim @stray_count < @rate / 10
 
@@ -44,7 +56,9 @@ pub spec fn Stream.knows(self, sample: Sample) -> Bool {
 }
 
 spec fn Stream.remembers(self, sample: Sample) -> Bool {
-  @last_clock.all().has(sample) or any dropped in @last_session { dropped.all().has(sample) }
+  @last_clock.all().has(sample)
+    or (@is_named and @left_out.has(sample))
+    or any dropped in @last_session { dropped.all().has(sample) }
 }
 
 // The datagram's samples are in order, and none has been here before.
@@ -171,7 +185,7 @@ pub fn Stream.add(edit self, datagram: [Sample]) {
       or every held in @held.all() { held.time <= datagram[datagram.size - 1].time }
   }
 
-  if @is_echo(datagram) { return }
+  if @is_echo(datagram) or (@is_named and @only_repeats(datagram)) { return }
 
   has_place = @is_named and @has_place_for(datagram)
   spec start = self
@@ -235,6 +249,14 @@ fn Stream.is_echo(self, datagram: [Sample]) -> Bool {
   datagram.any(sample => @was_dropped(sample)) and not @is_seamless(datagram)
 }
 
+fn Stream.only_repeats(self, datagram: [Sample]) -> Bool {
+  datagram.all(sample => @is_repeat(sample)) and not @is_seamless(datagram)
+}
+
+fn Stream.is_repeat(self, sample: Sample) -> Bool {
+  @held.has(sample) or @left_out.has(sample) or @was_dropped(sample)
+}
+
 // Whether the datagram is due next, and only says that the eye stayed put or wasn't seen. Two
 // volunteers often have such samples in common.
 fn Stream.is_seamless(self, datagram: [Sample]) -> Bool {
@@ -278,7 +300,9 @@ fn Stream.add_sample(edit self, sample: Sample, has_place: Bool) {
 
   // Either it's just added, or the clock has gone back to it.
   claim (every held in @held.all() { held == sample or (old @held).all().has(held) })
-    or every held in @held.all() { held.time <= sample.time }
+    or every held in @held.all() {
+      held.time <= sample.time + if @is_named { longest_delay } else { 0 }
+    }
 
   claim if old @latest != sample.time and (old @held).all().size < @limit {
     if every held in (old @held).all() { held.time < sample.time } {
@@ -313,14 +337,37 @@ fn Stream.add_sample(edit self, sample: Sample, has_place: Bool) {
   // A fast tracker may give several samples in a row the same time.
   is_twin = @latest == sample.time
   @latest = sample.time
-  if is_twin { return }
-
-  if @held.first_from(sample.time) is none {
+  if is_twin {
+    @leave_out(sample)
+  } else if @held.first_from(sample.time) is none {
     @held.add(sample, @limit)
     @forget_late()
   } else if not @held.has(sample) and not @late.has(sample) {
-    @add_late(sample, if has_place { :fills_hole } else { @fit(sample.time) })
+    fit: Fit = if has_place { :fills_hole } else { @fit(sample.time) }
+    is_harmless =
+      @is_named and fit is :clashes and (@is_repeat(sample) or @is_just_late(sample.time))
+    if fit is :clashes { @leave_out(sample) }
+    if not is_harmless { @add_late(sample, fit) }
   }
+}
+
+fn Stream.leave_out(edit self, sample: Sample) {
+  if @is_named and not @held.has(sample) { @left_out.add(sample, @limit) }
+}
+
+// Whether no sample is over 250 ms ahead of this time, unless its own is wild. But a clock that has
+// only gone a little further back soon gets that near, so a sample that's due after a stray is one
+// too.
+fn Stream.is_just_late(self, time: Time) -> Bool {
+  if @last_stray is some(stray) and 0 < time - stray <= timing.patience(@rate) { return false }
+  ahead = @held.first_from(time + longest_delay + 1) else return true
+  @is_wild(ahead.time)
+}
+
+// Whether the stream neither led up to this time nor went on from it, as it would after a pause.
+fn Stream.is_wild(self, time: Time) -> Bool {
+  @held.count_between(time - longest_hiccup, time) == 0
+    and @held.count_between(time, time + widest_hole) < @rate / 10
 }
 
 type Fit =
@@ -348,16 +395,22 @@ fn Stream.add_late(edit self, sample: Sample, fit: Fit) {
 
   if @stray_count + 1 < @rate / 10 {
     @stray_count += 1
+    @last_stray = sample.time
     return
   }
 
   // **Rule 5.** What came before a restart may be another volunteer's. But if the stream has only
   // carried on where it left off, it's just the samples ahead of it that had wild times.
   if fit is :clashes or not @has_carried_on() {
+    if @is_named {
+      for dropped in @last_clock.list() { @left_out.add(dropped, @limit) }
+    }
+
     @last_clock = replace(edit @held, replace(edit @late, Track()))
   }
 
-  @held.drop_after(sample.time)
+  // A named session keeps the new clock's samples that overtook this one.
+  @held.drop_after(sample.time + if @is_named { longest_delay } else { 0 })
   @forget_late()
 }
 
@@ -369,4 +422,5 @@ fn Stream.has_carried_on(self) -> Bool {
 fn Stream.forget_late(edit self) {
   @late = Track()
   @stray_count = 0
+  @last_stray = none
 }

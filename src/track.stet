@@ -71,7 +71,7 @@ pub fn Track.last_gaze(self) -> Point? {
   none
 }
 
-pub fn Track.first_from(self, time: Time) -> Sample? {
+pub fn Track.first_from(self, time: Int) -> Sample? {
   claim if result is some(first) { @all().has(first) and first.time >= time }
   claim every sample in @all() {
     if sample.time >= time { result is some(first) and first.time <= sample.time }
@@ -88,6 +88,13 @@ pub fn Track.last_before(self, time: Time) -> Sample? {
 
   @get(@count_before(time) - 1)
 }
+
+// Counts the samples from one time up to, but not including, another.
+pub fn Track.count_between(self, from: Int, to: Int) -> Int {
+  @count_before(to) - @count_before(from)
+}
+
+pub fn Track.list(self) -> List<Sample> { List.filled_by(@count(), i => @at(i)) }
 
 pub fn Track.samples_in(self, span: Span) -> List<Sample> {
   claim every sample in result { @all().has(sample) and span.has(sample.time) }
