@@ -99,6 +99,15 @@ spec fn Stream.can_fit(self, datagram: [Sample]) -> Bool {
     and every sample in datagram { @held.all().has(sample) or @has_hole_at(sample.time) }
 }
 
+// There's room for the datagram, no strays are being counted, and none of its samples is over 250
+// ms behind another, or behind one that's held.
+spec fn Stream.is_timely(self, datagram: [Sample]) -> Bool {
+  @held.all().size + datagram.size <= @limit and @last_stray is none and every sample in datagram {
+    (every held in @held.all() { held.time <= sample.time + 250_000 })
+      and every other in datagram { other.time <= sample.time + 250_000 }
+  }
+}
+
 // The datagram starts within one and a half periods after the newest sample.
 spec fn Stream.is_due(self, datagram: [Sample]) -> Bool {
   datagram.size > 0
@@ -170,6 +179,20 @@ pub fn Stream.add(edit self, datagram: [Sample]) {
     every sample in datagram { old @latest == sample.time or @held.all().has(sample) }
   }
 
+  // **Rule 8.** Nor does one that's up to 250 ms late cost anything, even if it shares its times.
+  claim if @is_named and (old self).is_timely(datagram) {
+    every held in (old @held).all() { @held.all().has(held) }
+  }
+
+  // **Rule 8.** Nor does any mix of repeats, whether they were held or left out.
+  claim if @is_named and not (old self).is_due(datagram) {
+    if every sample in datagram {
+      (old @held).all().has(sample) or (old self).remembers(sample)
+    } {
+      identical(self, old self)
+    }
+  }
+
   // **Rule 5.** Once the clock has gone back by over a second, for over a tenth of a second, a
   // session that isn't named holds none of the samples that it went back past.
   claim if not @is_named and (old self).is_news(datagram) and (old self).is_clear_of(datagram) {
@@ -192,6 +215,7 @@ pub fn Stream.add(edit self, datagram: [Sample]) {
   spec is_in_order = start.is_news(datagram) and start.is_followed_by(datagram)
   spec is_behind = not @is_named and start.is_news(datagram) and start.is_clear_of(datagram)
   spec is_late = @is_named and start.can_fit(datagram)
+  spec is_timely = @is_named and start.is_timely(datagram)
   spec twin_count = if start.latest == datagram.first()?.time { 1 } else { 0 }
   for index, sample in datagram {
     invariant index > 0 or @stray_count == start.stray_count
@@ -218,7 +242,8 @@ pub fn Stream.add(edit self, datagram: [Sample]) {
       }
     }
 
-    invariant if is_late {
+    invariant if is_timely { @last_stray is none }
+    invariant if is_late or is_timely {
       @held.all().size <= start.held.all().size + index
         and (every held in start.held.all() { @held.all().has(held) })
         and every held in @held.all() { start.held.all().has(held) or datagram[..index].has(held) }
@@ -321,6 +346,15 @@ fn Stream.add_sample(edit self, sample: Sample, has_place: Bool) {
         or old @latest == sample.time
         or (old self).knows(sample)
         or any held in (old @held).all() { held.time == sample.time })
+  }
+
+  claim if @is_named and old @last_stray is none and (old @held).all().size < @limit {
+    if every held in (old @held).all() { held.time <= sample.time + 250_000 } {
+      @last_stray is none
+        and @held.all().size <= (old @held).all().size + 1
+        and (every held in (old @held).all() { @held.all().has(held) })
+        and every held in @held.all() { held == sample or (old @held).all().has(held) }
+    }
   }
 
   claim if not @is_named
