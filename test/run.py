@@ -1,7 +1,7 @@
 #!/usr/bin/env python3
-"""Runs the built server on real sockets: the largest trials, a full buffer, the longest backlog, a
-live stream beside them, a large study, a kill and a shutdown. The test runner sets PROGRAM and
-PORT."""
+"""Runs the built server on real sockets: the largest trials, a full buffer, the longest backlog, the
+most shared times, a live stream beside them, a large study, a kill and a shutdown. The test runner
+sets PROGRAM and PORT."""
 import os
 import socket
 import subprocess
@@ -163,6 +163,36 @@ def check_backlog(client):
     assert client.ask(f"END backlog {MAX_SAMPLES - 1}") == ["1", "usable", "100"]
 
 
+def check_shared_times(client):
+    """A named session is filled with two samples for each time, and then gets them all again."""
+    client.ask("OPEN shared booth 1000 named")
+    client.ask("BEGIN shared steady 0")
+    firsts = range(0, MAX_SAMPLES, 1_000)
+
+    def send_pairs(first):
+        pairs = (f"{t} {x} 50" for t in range(first, first + 1_000) for x in (100, 101))
+        send_samples("booth", pairs, "shared")
+
+    def wait_for(count, latest):
+        while client.ask("STATUS shared") != [str(count), str(latest)]:
+            assert time.monotonic() < began + 60, f"the sample for {latest} had the wrong effect"
+
+    began = time.monotonic()
+    for first in firsts:
+        send_pairs(first)
+        wait_for(first + 1_000, first + 999)
+
+    # A repeat doesn't show in STATUS, so each is followed by another sample for the newest times.
+    for index, first in enumerate(reversed(firsts)):
+        send_pairs(first)
+        latest = MAX_SAMPLES - 2 + index % 2
+        send_samples("booth", [f"{latest} {200 + index} 50"], "shared")
+        wait_for(MAX_SAMPLES, latest)
+
+    print(f"shared: took them twice in {time.monotonic() - began:.1f} s")
+    assert client.ask(f"END shared {MAX_SAMPLES - 1}") == ["1", "usable", "100"]
+
+
 def stream_until(stop, sent):
     """Sends a datagram every 20 ms, as a second tracker would."""
     while not stop.wait(0.02):
@@ -248,6 +278,7 @@ try:
     words = check_largest_trials(client)
     check_full_buffer(client)
     check_backlog(client)
+    check_shared_times(client)
     stop.set()
     streamer.join()
     time.sleep(0.5)
