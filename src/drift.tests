@@ -1,6 +1,8 @@
 import random
+import ./layout { Word }
 import ./pages { middle_of, page, words_per_line }
 import ./timing { ms }
+import ./units { Pixel }
 
 // Drift in pixels: at the start, added with each ten looks, and added across the width of a line.
 data Drift { start: Int = 0, growth: Int = 0, slant: Int = 0 }
@@ -286,4 +288,22 @@ test "under a slant, the reader can go back from any word to any other, and then
 test "a reader who wanders is followed through a drift that starts off, grows and slants" {
   var rng = random.new(each(0..200))
   expect_true_lines(wander(edit rng, 40), everyday_drift(edit rng))
+}
+
+// ## Odd texts
+
+test "any looks get a line of the text or none, however narrow or far apart its lines are" (
+  places: List<(Pixel, Pixel)>,
+) {
+  (width, spacing) = (each(1, 90_000), each(1, 45_000))
+  words = List.filled_by(3, i => {
+    Word { label: "w", left: 0, top: spacing * i, right: width, bottom: spacing * i + 1 }
+  })
+
+  looks = List.filled_by(places.size, i => {
+    Look { span: Span { start: i, end: i + 1 }, at: Point { x: places[i].0, y: places[i].1 } }
+  })
+
+  found = assign_lines(Layout(words), Span { start: 0, end: 60_000 * ms }, looks)
+  expect found.size == looks.size and found.filter_map(it => it.line).all(line => line < 3)
 }

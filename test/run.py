@@ -1,7 +1,7 @@
 #!/usr/bin/env python3
-"""Runs the built server on real sockets: the largest trials, a full buffer, the longest backlog, the
-most shared times, a live stream beside them, a large study, a kill and a shutdown. The test runner
-sets PROGRAM and PORT."""
+"""Runs the built server on real sockets: the largest trials, a full buffer, the longest backlog,
+the most shared times, a live stream beside them, a large study, a kill and a shutdown. The test
+runner sets PROGRAM and PORT."""
 import os
 import socket
 import subprocess
@@ -100,8 +100,8 @@ def check_largest_trials(client):
     def drift_at(i):
         return 50 + i // 3_000 + i // 300 % 40 // 2 + [0, 9, -9, 4, -6, 0, 7][i // 300 % 7]
 
-    assert run_largest_trial(client, "drifting", 40, 1_000, lambda i: i // 300, drift_at) == "usable"
-    assert client.rows("WORDS drifting 1") == words
+    verdict = run_largest_trial(client, "drifting", 40, 1_000, lambda i: i // 300, drift_at)
+    assert verdict == "usable" and client.rows("WORDS drifting 1") == words
 
     # The most gaps that a trial can have.
     verdict = run_largest_trial(client, "flicker", 40, 1_000, lambda i: None if i % 2 else i // 300)
