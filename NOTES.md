@@ -15,6 +15,7 @@
 10. A region of one word has just the status, first-pass time, total and returns that WORDS gives
     it.
 11. A region that was passed while tracking was lost is never called skipped.
+12. A flicker gives the same looks and words whether its samples were missing or had no eye.
 
 ## Other rules
 - First-pass time is gaze duration: the looks on a word from first entering it until first leaving
@@ -34,9 +35,9 @@
   for a time that was already tracked. The second kind is left out, and is the only kind in a named
   session. There, the samples of a datagram that's in order and fills holes can't make each other
   strays.
-- In a named session, a repeat of any sample that has arrived is never a stray, even if that was left
-  out or was on an earlier clock. It remembers at least the last 600,000 that it doesn't hold. A
-  datagram that only repeats is ignored, so it doesn't change the time in STATUS.
+- In a named session, a repeat of any sample that has arrived is never a stray, even if that was
+  left out or was on an earlier clock. It remembers at least the last 600,000 that it doesn't hold.
+  A datagram that only repeats is ignored, so it doesn't change the time in STATUS.
 - Nor is a sample a stray there if it's up to 250 ms behind all that are held, leaving aside wild
   times. So a clock that goes back no further goes unnoticed. One that does is noticed, since a
   sample that's due just after a stray is one too. Samples that share a time, and first arrive over
@@ -78,11 +79,10 @@
 - While tracking is lost, the reader may go on and come back. They're assumed to cover at most ten
   words a second, and no word in that range is called skipped. One who leapt further unseen, and
   came back, can't be told from one who didn't. A single blink can hide such a leap.
-- A flicker is a gap of 10 ms or less that doesn't touch the trial's start or end. Each gap is judged
-  alone. A flicker makes a word unknown only if the word was being passed then.
-- A flicker gives the same looks and words whether its samples were missing or had no eye. But a
-  missing sample is taken to have been on time. So if a tracker's times are uneven, the gap's start,
-  and the end of a look just before it, can differ by part of a period.
+- A flicker is a gap of 10 ms or less that doesn't touch the trial's start or end. Each gap is
+  judged alone. A flicker makes a word unknown only if the word was being passed then.
+- A missing sample is taken to have been on time. So if a tracker's times are uneven, its gap may
+  start up to half a period from where one with no eye would, and a look just before it ends there.
 - A word is being passed from the end of the last look at an earlier word, or else the trial's
   start, until the first look at a later one.
 - Any gap makes a word that was passed in it unknown, but only one of over 40 ms makes a first pass
@@ -104,7 +104,8 @@
   the nearest line but no word, unless the reading has slipped out there. Three such looks in a row,
   or a trial's last two, may be taken for that.
 - If a look could be on either of two lines, it's likelier to carry on the reading than to leap. To
-  carry on is to keep to a line without sweeping back, or to go from its end to the next one's start.
+  carry on is to keep to a line without sweeping back, or to go from its end to the next one's
+  start.
 - If the reader has had time to get to a later line, at ten words a second, when they're first seen,
   the smallest drift that fits is believed. A larger one needs three more looks.
 - Drift at the start of a trial is corrected up to three quarters of a line, and up to two lines if

@@ -61,7 +61,7 @@ Times are milliseconds **on the tracker's clock**, in markers too. Positions are
 | `REGIONS study text item condition n` | Puts a text in a study, before or after its trials. Then send `n` lines of `first last region`: two word numbers, inclusive, and a name. | `OK n` |
 | `OPEN session tracker rate` | Starts a volunteer's session, and closes the tracker's last one. `rate` is its samples a second, from 30 to 10,000. | `OK` |
 | `OPEN session tracker rate named` | The same, but the session takes only datagrams that name it. Sending an `OPEN` again with `named` added or removed is `ERR exists`. | `OK` |
-| `STATUS session` | Shows whether samples are arriving. It counts those that are held, so not repeats. | `OK samples latest-time` |
+| `STATUS session` | Shows whether samples are arriving. It counts those that are held, so not repeats. The time is the last to arrive, leaving out a named session's repeated datagrams. | `OK samples latest-time` |
 | `BEGIN session text time` | Marks the start of a trial. | `OK trial` |
 | `END session time` | Marks its end, waits up to 2 s for its last samples, and analyzes it. | `OK trial verdict tracked%` |
 
@@ -87,9 +87,16 @@ A word's **status** says what happened when the reader first came to it:
 
 **Returns** are the visits to a word other than its first pass, so they include coming back to a skipped word. A trial's **verdict** is `usable`, `lost` (over a quarter of its time wasn't tracked, or the text has two or more lines and over 500 ms of the trial's first second wasn't, blinks included), `unsteady` (under half was steady looks) or `off_text` (over a quarter of its looks were off the text). NOTES.md has the other thresholds.
 
-A shorter loss at the start can still mislead. If the drift is over half a line when the reader is first seen, the looks may all go to the wrong line, in a trial that's called `usable`.
+**A look's line is a guess,** which is made from the whole reading. One or two looks that are out of place don't move the reading that carries on after them. If they're over half a line above or below the text, they get no word, unless they end the trial and could be a slip in the drift. On lines 60 pixels apart, this much has been tested:
+- **Scatter:** looks that land high or low with a standard deviation of 10 pixels, and by at most 29. At most 10 trials in 500 have five or more looks on the wrong line, even with rereading and a slant of up to 36 pixels.
+- **Slant:** up to 45 pixels either way across the text, with the reader going back from any word to any other.
+- **Other drift,** without scatter: a start that's up to two lines off, a growth of 45 pixels a line, and a slip of 25 pixels on every line.
 
-A **flicker** is a gap of 10 ms or less, whether its samples were missing or had no eye. Each gap is judged alone, and one that touches the trial's start or end is never a flicker. Nobody reads a word that quickly, so a flicker leaves a word `skipped` or `unreached`, as it would be without that gap, and regions follow. Nor does it stop a sweep that fell short from being recognized, so that look still gets no word.
+**Beyond those, a `usable` trial can have looks on the wrong lines,** with no warning. So can a long stay at something that's within about a line of the text, so keep prompts further away.
+
+A loss at the start that's too short to make the trial `lost` can mislead too. If the drift is over half a line when the reader is first seen, the looks may all go to the wrong line, in a trial that's called `usable`.
+
+A **flicker** is a gap of 10 ms or less, whether its samples were missing or had no eye. Each gap is judged alone, and one that touches the trial's start or end is never a flicker. Nobody reads a word that quickly, so a flicker leaves a word `skipped` or `unreached`, as it would be without that gap, and regions follow. Nor does it stop a sweep that fell short from being recognized, so that look still gets no word. A look carries on through a flicker, even one just after a stray sample. But **a look that a flicker shortens to under 50 ms may be missed,** and its word called `skipped`.
 
 **A word that was being passed during a flicker is still `unknown`,** since a word passed during lost tracking is never called skipped. That's from the end of the last look at an earlier word, or else the trial's start, until the first look at a later one. If the trial's first look is beyond the word, it's until the eye is at another word. Flickers also count like any gap in `GAPS`, the tracked percentage, the verdict and whether a word is `doubtful`. Trials that an earlier version saved keep their answers.
 
@@ -135,7 +142,9 @@ Ann went back from "fell." to "raced". So `end` regressed, and that look counts 
 A study with no definitions is `ERR missing`. Samples are still received while one is read. A table is built in memory, which takes about three times its size, and the connection is closed if there isn't room.
 
 ## Use named sessions
-Open each session with `named`, and have the tracker put the session's name after its token. Its trials then hold only what was sent under that name. A sample that fills a hole, or is earlier than all those held, finds its place however late it is. Nothing is ignored for matching another session's samples, so a recording can be played again. Only a tenth of a second of samples that clash with those held shows a restarted clock. So restart the clock before the tracker starts to use the name, or the old clock's samples stay until the new one's clash with them. **A tracker needs a new session whenever its clock restarts.** The promise about late datagrams covers one clock, and one from the old clock can cost the new one's samples.
+Open each session with `named`, and have the tracker put the session's name after its token. Its trials then hold only what was sent under that name. A sample that fills a hole, or is earlier than all those held, finds its place however late it is. Nothing is ignored for matching another session's samples, so a recording can be played again. Only a tenth of a second of samples that clash with those held, starting over 250 ms back, shows a restarted clock. So restart the clock before the tracker starts to use the name, or the old clock's samples stay until the new one's clash with them. **A tracker needs a new session whenever its clock restarts.** The promise about late datagrams covers one clock, and one from the old clock can cost the new one's samples.
+
+Samples may share a time, as when a 2,000 Hz tracker stamps whole milliseconds and is opened as 1,000. The first to arrive counts. A repeat is never taken for a restart, however late it is. Nor is a sample that's up to 250 ms behind those that overtook it, even after one with a wild time. But **samples that share a time, and first arrive later than that, may be taken for a restart,** and then the session loses its samples so far.
 
 In any other session, the server has to guess from the times whose samples they are. A wrong guess can cost you:
 - **A good trial.** A late datagram in a hole of over a second can be taken for a restarted clock. The samples so far are dropped, and the trial comes out `lost`.
@@ -154,7 +163,7 @@ In any other session, the server has to guess from the times whose samples they 
 - The gaps are exactly the untracked time, and a trial is 100% tracked exactly if it has none. A moment is tracked only if it's within one and a half periods of a sample that has a position. It's untracked only if a sample was missing there, or one that near had no position.
 - Given a trial's looks and gaps, it's judged `usable` or `lost` exactly by the thresholds above.
 
-**These proofs take the looks as they were found.** Finding the looks, their lines and their words is only tested, and so is recognizing a sweep that fell short. If a look is missed or put on the wrong line, a word that was read can still be called `skipped`, in a `usable` trial. Even a flicker can split a look or hide a brief one. Telling a blink from another gap, or `unsteady` from `off_text`, is only tested too.
+**These proofs take the looks as they were found.** Finding the looks, their lines and their words is only tested, and so is recognizing a sweep that fell short. If a look is missed or put on the wrong line, a word that was read can still be called `skipped`, in a `usable` trial. A flicker can shorten a look to under 50 ms, and so hide it. Telling a blink from another gap, or `unsteady` from `off_text`, is only tested too.
 
 **Regions,** for any samples and any regions:
 - A region has a first pass exactly if it was looked at before any later word. Its go-past time and total are exactly what its looks make them, and its first-pass time never exceeds either.
@@ -167,15 +176,17 @@ The proofs about a single word and a skipped region take the trial to have been 
 **Keeping volunteers apart:**
 - A trial's saved analysis is made against the trial's own text, and only from samples that have times inside the trial, and bore the token of a tracker on which its session was then open. One tracker's datagrams never change what's held for another.
 - A datagram that only repeats samples that are held leaves them as they are. So does one that only repeats samples remembered from the last session or clock, unless it comes just when the next sample is due. A session that isn't named starts out remembering all that the last one held, and a named one starts out remembering nothing.
-- New samples that are each later than all before them are all held, while there's room, unless one is identical to a sample from the last session or clock.
+- New samples that are each later than all before them are all held, while there's room, unless one is identical to a sample that's remembered from the last session or an earlier clock, or as left out.
 - A named session's samples all came in datagrams that named it, and no session takes one that names another.
-- While there's room, a datagram costs a named session no sample, if its own are in order and each is a repeat, fills a hole, or is earlier or later than all those held. If they're all new, they're all held, unless one is identical to a sample from the last clock, or has the time of the one that arrived just before it.
+- While there's room, a datagram costs a named session no sample, if its own are in order and each is a repeat, fills a hole, or is earlier or later than all those held. If they're all new, they're all held, unless one is identical to a sample that's remembered, or has the time of the one that arrived just before it.
+- While there's room, a datagram costs a named session no sample if none of its own is over 250 ms behind another, or behind any that's held. That's so even if they share times, unless a sample that suggests a restart has arrived since the newest did.
+- A datagram that only repeats what a named session holds or remembers changes nothing, unless it comes just when the next sample is due.
 - In a session that isn't named, once a tenth of a second's worth of new samples arrive in order, each over a second earlier than the next one held, all that's later than them is dropped.
 
 These leave out three things:
 - **Who was in the chair.** The last volunteer's samples may still be arriving when a session opens.
 - **Long sessions.** "While there's room" means until a session has sent 600,000 samples, which is ten minutes at 1,000 a second, however many trials have ended. After that the earliest make way, and keeping the rest is only tested.
-- **Samples that share a time.** Only the first is held. If many of the others come late or again, they look like a restarted clock, and even a named session can lose all its samples.
+- **Samples that share a time.** That a named session remembers those that it leaves out is only tested, and so is a late one after a wild time. In any other session, many that come late or again look like a restarted clock, and it can lose all its samples.
 
 That a good datagram reaches its session at all is only tested, and so is waiting for a trial's last samples. Noticing any other restart of the clock, dropping the earlier samples too, fitting in other late datagrams and telling an old repeat from a chance match are only tested too. So are what a session remembers once it has begun, that its samples get the rules for its kind, named or not, and that they're analyzed at its rate. NOTES.md says what can't be noticed at all.
 
@@ -186,7 +197,7 @@ That a good datagram reaches its session at all is only tested, and so is waitin
 
 That an analysis fits its trial's time and has its text's number of words is checked at every write. These proofs take the store's word for what it does, so surviving crashes is only tested.
 
-**The protocol** never takes `0 0`, or a coordinate of -32768, for a position. The rest of it is only tested, including reading samples and writing the numbers in replies. So is accuracy, on made-up readings with noise, drift, words of many sizes, second looks, short sweeps, glances away, blinks and lost samples. It **hasn't been compared with real recordings**. The made-up readers look within about 5 pixels of a line's middle, on lines 60 pixels apart. With more scatter than that, whole lines of looks can go to the wrong line without warning. In the tests a look gains the ends of the jumps beside it, which is about 7 ms if words are far apart, and more if they're close. In about one reading in 30,000 at 60 samples a second, noise splits a look or hides a very brief one.
+**The protocol** never takes `0 0`, or a coordinate of -32768, for a position. The rest of it is only tested, including reading samples and writing the numbers in replies. So is accuracy, on made-up readings with noise, drift, words of many sizes, second looks, short sweeps, glances away, blinks and lost samples. It **hasn't been compared with real recordings**. The scatter and slant that have been tested are given above. In the tests a look gains the ends of the jumps beside it, which is about 7 ms if words are far apart, and more if they're close. In about one reading in 30,000 at 60 samples a second, noise splits a look or hides a very brief one.
 
 ## The code
-In src/, `collector` receives samples into `feeds`, which has a `stream` for each tracker and holds its samples in a `track`. `talk` serves connections by way of `protocol`, `ending` and `reports`. `state`, `sessions` and `regions` hold what's saved. `analysis` runs `recording`, `looks`, `drift`, `placing`, `doubts`, `measures` and `quality`, in that order. `studies` gathers `region_measures` from the saved analyses, and sums them up in `means`.
+In src/, `collector` receives samples into `feeds`, which has a `stream` for each tracker and holds its samples in a `track`, and those that it leaves out in `recent`. `talk` serves connections by way of `protocol`, `ending` and `reports`. `state`, `sessions` and `regions` hold what's saved. `analysis` runs `recording`, `looks`, `drift`, `placing`, `doubts`, `measures` and `quality`, in that order, and `drift` uses `estimate`. `studies` gathers `region_measures` from the saved analyses, and sums them up in `means`.
