@@ -42,8 +42,8 @@
   times. So a clock that goes back no further goes unnoticed. One that does is noticed, since a
   sample that's due just after a stray is one too. Samples that share a time, and first arrive over
   250 ms late, look the same, and may be taken for a restart.
-- For that rule, a time is wild if nothing is held in the 100 ms before it, and under a tenth of a
-  second's worth in the second from it.
+- For that rule, a time is wild if under half of the samples for the 100 ms before it are held, and
+  under a tenth of those for the second from it.
 - If a tenth of a second's worth of strays arrive with no newest sample between them, the tracker
   has restarted its clock, and what it sent before is dropped. If that puts it before the last
   trial's end, open a new session. But if the strays carry on from within 100 ms of a sample, and

@@ -399,8 +399,9 @@ fn Stream.is_just_late(self, time: Time) -> Bool {
 }
 
 // Whether the stream neither led up to this time nor went on from it, as it would after a pause.
+// Other wild times may be near it, so leading up takes half of the samples that were due.
 fn Stream.is_wild(self, time: Time) -> Bool {
-  @held.count_between(time - longest_hiccup, time) == 0
+  @held.count_between(time - longest_hiccup, time) < @rate / 20
     and @held.count_between(time, time + widest_hole) < @rate / 10
 }
 

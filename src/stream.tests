@@ -392,6 +392,7 @@ test "that holds for a full 250 ms, after a stray, a burst of wild times or many
     [],
     shared_times(1_000, 1_099, bo, 1),
     shared_times(4_101, 4_102, bo, 1),
+    shared_times(4_118, 4_119, bo, 1) + shared_times(4_213, 4_214, bo, 1),
     shared_times(9_000, 9_099, bo, 1),
     List.filled_by(300, i => Sample { time: (9_000 + 20 * i) * ms, gaze: none }),
   )
