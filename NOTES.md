@@ -112,9 +112,10 @@
   that puts at least three more looks on the text. It's measured afresh in each trial, from when the
   eye first steps along a line: right by over a fiftieth of the text's width, and level to within a
   third of a line.
-- The space before a word belongs to it.
-- If the eye is on a word within the trial's first 80 ms, and the next word that it looks at is an
-  earlier one, the looks until then get no word.
+- The space before a word belongs to it, for as far as the word is tall. What's left of the space
+  belongs to the word before, for as far as that one is tall, and any more to neither.
+- If the trial's very first look is on a word and starts within 80 ms, and the next word that the
+  eye looks at is an earlier one, the looks until then get no word.
 - Nor does a look of up to 180 ms where a sweep to a new line fell short, if the next look is at an
   earlier word, and there's no gap but a flicker in or beside it. Any jump that goes left and to a
   later line counts as a sweep for this.
