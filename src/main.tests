@@ -11,7 +11,9 @@ const booth_token = "the-token-of-the-booth"
 const annex_token = "the token of the annex"
 
 // Starts the server, and signs in on the connection named "lab".
-fn with_server(scenario: fn()) {
+fn with_server(scenario: fn()) { with_server_flags([], scenario) }
+
+fn with_server_flags(flags: [Text], scenario: fn()) {
   settings: List<Text> = [
     "--listen=127.0.0.1:8090",
     "--udp=127.0.0.1:8091",
@@ -19,7 +21,7 @@ fn with_server(scenario: fn()) {
     "TRACKERS=booth:{booth_token},annex:{annex_token}",
   ]
 
-  scenarios.run(main, settings: settings, () => {
+  scenarios.run(main, settings: settings + flags, () => {
     udp_connect_to("tracker", 8091)
     log_in("lab")
     scenario()
@@ -384,6 +386,19 @@ test "a named session's clock can restart, and the next can be sent the same sam
   })
 }
 
+test "a repeated datagram changes the time in STATUS only if its session isn't named" {
+  with_server(() => {
+    (request, status) =
+      each(("OPEN ann booth 500 named", "OK 100 198"), ("OPEN ann booth 500", "OK 100 98"))
+    expect send("lab", request) == "OK"
+    for first in [0, 100, 0] {
+      send_samples_for("ann", List.filled_by(50, i => "{first + 2 * i} 150 115").join("\n"))
+    }
+
+    expect send("lab", "STATUS ann") == status
+  })
+}
+
 // A 2,000 Hz tracker's two samples for each whole millisecond, up to and including `last`.
 fn pairs_until(last: Int, x: Int = 150) -> List<Text> {
   List.filled_by(2 * (last + 1), i => "{i / 2} {x + i % 2} 115")
@@ -616,6 +631,16 @@ test "bad regions define nothing, and the connection stays in step" {
       == "ERR bad an argument is missing, extra, malformed or out of range"
     expect send("lab", "TABLE h") == "ERR missing no text has been put in that study"
     expect send("lab", "REGIONS h row i1 hard 1\n8 8 a") == "OK 1"
+  })
+}
+
+test "a bad first line of REGIONS is refused at once, and the next is taken for a request" {
+  with_server(() => {
+    add_plain_texts()
+    expect send("lab", "REGIONS g row i1 hard 0").starts_with("ERR bad")
+    reply = write_bytes("lab", "1 2 a\n", 1s)
+    expect reply.bytes() == "ERR unknown there's no such command\n"
+    expect reply.is_closed()
   })
 }
 
@@ -1000,6 +1025,57 @@ test "nor do two just below it" {
     steps = page_looks([(1, 40)]) + [look("150 335"), look("250 335")] + page_looks([(11, 40)])
     (found, expected) = (read_page(steps), page_with_reread(11, 40))
     expect found[..30] == expected[..30] and found[32..] == expected[32..]
+  })
+}
+
+test "a look well below a text of one line has that line, but no word" {
+  with_server(() => {
+    steps = words([1, 2, 3]) + [look("750 180")] + words([4, 5, 6, 7, 8])
+    expect read_with_losses("ann", steps, []) == "OK 1 usable 100"
+    expect send("lab", "LOOKS ann 1").lines()[4] == "600 800 750 180 1 -"
+    expect measures_of("ann") == List<Text>.filled(8, read_once)
+  })
+}
+
+// ## Looks and words
+
+test "two places 20 pixels apart are two looks, or one if the radius is 25" {
+  (flags, looks, measure) = each(
+    (List<Text>(), "OK 2\n0 200 130 115 1 1\n200 400 150 115 1 1", "fixated 400 400 2 0"),
+    (["--radius=25"], "OK 1\n0 400 140 115 1 1", "fixated 400 400 1 0"),
+  )
+  with_server_flags(flags, () => {
+    expect read_with_losses("ann", [look("130 115"), look("150 115")], []) == "OK 1 usable 100"
+    expect send("lab", "LOOKS ann 1") == looks
+    expect measures_of("ann")[0] == measure
+  })
+}
+
+test "a trial that's mostly jumps is unsteady, though it has no gap" {
+  with_server(() => {
+    jumps = List.filled_by(20, i => look(if i % 2 == 0 { "250 115" } else { "450 115" }, 20))
+    expect read_with_losses("ann", words([1]) + jumps, []) == "OK 1 unsteady 100"
+    expect send("lab", "GAPS ann 1") == "OK 0"
+    expect send("lab", "LOOKS ann 1") == "OK 1\n0 200 150 115 1 1"
+    expect measures_of("ann")[0] == "doubtful 200 200 1 0"
+    expect measures_of("ann")[1..] == unfixated(7, "unknown")
+    expect send("lab", "UNUSABLE") == "OK 1\nann 1 unsteady 100"
+  })
+}
+
+test "a look in a wide space goes to a word only if it's within that word's height of it" {
+  with_server(() => {
+    expect send("lab", "TEXT wide 2\n100 100 190 130 w\n260 100 350 130 w") == "OK 1"
+    steps = [150, 200, 225, 245].map(x => look("{x} 115"))
+    expect read_with_losses("ann", steps, [], text: "wide") == "OK 1 usable 100"
+    expect send("lab", "LOOKS ann 1") == """
+      OK 4
+      0 200 150 115 1 1
+      200 400 200 115 1 1
+      400 600 225 115 1 -
+      600 800 245 115 1 2
+      """
+    expect measures_of("ann") == ["fixated 400 400 2 0", read_once]
   })
 }
 
