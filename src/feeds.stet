@@ -6,6 +6,7 @@ must not panic
 
 import ./samples { Sample }
 import ./stream { Stream }
+import ./timeline { Timeline }
 import ./timing { Rate, Span, Time }
 import ./units { Name }
 
@@ -34,7 +35,7 @@ pub fn Buffers.add(
   session: Name,
   rate: Rate,
   samples: [Sample],
-  is_named: Bool = false,
+  is_named: Bool,
 ) {
   // **Rule 5.** A session gains no sample but those that are added for it.
   claim every its_tracker: Name {
@@ -67,24 +68,24 @@ pub fn Buffers.add(
 pub data Status { sample_count: Size = 0, latest: Time? = none }
 
 pub fn Buffers.status(self, tracker: Name, session: Name) -> Status {
-  stream = @stream(tracker, session) else return Status {}
-  Status { sample_count: stream.held.count(), latest: stream.latest }
+  timeline = @timeline(tracker, session) else return Status {}
+  Status { sample_count: timeline.held.count(), latest: timeline.latest }
 }
 
 pub fn Buffers.samples_in(self, tracker: Name, session: Name, span: Span) -> List<Sample> {
   // **Rule 5.**
   claim every sample in result { @knows(tracker, session, sample) and span.has(sample.time) }
   claim if @by_tracker.get(tracker) is some(feed) and feed.session == session {
-    every sample in feed.stream.held.all() {
+    every sample in feed.stream.timeline().held.all() {
       if span.has(sample.time) { result.has(sample) }
     }
   }
 
-  stream = @stream(tracker, session) else return []
-  stream.held.samples_in(span)
+  timeline = @timeline(tracker, session) else return []
+  timeline.held.samples_in(span)
 }
 
-fn Buffers.stream(self, tracker: Name, session: Name) -> read Stream? {
+fn Buffers.timeline(self, tracker: Name, session: Name) -> read Timeline? {
   feed = try @by_tracker.get(tracker)
-  if feed.session == session { feed.stream } else { none }
+  if feed.session == session { feed.stream.timeline() } else { none }
 }

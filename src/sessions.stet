@@ -27,7 +27,7 @@ pub type Session {
 
 pub Session is Bytes
 
-pub fn Session.new(tracker: Name, rate: Rate, is_named: Bool = false) -> Session {
+pub fn Session.new(tracker: Name, rate: Rate, is_named: Bool) -> Session {
   claim result.trials.is_empty()
 
   Session { tracker, rate, is_named }

@@ -1,5 +1,6 @@
 import random
 import ./samples { Point }
+import ./timing { ms, Span, Time }
 
 // Each volunteer stares at a place of their own, which shows whose a sample is.
 const ann = 100
@@ -14,7 +15,7 @@ fn run(from: Int, to: Int, x: Int) -> List<Sample> {
 }
 
 fn Stream.all_held(self) -> List<Sample> {
-  @held.samples_in(Span { start: 0, end: 1_000_000_000 * ms })
+  @timeline().held.samples_in(Span { start: 0, end: 1_000_000_000 * ms })
 }
 
 fn Stream.add_each(edit self, datagrams: [List<Sample>]) {
@@ -22,7 +23,7 @@ fn Stream.add_each(edit self, datagrams: [List<Sample>]) {
 }
 
 fn held_after(datagrams: [List<Sample>], rate: Rate = 250, limit: Size = 20_000) -> List<Sample> {
-  var stream = Stream(rate, limit)
+  var stream = Stream(rate, limit, is_named: false)
   stream.add_each(datagrams)
   stream.all_held()
 }
@@ -99,9 +100,9 @@ test "so is one that has twins" {
 }
 
 fn held_in_next_session(last_session: [Sample], datagrams: [List<Sample>]) -> List<Sample> {
-  var stream = Stream(250, 10_000)
+  var stream = Stream(250, 10_000, is_named: false)
   stream.add(last_session)
-  stream.begin_session(250)
+  stream.begin_session(250, is_named: false)
   stream.add_each(datagrams)
   stream.all_held()
 }
@@ -208,16 +209,16 @@ test "the next session holds none of the last one's datagrams, whenever they're 
     after.insert(index, copy before[rng.below(before.size)])
   }
 
-  var stream = Stream(rate, 20_000)
+  var stream = Stream(rate, 20_000, is_named: false)
   stream.add_each(before)
 
   // A session that was opened by mistake may come between, and get nothing but a repeat.
   if each(false, true) {
-    stream.begin_session(rate)
+    stream.begin_session(rate, is_named: false)
     stream.add(before[0])
   }
 
-  stream.begin_session(rate)
+  stream.begin_session(rate, is_named: false)
   stream.add_each(after)
   expect stream.all_held() == arrived
 }

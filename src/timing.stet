@@ -10,6 +10,9 @@ pub type Rate = Int where 30 <= it <= 10_000
 
 pub fn period(rate: Rate) -> Time { 1_000 * ms / rate }
 
+// How many samples are taken in this many whole milliseconds, rounded down.
+pub fn sample_count(rate: Rate, duration: Time) -> Int { duration / ms * rate / 1_000 }
+
 // How long after one sample the next may come. Any later, and one is missing.
 pub fn patience(rate: Rate) -> Time { period(rate) * 3 / 2 }
 
