@@ -7,6 +7,7 @@
 // the reading that follows a stray look outweighs it.
 import ./doubts { quickest_word }
 import ./estimate { Estimate }
+import ./geometry { Page, Stop }
 import ./layout { Layout, Line }
 import ./looks { Look }
 import ./samples { Point }
@@ -20,91 +21,21 @@ const most_strays = 2
 
 const most_accounts = 6
 
-// What an account is charged for each of these, on the scale of `Estimate.add`. Two strays have to
-// cost less than a drift that slips by a whole line, and a line of them more than any slip that's
-// within reach.
+// What an account is charged for each of these, on the scale of `Estimate.learn`. Two strays have
+// to cost less than a drift that slips by a whole line, and a line of them more than any slip
+// that's within reach.
 const stray_cost = 5.0
 const leap_cost = 2.0
 const absence_cost = 1.0  // For each further look, while the eye stays off the text.
 
-// The measures of a text that the thresholds depend on, so that they suit any font and screen.
-type Page { layout: read Layout, left: Int, right: Int, line_spacing: Int }
-
-// A text of one line has no spacing to measure, so it's given plenty.
-fn Page.new(layout: Layout) -> Page {
-  (words, lines) = (layout.words, layout.lines)
-  spacings = List.filled_by(lines.size - 1, i => lines[i + 1].middle - lines[i].middle)
-  Page {
-    layout,
-    left: words.map(word => word.left).min() else panic("a layout has a word"),
-    right: words.map(word => word.right).max() else panic("a layout has a word"),
-    line_spacing: spacings.min() else (3 * words[0].height()),
-  }
-}
-
-// How far above or below a line a look at it can be, once it's corrected.
-fn Page.reach(self) -> Int { @line_spacing * 3 / 4 }
-
-fn Page.third(self) -> Int { (@right - @left) / 3 }
-
-fn Page.is_near_margin(self, point: Point) -> Bool { point.x <= @left + @third() }
-
-fn Page.is_sweep(self, from: Point, to: Point) -> Bool {
-  from.x - to.x >= @third() and @is_near_margin(to)
-}
-
-fn Page.is_level(self, from: Point, to: Point) -> Bool {
-  (to.y - from.y).abs() <= @line_spacing / 3
-}
-
-// Whether the eye goes on along a line, as it does in reading. A move of a letter or so is just
-// unsteadiness.
-fn Page.is_step(self, from: Point, to: Point) -> Bool {
-  to.x - from.x > (@right - @left) / 50 and @is_level(from, to)
-}
-
 // Counts the looks before the first step. They're wherever the eye happened to be when the text
 // appeared, so they say nothing about the drift.
-fn Page.count_idle(self, points: [Point]) -> Size {
+fn count_idle(page: Page, points: [Point]) -> Size {
   for index in 1..points.size {
-    if @is_step(points[index - 1], points[index]) { return index - 1 }
+    if page.is_step(points[index - 1], points[index]) { return index - 1 }
   }
 
   0
-}
-
-fn Page.offset(self, point: Point, line: Size) -> Int { point.y - @layout.lines[line].middle }
-
-// Returns none if the look is off the text.
-fn Page.line_at(self, point: Point, drift: Int) -> Size? {
-  if not @left - @line_spacing <= point.x <= @right + @line_spacing { return none }
-  nearest = @layout.nearest_line(point.y - drift)
-  if (@offset(point, nearest) - drift).abs() <= @reach() { nearest } else { none }
-}
-
-fn Page.across(self, point: Point) -> F64 { F64(point.x - @left) / F64(@right - @left) }
-
-fn Page.in_lines(self, pixels: Int) -> F64 { F64(pixels) / F64(@line_spacing) }
-
-fn Page.drift_at(self, estimate: Estimate, point: Point) -> Int {
-  pixels = estimate.at(@across(point)) * F64(@line_spacing)
-  pixels.round().to_int() else panic("an estimate stays near the looks that it was made from")
-}
-
-// A look that's taken for reading, and its line.
-data Stop { at: Point, line: Size }
-
-// Returns how surprising the stop was.
-fn Page.learn(self, edit estimate: Estimate, stop: Stop) -> F64 {
-  estimate.add(@across(stop.at), @in_lines(@offset(stop.at, stop.line)))
-}
-
-// Whether the eye keeps to its line without sweeping back, or goes from its end to the next one's
-// start.
-fn Page.carries_on(self, from: Stop, to: Stop) -> Bool {
-  if to.line == from.line { return from.at.x - to.at.x < @third() }
-  line_end = @layout.words[@layout.lines[from.line].end_word - 1].right
-  to.line == from.line + 1 and from.at.x >= line_end - @third() and @is_near_margin(to.at)
 }
 
 // A look's line in some account, or none if it's a stray there. `previous` is the index of that
@@ -130,9 +61,9 @@ fn Reading.could_be_on(self, line: Line, look: Look) -> Bool {
 
 // Adds each way in which the account can explain one more look: as a stray, or as reading on a line
 // within reach.
-fn Page.branch(self, reading: Reading, look: Look, from: Account, edit found: List<Account>) {
-  drift = @drift_at(from.estimate, look.at)
-  nearest = @line_at(look.at, drift)
+fn branch(page: Page, reading: Reading, look: Look, from: Account, edit found: List<Account>) {
+  drift = from.estimate.drift_at(page, look.at)
+  nearest = page.line_at(look.at, drift)
   is_absent = nearest is none and from.stray_count >= most_strays
   found.push(Account {
     ..from,
@@ -142,25 +73,25 @@ fn Page.branch(self, reading: Reading, look: Look, from: Account, edit found: Li
   })
 
   middle = nearest else return
-  for line in max(middle - 1, 0)..min(middle + 2, @layout.lines.size) {
-    (stop, distance) = (Stop { at: look.at, line }, (@offset(look.at, line) - drift).abs())
-    if distance > @reach() { continue }
+  for line in max(middle - 1, 0)..min(middle + 2, page.layout.lines.size) {
+    (stop, distance) = (Stop { at: look.at, line }, page.distance(look.at, line, drift))
+    if distance > page.reach() { continue }
 
     move_cost = match from.last_stop {
-      some(last) => if @carries_on(last, stop) { 0.0 } else { leap_cost }
-      none => if reading.could_be_on(@layout.lines[line], look) { 0.0 } else { stray_cost }
+      some(last) => if page.carries_on(last, stop) { 0.0 } else { leap_cost }
+      none => if reading.could_be_on(page.layout.lines[line], look) { 0.0 } else { stray_cost }
     }
 
     // A slip seldom comes just as the eye leaps.
-    slip_cost = if move_cost > 0.0 and distance > @line_spacing / 2 { leap_cost } else { 0.0 }
+    slip_cost = if move_cost > 0.0 and distance > page.half_line() { leap_cost } else { 0.0 }
     var estimate = from.estimate
-    cost = from.cost + move_cost + slip_cost + @learn(edit estimate, stop)
+    cost = from.cost + move_cost + slip_cost + estimate.learn(page, stop)
     found.push(Account { estimate, cost, last_stop: stop, choice: Choice { ..from.choice, line } })
   }
 }
 
 // Returns the least surprising account of each look, which is none for a stray.
-fn Page.find_stops(self, reading: Reading, first: Estimate) -> List<Stop?> {
+fn find_stops(page: Page, reading: Reading, first: Estimate) -> List<Stop?> {
   var accounts: List<Account> = [Account { estimate: first }]
   var branches = List<Account>(), choices = List<Choice>()
   for look in reading.looks {
@@ -168,7 +99,7 @@ fn Page.find_stops(self, reading: Reading, first: Estimate) -> List<Stop?> {
     for account in accounts {
       choices.push(account.choice)
       from = Account { ..account, choice: Choice { line: none, previous: choices.size - 1 } }
-      @branch(reading, look, from, edit branches)
+      branch(page, reading, look, from, edit branches)
     }
 
     branches.sort_by(account => account.cost)
@@ -189,43 +120,39 @@ fn Page.find_stops(self, reading: Reading, first: Estimate) -> List<Stop?> {
 // `is_glance` says that it was over half a line from any, and wasn't reading that had slipped.
 pub data OnLine { line: Size?, ends_sweep: Bool, is_glance: Bool }
 
-fn Page.is_outside(self, point: Point, drift: Int) -> Bool {
-  (@offset(point, @layout.nearest_line(point.y - drift)) - drift).abs() > @line_spacing / 2
-}
-
 // Whether the look is a stray, or the drift that it suggests is gone again two looks later.
-fn Page.is_passing(self, stops: [Stop?], index: Size) -> Bool {
+fn is_passing(page: Page, stops: [Stop?], index: Size) -> Bool {
   stop = stops[index] else return true
   some(some(later)) = stops.get(index + most_strays) else return false
-  (@offset(stop.at, stop.line) - @offset(later.at, later.line)).abs() > @line_spacing / 2
+  (page.offset(stop.at, stop.line) - page.offset(later.at, later.line)).abs() > page.half_line()
 }
 
 // Places all of the looks, of which the reading's come last. Any that isn't taken for reading goes
 // to the line that's nearest once it's corrected, and doesn't change the drift.
-fn Page.follow(self, looks: [Look], reading: Reading, first_drift: Int) -> List<OnLine> {
+fn follow(page: Page, looks: [Look], reading: Reading, first_drift: Int) -> List<OnLine> {
   claim result.size == looks.size
 
-  var estimate = Estimate(@in_lines(first_drift))
+  var estimate = Estimate(page.in_lines(first_drift))
   idle = List<Stop?>.filled(looks.size - reading.looks.size, none)
-  stops = idle + @find_stops(reading, estimate)
+  stops = idle + find_stops(page, reading, estimate)
 
   // The looks before the first stop are corrected as the first few stops are.
   var opening = copy estimate
   for stop in stops.filter_map(it => it).first_items(most_strays + 1) {
-    _ = @learn(edit opening, stop)
+    _ = opening.learn(page, stop)
   }
 
   first_stop = stops.find_where(stop => stop is not none) else 0
   var found = List<OnLine>(), previous: Point? = none
   for index, look in looks {
-    drift = @drift_at(if index < first_stop { opening } else { estimate }, look.at)
-    line = stops[index]?.line else @line_at(look.at, drift)
-    ends_sweep = previous is some(from) and @is_sweep(from, look.at)
-    is_glance = @is_outside(look.at, drift) and @is_passing(stops, index)
+    drift = (if index < first_stop { opening } else { estimate }).drift_at(page, look.at)
+    line = stops[index]?.line else page.line_at(look.at, drift)
+    ends_sweep = previous is some(from) and page.is_sweep(from, look.at)
+    is_glance = page.is_outside(look.at, drift) and is_passing(page, stops, index)
     found.push(OnLine { line, ends_sweep, is_glance })
     if line is none or is_glance { continue }
     previous = look.at
-    _ = @learn(edit estimate, stops[index] else continue)
+    _ = estimate.learn(page, stops[index] else continue)
   }
 
   found
@@ -233,21 +160,21 @@ fn Page.follow(self, looks: [Look], reading: Reading, first_drift: Int) -> List<
 
 // The reading's first look near the margin may be on any line that the reader has had time to get
 // to, and each of those gives a guess at the drift. Returns the smallest first.
-fn Page.guess_first_drifts(self, reading: Reading) -> List<Int> {
-  looks = reading.looks[@count_first_strays(reading.looks)..]
-  start = looks.first_where(look => @is_near_margin(look.at)) else return []
-  @layout.lines
+fn guess_first_drifts(page: Page, reading: Reading) -> List<Int> {
+  looks = reading.looks[count_first_strays(page, reading.looks)..]
+  start = looks.first_where(look => page.is_near_margin(look.at)) else return []
+  page.layout.lines
     .filter(line => reading.could_be_on(line, start))
     .map(line => start.at.y - line.middle)
-    .filter(guess => guess.abs() <= 2 * @line_spacing)
+    .filter(guess => guess.abs() <= 2 * page.line_spacing)
     .sorted_by(guess => guess.abs())
 }
 
 // Counts the one or two looks, if any, that come before the first three to be level.
-fn Page.count_first_strays(self, looks: [Look]) -> Size {
+fn count_first_strays(page: Page, looks: [Look]) -> Size {
   for count in 0..min(most_strays + 1, looks.size - most_strays) {
     run = looks[count..count + most_strays + 1]
-    if run.all(look => @is_level(run[0].at, look.at)) { return count }
+    if run.all(look => page.is_level(run[0].at, look.at)) { return count }
   }
 
   0
@@ -258,17 +185,17 @@ pub fn assign_lines(layout: Layout, trial: Span, looks: [Look]) -> List<OnLine> 
   claim result.size == looks.size
 
   page = Page(layout)
-  idle_count = page.count_idle(looks.map(look => look.at))
+  idle_count = count_idle(page, looks.map(look => look.at))
   idle_time = looks[..idle_count].sum(look => look.span.duration())
   reading = Reading { looks: looks[idle_count..], start: trial.start + idle_time }
 
   // A first drift that's within reach needs no guess. A larger one may be right too, and the looks
   // that each guess leaves off the text decide.
-  var best = page.follow(looks, reading, 0)
-  for guess in page.guess_first_drifts(reading) {
+  var best = follow(page, looks, reading, 0)
+  for guess in guess_first_drifts(page, reading) {
     most_off_text = count_off_text(best[idle_count..]) - convincing_look_count
     if most_off_text < 0 { break }
-    other = page.follow(looks, reading, guess)
+    other = follow(page, looks, reading, guess)
     if count_off_text(other[idle_count..]) <= most_off_text { best = other }
   }
 

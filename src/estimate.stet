@@ -3,6 +3,8 @@
 // The drift is an offset, plus a slant across the text, plus a growth with each look. The offset
 // also wanders, which is how a slip is followed. This is a Kalman filter for those three terms.
 // Heights are in line spacings, and `across` runs from 0 to 1 over the text's width.
+import ./geometry { Page, Stop }
+import ./samples { Point }
 
 // How far each thing typically is from what's expected, as a standard deviation. The scatter is
 // well above a real reader's, so that no one look counts for much.
@@ -33,11 +35,11 @@ fn dot(a: Terms, b: Terms) -> F64 { a[0] * b[0] + a[1] * b[1] + a[2] * b[2] }
 fn Estimate.weights(self, across: F64) -> Terms { [1.0, across, @look_count + 1.0] }
 
 // The drift that the next look should have.
-pub fn Estimate.at(self, across: F64) -> F64 { dot(@terms, @weights(across)) }
+fn Estimate.at(self, across: F64) -> F64 { dot(@terms, @weights(across)) }
 
 // Takes in a look that had this drift. Returns how surprising that was: the square of its error, in
 // standard deviations.
-pub fn Estimate.add(edit self, across: F64, drift: F64) -> F64 {
+fn Estimate.add(edit self, across: F64, drift: F64) -> F64 {
   @covariance[0][0] += wander * wander
   (weights, error) = (@weights(across), drift - @at(across))
   pulls = [dot(@covariance[0], weights), dot(@covariance[1], weights), dot(@covariance[2], weights)]
@@ -49,6 +51,17 @@ pub fn Estimate.add(edit self, across: F64, drift: F64) -> F64 {
 
   @look_count += 1.0
   error * error * precision
+}
+
+// The drift that the next look should have if it's at this point, in pixels.
+pub fn Estimate.drift_at(self, page: Page, point: Point) -> Int {
+  pixels = @at(page.across(point)) * F64(page.line_spacing)
+  pixels.round().to_int() else panic("an estimate stays near the looks that it was made from")
+}
+
+// Takes in the stop's drift, and returns how surprising that was.
+pub fn Estimate.learn(edit self, page: Page, stop: Stop) -> F64 {
+  @add(page.across(stop.at), page.in_lines(page.offset(stop.at, stop.line)))
 }
 
 test "an offset, a slant and a growth are told apart, and stay so over the most looks" {
