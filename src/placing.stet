@@ -58,7 +58,7 @@ pub fn place(layout: Layout, trial: Span, looks: [Look], gaps: [Gap]) -> List<Pl
 }
 
 // Counts the looks before the reader went back from the word where the text found them. It's 0 if
-// they read on from there.
+// they read on from there. These aren't the idle looks of `onset`, which only bear on the drift.
 fn count_waiting(looks: [Look], words: [Size?], trial: Span) -> Size {
   [some(first), ..] = words else return 0
   if looks[0].span.start - trial.start >= reaction_time { return 0 }
