@@ -31,33 +31,33 @@
 - Of two samples with the same time, the first to arrive counts.
 - A sample whose position isn't a number within 100,000 pixels means that the eye wasn't seen. A
   line that can't be read is dropped, and so is a datagram with a wrong token or no open session.
-- A sample is a stray if it isn't a repeat, and is over 1 s earlier than the next one held, or is
+- A sample is a suspect if it isn't a repeat, and is over 1 s earlier than the next one held, or is
   for a time that was already tracked. The second kind is left out, and is the only kind in a named
   session. There, the samples of a datagram that's in order and fills holes can't make each other
-  strays.
-- In a named session, a repeat of any sample that has arrived is never a stray, even if that was
+  suspects.
+- In a named session, a repeat of any sample that has arrived is never a suspect, even if that was
   left out or was on an earlier clock. It remembers at least the last 600,000 that it doesn't hold.
   A datagram that only repeats is ignored, so it doesn't change the time in STATUS.
-- Nor is a sample a stray there if it's up to 250 ms behind all that are held, leaving aside wild
+- Nor is a sample a suspect there if it's up to 250 ms behind all that are held, leaving aside wild
   times. So a clock that goes back no further goes unnoticed. One that does is noticed, since a
-  sample that's due just after a stray is one too. Samples that share a time, and first arrive over
+  sample that's due just after a suspect is one too. Samples that share a time, and first arrive over
   250 ms late, look the same, and may be taken for a restart.
 - For that rule, a time is wild if under half of the samples for the 100 ms before it are held, and
   under a tenth of those for the second from it.
-- If a tenth of a second's worth of strays arrive with no newest sample between them, the tracker
+- If a tenth of a second's worth of suspects arrive with no newest sample between them, the tracker
   has restarted its clock, and what it sent before is dropped. If that puts it before the last
-  trial's end, open a new session. But if the strays carry on from within 100 ms of a sample, and
+  trial's end, open a new session. But if the suspects carry on from within 100 ms of a sample, and
   into untracked time, only the samples ahead of them are dropped, as having wild times.
 - A tracker needs a new session whenever its clock restarts, since a name says whose the samples are
   but not which clock they're on. Otherwise a datagram from the old clock that first arrives after
   the restart can count as another restart, and cost samples. And one that only repeats the old
   clock's samples is ignored, even if it would fill a hole.
 - Samples that came late just before a restart are kept as the new clock's. In a named session,
-  that's only those with times before its first stray. It also keeps those that came after that
-  stray, and are up to 250 ms ahead of the one that showed the restart.
+  that's only those with times before its first suspect. It also keeps those that came after that
+  suspect, and are up to 250 ms ahead of the one that showed the restart.
 - So a datagram finds its place in a hole of up to a second, however late it is. In a longer hole it
   may cost the samples that overtook it, or all of them, unless the session is named.
-- A restart goes unnoticed if under a tenth of a second of the new clock's samples are strays, as
+- A restart goes unnoticed if under a tenth of a second of the new clock's samples are suspects, as
   when all of those before the old clock's last time are lost. Nor can a sample that names no
   session be told from the next volunteer's, if it first arrives after theirs have begun, or if an
   abandoned trial is ended after they sit down. So restart the clock before opening the session.
@@ -72,7 +72,7 @@
   name, since a token may have spaces in it.
 - A gap is a blink if it lasts 50 to 500 ms, and the tracker reported no eye for most of it. Blinks
   count as lost tracking.
-- A look lasts at least 50 ms. It carries on through one stray sample, a dropout of up to 40 ms, or
+- A look lasts at least 50 ms. It carries on through one spike, a dropout of up to 40 ms, or
   both together if they come to no more than that. Two looks with no time between them are one, if
   their middles are within the radius.
 - Over 120 ms with no steady look counts as lost tracking for a word's status.

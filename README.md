@@ -96,7 +96,7 @@ A word's **status** says what happened when the reader first came to it:
 
 A loss at the start that's too short to make the trial `lost` can mislead too. If the drift is over half a line when the reader is first seen, the looks may all go to the wrong line, in a trial that's called `usable`.
 
-A **flicker** is a gap of 10 ms or less, whether its samples were missing or had no eye. Each gap is judged alone, and one that touches the trial's start or end is never a flicker. Nobody reads a word that quickly, so a flicker leaves a word `skipped` or `unreached`, as it would be without that gap, and regions follow. Nor does it stop a sweep that fell short from being recognized, so that look still gets no word. A look carries on through a flicker, even one just after a stray sample. But **a look that a flicker shortens to under 50 ms may be missed,** and its word called `skipped`.
+A **flicker** is a gap of 10 ms or less, whether its samples were missing or had no eye. Each gap is judged alone, and one that touches the trial's start or end is never a flicker. Nobody reads a word that quickly, so a flicker leaves a word `skipped` or `unreached`, as it would be without that gap, and regions follow. Nor does it stop a sweep that fell short from being recognized, so that look still gets no word. A look carries on through a flicker, even one just after a spike, which is one sample that's somewhere else. But **a look that a flicker shortens to under 50 ms may be missed,** and its word called `skipped`.
 
 **A word that was being passed during a flicker is still `unknown`,** since a word passed during lost tracking is never called skipped. That's from the end of the last look at an earlier word, or else the trial's start, until the first look at a later one. If the trial's first look is beyond the word, it's until the eye is at another word. Flickers also count like any gap in `GAPS`, the tracked percentage, the verdict and whether a word is `doubtful`. Trials that an earlier version saved keep their answers.
 

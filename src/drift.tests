@@ -236,10 +236,10 @@ test "any two looks in a row can be a third of a line high or low, and every loo
   }
 }
 
-// The lines of the reading, when the strays come before its look at `index`.
-fn lines_around(points: [Point], index: Size, strays: [Point]) -> List<Size?> {
-  lines = lines_of(copy points[..index] + copy strays + copy points[index..])
-  copy lines[..index] + copy lines[index + strays.size..]
+// The lines of the reading, when the outliers come before its look at `index`.
+fn lines_around(points: [Point], index: Size, outliers: [Point]) -> List<Size?> {
+  lines = lines_of(copy points[..index] + copy outliers + copy points[index..])
+  copy lines[..index] + copy lines[index + outliers.size..]
 }
 
 test "two looks at any height, at any point in a reading, move none of it" {
@@ -248,8 +248,8 @@ test "two looks at any height, at any point in a reading, move none of it" {
   (x, step) = each((150, 25), (150, 100), (650, 100), (950, -100))
   for index in [0, 2, 5, 9, 10, 11, 25, 30, 39, 40, 45, 57] {
     for y in 125..=455 by 5 {
-      strays = [Point { x, y }, Point { x: x + step, y }]
-      expect lines_around(points, index, strays) == true_lines(words)
+      outliers = [Point { x, y }, Point { x: x + step, y }]
+      expect lines_around(points, index, outliers) == true_lines(words)
     }
   }
 }
@@ -269,8 +269,8 @@ test "nor do two at the start, when the drift is over a line" {
   words = through(0, 39)
   drift = each(-120, -70, 70, 120)
   y = middle_of(0).y + drift + each(-70, -40, 40, 220)
-  strays = [Point { x: 150, y }, Point { x: 250, y }]
-  expect lines_around(drifted(words, Drift { start: drift }), 0, strays) == true_lines(words)
+  outliers = [Point { x: 150, y }, Point { x: 250, y }]
+  expect lines_around(drifted(words, Drift { start: drift }), 0, outliers) == true_lines(words)
 }
 
 // ## Going back

@@ -9,7 +9,7 @@ const shortest_look = 50 * ms
 // look.
 pub const longest_dropout = 40 * ms
 
-// How far gaze may stray from the middle of a look, in pixels.
+// How far gaze may be from the middle of a look, in pixels.
 pub type Radius = Int where 1 <= it <= 1_000
 
 // `at` is the mean of the look's samples.
@@ -92,8 +92,8 @@ pub fn find(recording: Recording, radius: Radius) -> List<Look> {
         continue
       }
 
-      // One stray sample is noise, since the eye can't leave and come back so quickly. Samples
-      // with no eye are passed over, as missing ones are.
+      // A spike is one sample that's somewhere else. It's noise, since the eye can't leave and come
+      // back so quickly. Samples with no eye are passed over, as missing ones are.
       next_seen = ticks[index + 1..].first_where(later => later.gaze is not none)
       if next_seen is some(next) and cluster.accepts(next, radius) { continue }
       keep_if_steady(edit steady, cluster, radius)

@@ -23,7 +23,7 @@ test "a look lasts at least 50 ms" {
   expect looks_in([(49, 100), (50, 200), (49, 300)]) == [(49, 99, 200)]
 }
 
-test "gaze may stray as far as the radius" {
+test "gaze may move as far as the radius within a look" {
   expect looks_in([(100, 100), (50, 115)]) == [(0, 150, 105)]
   expect looks_in([(100, 100), (50, 116)]) == [(0, 100, 100), (100, 150, 116)]
 }
@@ -32,7 +32,7 @@ test "a look isn't split because its first samples pulled its middle aside" {
   expect looks_in([(50, 100), (2, 116), (98, 110)]) == [(0, 150, 106)]
 }
 
-test "one stray sample neither splits a look nor moves it" {
+test "a spike neither splits a look nor moves it" {
   expect looks_in([(100, 100), (1, 900), (100, 100)]) == [(0, 201, 100)]
 }
 

@@ -921,16 +921,16 @@ test "a word or a region that was passed in a flicker isn't called skipped" {
 }
 
 // The look's one sample at `offset` is somewhere else.
-fn with_stray(step: Step, offset: Int, position: Str) -> List<Step> {
+fn with_spike(step: Step, offset: Int, position: Str) -> List<Step> {
   after = step.duration - offset - 2
   [look(step.position, offset), look(position, 2), look(step.position, after)]
 }
 
-test "a stray sample just before a flicker doesn't split a look" {
+test "a spike just before a flicker doesn't split a look" {
   with_server(() => {
     is_eyeless = each(false, true)
     steps = [look("150 115"), look("280 115")]
-      + with_stray(look("220 175", 120), 60, "220 200")
+      + with_spike(look("220 175", 120), 60, "220 200")
       + [look("150 175"), look("250 175")]
     expect read_with_losses("ann", steps, [(462, 462)], "two", is_eyeless) == "OK 1 usable 99"
     expect send("lab", "GAPS ann 1") == "OK 1\n462 464 lost"
@@ -942,7 +942,7 @@ test "a stray sample just before a flicker doesn't split a look" {
 test "nor does it hide a brief one" {
   with_server(() => {
     is_eyeless = each(false, true)
-    steps = words([1, 2]) + with_stray(look("350 115", 90), 44, "350 140") + words([2, 4])
+    steps = words([1, 2]) + with_spike(look("350 115", 90), 44, "350 140") + words([2, 4])
     expect read_with_losses("ann", steps, [(446, 446)], "row", is_eyeless) == "OK 1 usable 99"
     expect send("lab", "GAPS ann 1") == "OK 1\n446 448 lost"
     expect measures_of("ann")[1..3] == [reread, "fixated 90 90 1 0"]

@@ -33,13 +33,13 @@ test "a restarted clock drops the old samples, wherever and in whatever phase it
   expect held_after([run(5_000, 6_000, ann), fresh]) == fresh
 }
 
-test "a restart is noticed after a tenth of a second, but fewer strays are a glitch" {
+test "a restart is noticed after a tenth of a second, but fewer suspects are a glitch" {
   (before, start) = (run(5_000, 6_000, ann), each(0, 5_500))
   expect held_after([before, run(start, start + 100, bo)]) == run(start, start + 100, bo)
   expect held_after([before, run(start, start + 96, bo)]).last_items(before.size) == before
 }
 
-test "strays that come far apart don't add up to a restart" {
+test "suspects that come far apart don't add up to a restart" {
   arrivals = List.filled_by(50, i => run(100 * i, 100 * i + 100, ann) + run(4 * i, 4 * i + 4, bo))
   expect held_after(arrivals) == run(0, 5_000, ann)
 }
@@ -387,7 +387,7 @@ test "no repeat, and nothing up to 250 ms late, costs a named session a sample" 
   expect held_if_named(datagrams, 1_000) == first_for_each_time(datagrams)
 }
 
-test "that holds for a full 250 ms, after a stray, a burst of wild times or many lone ones" {
+test "that holds for a full 250 ms, after a suspect, a burst of wild times or many lone ones" {
   (firsts, seconds) = (shared_times(0, 4_001, ann, 1), shared_times(3_750, 4_001, ann + 1, 1))
   odd_ones: List<Sample> = each(
     [],
