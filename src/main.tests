@@ -36,39 +36,177 @@ fn send(connection: Str, request: Str) -> Text {
   write_bytes(connection, "{request}\n", 10s).bytes().utf8_lossy().trim_end()
 }
 
-const garden_path = """
-  TEXT horse 7
-  100 100 190 130 The
-  200 100 290 130 horse
-  300 100 390 130 raced
-  400 100 490 130 past
-  100 160 190 190 the
-  200 160 290 190 barn
-  300 160 390 190 fell.
+fn send_on_new_connection(request: Str) -> Text {
+  log_in("new")
+  send("new", request)
+}
+
+// ## Texts
+
+// A text's name, the request that defines it, and how many lines it has.
+data Passage { name: Text, request: Text, line_count: Size }
+
+const horse = Passage {
+  name: "horse",
+  request: """
+    TEXT horse 7
+    100 100 190 130 The
+    200 100 290 130 horse
+    300 100 390 130 raced
+    400 100 490 130 past
+    100 160 190 190 the
+    200 160 290 190 barn
+    300 160 390 190 fell.
+    """,
+  line_count: 2,
+}
+
+// The boxes are 100 pixels apart along a line, and begin at 100 100.
+fn grid(
+  name: Str,
+  line_count: Size,
+  per_line: Size,
+  spacing: Int = 60,
+  height: Int = 30,
+) -> Passage {
+  boxes = List.filled_by(line_count * per_line, i => {
+    (left, top) = (100 + 100 * (i % per_line), 100 + spacing * (i / per_line))
+    "{left} {top} {left + 90} {top + height} w"
+  })
+
+  Passage { name, request: "TEXT {name} {boxes.size}\n{boxes.join("\n")}", line_count }
+}
+
+const row = grid("row", line_count: 1, per_line: 8)
+const two = grid("two", line_count: 2, per_line: 2)
+
+fn add_text(text: Passage) { expect send("lab", text.request) == "OK {text.line_count}" }
+
+// ## Trials, a datagram at a time
+
+// Defines the text, opens a session on the booth's tracker, and begins its first trial.
+fn begin_trial(
+  session: Str,
+  text: Passage = row,
+  start: Int = 0,
+  rate: Int = 250,
+  is_named: Bool = false,
+) {
+  add_text(text)
+  expect send("lab", "OPEN {session} booth {rate}{if is_named { " named" } else { "" }}") == "OK"
+  expect send("lab", "BEGIN {session} {text.name} {start}") == "OK 1"
+}
+
+// Returns a sample every `period` ms, from one time up to another. `position` is "X Y".
+fn stare(from: Int, to: Int, position: Str, period: Int = 4) -> Text {
+  List.filled_by((to - from) / period, i => "{from + period * i} {position}\n").join("")
+}
+
+fn send_samples(lines: Str, token: Str = booth_token) {
+  expect write_bytes("tracker", "{token}\n{lines}", 1ms).bytes().is_empty()
+}
+
+fn send_samples_for(session: Str, lines: Str) {
+  send_samples(lines, token: "{booth_token} {session}")
+}
+
+// A reading of `horse`, from 1000 ms on. The volunteer blinks past "raced", skips "the", and goes
+// back from "fell." to "horse". The gaze drifts down by more than half a line.
+fn send_horse_reading() {
+  send_samples(stare(1_000, 1_200, "150 120") + stare(1_200, 1_440, "250 130"))
+  send_samples(stare(1_440, 1_560, ". .") + stare(1_560, 1_760, "450 145"))
+  send_samples(stare(1_760, 2_000, "220 205") + stare(2_000, 2_300, "350 215"))
+  send_samples(stare(2_300, 2_600, "260 152"))
+}
+
+const horse_report = """
+  OK 7 usable 92
+  1 fixated 200 200 1 0 The
+  2 doubtful 240 440 2 1 horse
+  3 unknown - 0 0 0 raced
+  4 doubtful 200 200 1 0 past
+  5 skipped - 0 0 0 the
+  6 fixated 240 240 1 0 barn
+  7 fixated 300 300 1 0 fell.
   """
+
+// ## Trials, a step at a time
+
+// A step is how long it lasts, and what the tracker reports meanwhile, if its samples arrive.
+data Step { duration: Int, position: Text? }
+
+fn look(position: Str, duration: Int = 200) -> Step { Step { duration, position } }
+
+// Looks at these words of `row`.
+fn words(numbers: [Int]) -> List<Step> { numbers.map(number => look("{100 * number + 50} 115")) }
+
+// Reads `two`. The sweep falls short, and stops on the last word from 400 to 520 ms.
+const short_sweep: List<Step> = [
+  look("150 115"),
+  look("280 115"),
+  look("220 175", 120),
+  look("150 175"),
+  look("250 175"),
+]
+
+// Opens a named session, begins its trial at 0, and sends a sample every 2 ms. Returns when the
+// last step ends. The tracker goes on a little longer, so that an END needn't wait.
+fn begin_reading(session: Str, steps: [Step], text: Passage = row) -> Int {
+  begin_trial(session, text, rate: 500, is_named: true)
+  var now = 0, last_position = ". ."
+  for step in steps {
+    if step.position is some(position) {
+      send_samples_for(session, stare(now, now + step.duration, position, period: 2))
+      last_position = position
+    }
+
+    now += step.duration
+  }
+
+  send_samples_for(session, stare(now, now + 20, last_position, period: 2))
+  now
+}
+
+// Runs such a trial to its end, and returns the reply to its END.
+fn read_text(session: Str, steps: [Step], text: Passage = row) -> Text {
+  end = begin_reading(session, steps, text)
+  send("lab", "END {session} {end}")
+}
+
+// Returns each word's line, from its status to its returns.
+fn measures_of(session: Str) -> List<Text> {
+  send("lab", "WORDS {session} 1").lines()[1..].map(line => line.words().list()[1..6].join(" "))
+}
+
+const read_once = "fixated 200 200 1 0"
+const reread = "fixated 200 400 2 1"
+
+fn unfixated(count: Size, status: Str) -> List<Text> { List.filled(count, "{status} - 0 0 0") }
+
+// ## Connections and texts
 
 test "a text can be sent again, but not changed, even after a power failure" {
   with_server(() => {
-    expect send("lab", garden_path) == "OK 2"
+    expect send("lab", horse.request) == "OK 2"
     power_loss()
     start([])
     log_in("after")
-    expect send("after", garden_path.replace("barn", "farm")).starts_with("ERR exists")
-    expect send("after", garden_path) == "OK 2"
+    expect send("after", horse.request.replace("barn", "farm")).starts_with("ERR exists")
+    expect send("after", horse.request) == "OK 2"
   })
 }
 
 test "a bad word rejects its whole text, and the connection stays in step" {
   with_server(() => {
-    expect send("lab", garden_path.replace("290 130", "x 130"))
+    expect send("lab", horse.request.replace("290 130", "x 130"))
       == "ERR bad an argument is missing, extra, malformed or out of range"
-    expect send("lab", garden_path) == "OK 2"
+    expect send("lab", horse.request) == "OK 2"
   })
 }
 
 test "a line that isn't a command closes the connection" {
   with_server(() => {
-    reply = write_bytes("lab", "HELLO\n{garden_path}\n", 1s)
+    reply = write_bytes("lab", "HELLO\n{horse.request}\n", 1s)
     expect reply.bytes() == "ERR unknown there's no such command\n"
     expect reply.is_closed()
   })
@@ -77,7 +215,7 @@ test "a line that isn't a command closes the connection" {
 test "nothing runs without a valid token" {
   with_server(() => {
     first_line = each("", "LOGIN\n", "LOGIN not-the-token-of-the-lab\n", "LOGIN {booth_token}\n")
-    reply = write_bytes("stranger", "{first_line}{garden_path}\n", 1s)
+    reply = write_bytes("stranger", "{first_line}{horse.request}\n", 1s)
     expect reply.bytes() == "ERR login begin with LOGIN and a valid token\n"
     expect reply.is_closed()
   })
@@ -85,34 +223,9 @@ test "nothing runs without a valid token" {
 
 // ## Sessions and trials
 
-// Opens Ann's session on the booth's tracker, and begins its first trial at 1000 ms.
-fn begin_first_trial() {
-  expect send("lab", garden_path) == "OK 2"
-  expect send("lab", "OPEN ann booth 250") == "OK"
-  expect send("lab", "BEGIN ann horse 1000") == "OK 1"
-}
-
-fn row_of(word_count: Size) -> Text {
-  List.filled_by(word_count, i => "{100 * i + 100} 100 {100 * i + 190} 130 w").join("\n")
-}
-
-// Defines `row`, which has eight words on one line, and `two`, which has two lines of two.
-fn add_plain_texts() {
-  two = "100 100 190 130 w\n200 100 290 130 w\n100 160 190 190 w\n200 160 290 190 w"
-  expect send("lab", "TEXT row 8\n{row_of(8)}") == "OK 1"
-  expect send("lab", "TEXT two 4\n{two}") == "OK 2"
-}
-
-// Opens a session on the booth's tracker, and begins its first trial on `row` or `two`.
-fn begin_session(name: Str, start: Int = 0, text: Str = "row", is_named: Bool = false) {
-  add_plain_texts()
-  expect send("lab", "OPEN {name} booth 250{if is_named { " named" } else { "" }}") == "OK"
-  expect send("lab", "BEGIN {name} {text} {start}") == "OK 1"
-}
-
 test "a tracker has one session at a time" {
   with_server(() => {
-    begin_first_trial()
+    begin_trial("ann", horse, start: 1_000)
     expect send("lab", "OPEN ann booth 250") == "OK"
     expect send("lab", "OPEN bo attic 250").starts_with("ERR missing")
     expect send("lab", "OPEN ann booth 500").starts_with("ERR exists")
@@ -144,7 +257,7 @@ test "a session can be opened again only as it was, named or not" {
 
 test "when two clients end a trial at different times, only one succeeds" {
   with_server(() => {
-    begin_first_trial()
+    begin_trial("ann", horse, start: 1_000)
     for name in ["2000", "2100"] { log_in(name) }
     replies =
       simulate(only: [], () => tasks.map(["2000", "2100"], end => send(end, "END ann {end}")))
@@ -156,23 +269,15 @@ test "when two clients end a trial at different times, only one succeeds" {
 
 // ## Samples
 
-fn send_samples(lines: Str, token: Str = booth_token) {
-  expect write_bytes("tracker", "{token}\n{lines}", 1ms).bytes().is_empty()
-}
-
 test "samples are kept only from the session's own tracker, once it's open" {
   with_server(() => {
     send_samples("0 10 10")
-    begin_first_trial()
+    begin_trial("ann", horse, start: 1_000)
     send_samples("4 10 10", token: each(annex_token, lab_token, ""))
     expect send("lab", "STATUS ann") == "OK 0 -"
     send_samples("8 10 10\n12.5 . .")
     expect send("lab", "STATUS ann") == "OK 2 12.5"
   })
-}
-
-fn send_samples_for(session: Str, lines: Str) {
-  send_samples(lines, token: "{booth_token} {session}")
 }
 
 test "a datagram that names a session is kept only if that one is open on its tracker" {
@@ -197,14 +302,9 @@ test "a token may have spaces in it, with or without a session's name after it" 
   })
 }
 
-// Returns a sample every 4 ms, from one time up to another. `position` is "X Y".
-fn stare(from: Int, to: Int, position: Str) -> Text {
-  List.filled_by((to - from) / 4, i => "{from + 4 * i} {position}\n").join("")
-}
-
 test "blinks and missing datagrams are listed as gaps" {
   with_server(() => {
-    begin_first_trial()
+    begin_trial("ann", horse, start: 1_000)
     send_samples(stare(1_400, 1_600, "150 115"))
     send_samples(stare(900, 1_100, "150 115") + stare(1_100, 1_200, ". ."))
     send_samples(stare(1_200, 1_300, "150 115"))
@@ -216,7 +316,7 @@ test "blinks and missing datagrams are listed as gaps" {
 
 test "an end marker waits for the samples that it overtook" {
   with_server(() => {
-    begin_first_trial()
+    begin_trial("ann", horse, start: 1_000)
     (reply, _) = tasks.all(
       () => send("lab", "END ann 1500"),
       () => {
@@ -231,7 +331,7 @@ test "an end marker waits for the samples that it overtook" {
 
 test "after the tracker's clock is reset, the next volunteer gets none of the last one's gaze" {
   with_server(() => {
-    begin_first_trial()
+    begin_trial("ann", horse, start: 1_000)
     send_samples(stare(1_000, 1_600, "150 115"))
     expect send("lab", "END ann 1500").starts_with("OK 1")
     expect send("lab", "OPEN bo booth 250") == "OK"
@@ -244,7 +344,7 @@ test "after the tracker's clock is reset, the next volunteer gets none of the la
 
 test "samples from before the clock restarted aren't in the next volunteer's trial" {
   with_server(() => {
-    expect send("lab", garden_path) == "OK 2"
+    add_text(horse)
     expect send("lab", "OPEN bo booth 250") == "OK"
     send_samples(stare(5_000, 6_000, "150 115"))
     wait(each(0s, 1s, 3s))
@@ -257,7 +357,7 @@ test "samples from before the clock restarted aren't in the next volunteer's tri
 
 test "nor is a repeat of them, if the clock restarted before the next session was opened" {
   with_server(() => {
-    expect send("lab", garden_path) == "OK 2"
+    add_text(horse)
     expect send("lab", "OPEN ann booth 250") == "OK"
     send_samples(stare(0, 2_000, "150 115"))
     send_samples(stare(0, 400, "350 115"))
@@ -276,7 +376,7 @@ test "nor is a repeat that's the next session's first datagram" {
     expect send("lab", "OPEN ann booth 250") == "OK"
     send_samples(stare(0, 1_000, "750 115"))
     send_samples(stare(1_000, 1_400, "750 115"))
-    begin_session("bob", start: 1_000)
+    begin_trial("bob", start: 1_000)
     send_samples(stare(1_000, 1_400, "750 115"))
     send_samples(stare(1_400, 3_100, "150 115"))
     expect send("lab", "END bob 3000") == "OK 1 usable 80"
@@ -286,7 +386,7 @@ test "nor is a repeat that's the next session's first datagram" {
 
 test "an early datagram that's repeated or late, after a silence, costs the trial nothing" {
   with_server(() => {
-    begin_first_trial()
+    begin_trial("ann", horse, start: 1_000)
     early = stare(1_000, 1_200, "150 115")
     if each(true, false) { send_samples(early) }
     send_samples(stare(1_200, 5_000, "150 115"))
@@ -298,7 +398,7 @@ test "an early datagram that's repeated or late, after a silence, costs the tria
 
 test "a look that goes on into the next trial is cut at the marker" {
   with_server(() => {
-    begin_first_trial()
+    begin_trial("ann", horse, start: 1_000)
     send_samples(stare(1_000, 1_600, "150 115"))
     expect send("lab", "END ann 1202").starts_with("OK 1")
     expect send("lab", "BEGIN ann horse 1202") == "OK 2"
@@ -320,7 +420,7 @@ fn send_under_each_name() {
 test "a named session takes only datagrams that name it, even after a power failure" {
   with_server(() => {
     expect send("lab", "OPEN ann booth 250 named") == "OK"
-    begin_session("bob", start: 1_000, is_named: true)
+    begin_trial("bob", start: 1_000, is_named: true)
     if each(false, true) {
       power_loss()
       start([])
@@ -335,7 +435,7 @@ test "a named session takes only datagrams that name it, even after a power fail
 test "another session also takes those that name none" {
   with_server(() => {
     expect send("lab", "OPEN ann booth 250 named") == "OK"
-    begin_session("bob", start: 1_000)
+    begin_trial("bob", start: 1_000)
     send_under_each_name()
     expect send("lab", "END bob 3000") == "OK 1 usable 90"
     expect send("lab", "LOOKS bob 1") == "OK 2\n1200 1400 750 115 1 7\n1400 3000 150 115 1 1"
@@ -363,12 +463,12 @@ fn send_stretches(session: Str, stretches: [(Int, Int)]) {
 
 test "a late datagram finds its place in a long hole" {
   with_server(() => {
-    begin_session("ann", is_named: true)
+    begin_trial("ann", is_named: true)
     send_stretches("ann", [(0, 4_000), (6_000, 9_000), (4_400, 4_600), (9_000, 10_100)])
     expect send("lab", "END ann 10000") == "OK 1 usable 82"
     expect send("lab", "GAPS ann 1") == "OK 2\n4000 4400 lost\n4600 6000 lost"
 
-    begin_session("bob", is_named: true)
+    begin_trial("bob", is_named: true)
     send_stretches("bob", [(0, 1_000), (2_500, 4_000), (1_000, 2_500), (4_000, 5_200)])
     expect send("lab", "END bob 5000") == "OK 1 usable 100"
   })
@@ -377,7 +477,7 @@ test "a late datagram finds its place in a long hole" {
 test "a named session's clock can restart, and the next can be sent the same samples" {
   with_server(() => {
     for name in ["ann", "bob"] {
-      begin_session(name, is_named: true)
+      begin_trial(name, is_named: true)
       if name == "ann" { send_samples_for(name, stare(0, 1_000, "750 115")) }
       send_stretches(name, [(0, 2_100)])
       expect send("lab", "END {name} 2000") == "OK 1 usable 100"
@@ -392,7 +492,7 @@ test "a repeated datagram changes the time in STATUS only if its session isn't n
       each(("OPEN ann booth 500 named", "OK 100 198"), ("OPEN ann booth 500", "OK 100 98"))
     expect send("lab", request) == "OK"
     for first in [0, 100, 0] {
-      send_samples_for("ann", List.filled_by(50, i => "{first + 2 * i} 150 115").join("\n"))
+      send_samples_for("ann", stare(first, first + 100, "150 115", period: 2))
     }
 
     expect send("lab", "STATUS ann") == status
@@ -404,12 +504,6 @@ fn pairs_until(last: Int, x: Int = 150) -> List<Text> {
   List.filled_by(2 * (last + 1), i => "{i / 2} {x + i % 2} 115")
 }
 
-fn begin_paired_session() {
-  add_plain_texts()
-  expect send("lab", "OPEN ann booth 1000 named") == "OK"
-  expect send("lab", "BEGIN ann row 0") == "OK 1"
-}
-
 fn send_each(datagrams: [Text]) {
   for datagram in datagrams { send_samples_for("ann", datagram) }
 }
@@ -418,7 +512,7 @@ fn in_fives(samples: [Text]) -> List<Text> { samples.chunks(5).map(five => five.
 
 test "repeats of samples that share their times aren't taken for a restart" {
   with_server(() => {
-    begin_paired_session()
+    begin_trial("ann", rate: 1_000, is_named: true)
     datagrams = in_fives(pairs_until(4_000))
     send_each(datagrams + datagrams.last_items(250).reversed())
     expect send("lab", "STATUS ann") == "OK 4001 4000"
@@ -428,7 +522,7 @@ test "repeats of samples that share their times aren't taken for a restart" {
 
 test "nor are such samples that come a little late" {
   with_server(() => {
-    begin_paired_session()
+    begin_trial("ann", rate: 1_000, is_named: true)
     send_each(pairs_until(3_900))
     for x in [150, 151] { send_each(List.filled_by(100, i => "{3_901 + i} {x} 115")) }
     expect send("lab", "STATUS ann") == "OK 4001 4000"
@@ -438,7 +532,7 @@ test "nor are such samples that come a little late" {
 
 test "that's so after a sample with a wild time too" {
   with_server(() => {
-    begin_paired_session()
+    begin_trial("ann", rate: 1_000, is_named: true)
     var samples = pairs_until(4_000)
     for time in 1_020..=3_480 by 20 { samples.swap(2 * time + 1, 2 * time + 2) }
     samples.insert(2 * 1_000, "99999 150 115")
@@ -450,7 +544,7 @@ test "that's so after a sample with a wild time too" {
 
 test "but such a tracker's restart is still noticed" {
   with_server(() => {
-    begin_paired_session()
+    begin_trial("ann", rate: 1_000, is_named: true)
     send_each(in_fives(pairs_until(1_000, x: 750) + pairs_until(2_100)))
     expect send("lab", "END ann 2000") == "OK 1 usable 100"
     expect send("lab", "LOOKS ann 1") == "OK 1\n0 2000 150 115 1 1"
@@ -459,38 +553,18 @@ test "but such a tracker's restart is still noticed" {
 
 // ## Reading
 
-// The volunteer blinks past "raced", skips "the", and goes back from "fell." to "horse". The gaze
-// drifts down by more than half a line.
-fn send_reading() {
-  send_samples(stare(1_000, 1_200, "150 120") + stare(1_200, 1_440, "250 130"))
-  send_samples(stare(1_440, 1_560, ". .") + stare(1_560, 1_760, "450 145"))
-  send_samples(stare(1_760, 2_000, "220 205") + stare(2_000, 2_300, "350 215"))
-  send_samples(stare(2_300, 2_600, "260 152"))
-}
-
-const reading_report = """
-  OK 7 usable 92
-  1 fixated 200 200 1 0 The
-  2 doubtful 240 440 2 1 horse
-  3 unknown - 0 0 0 raced
-  4 doubtful 200 200 1 0 past
-  5 skipped - 0 0 0 the
-  6 fixated 240 240 1 0 barn
-  7 fixated 300 300 1 0 fell.
-  """
-
 test "each word's first pass, skip and returns are reported" {
   with_server(() => {
-    begin_first_trial()
-    send_reading()
+    begin_trial("ann", horse, start: 1_000)
+    send_horse_reading()
     expect send("lab", "END ann 2500") == "OK 1 usable 92"
-    expect send("lab", "WORDS ann 1") == reading_report
+    expect send("lab", "WORDS ann 1") == horse_report
   })
 }
 
 test "a word that was passed while the samples were noise isn't called skipped" {
   with_server(() => {
-    begin_first_trial()
+    begin_trial("ann", horse, start: 1_000)
     noise = List.filled_by(50, i => stare(1_200 + 4 * i, 1_204 + 4 * i, "250 {60 * (i % 3)}"))
     send_samples(stare(1_000, 1_200, "150 115") + noise.join("") + stare(1_400, 1_700, "350 115"))
     expect send("lab", "END ann 1600").starts_with("OK 1")
@@ -501,7 +575,7 @@ test "a word that was passed while the samples were noise isn't called skipped" 
 
 test "nor is one that was read unseen, just after the text appeared with the eye beyond it" {
   with_server(() => {
-    begin_first_trial()
+    begin_trial("ann", horse, start: 1_000)
     send_samples(stare(1_000, 1_200, "350 115") + stare(1_800, 3_600, "450 115"))
     expect send("lab", "END ann 3500") == "OK 1 lost 76"
     expect send("lab", "WORDS ann 1").lines()[1..4].join("\n") == """
@@ -523,7 +597,7 @@ fn send_reading_through(position: Str) {
 
 test "a blink that's reported as a position doesn't make a word skipped" {
   with_server(() => {
-    begin_session("ann")
+    begin_trial("ann")
     send_reading_through(each("0 0", "-32768 -32768", "-32768 115", "0.0 0.0"))
     expect send("lab", "END ann 2000") == "OK 1 usable 95"
     expect send("lab", "GAPS ann 1") == "OK 1\n800 900 blink"
@@ -533,7 +607,7 @@ test "a blink that's reported as a position doesn't make a word skipped" {
 
 test "a position on the screen's edge is a look off the text" {
   with_server(() => {
-    begin_session("ann")
+    begin_trial("ann")
     send_reading_through("0 115")
     expect send("lab", "END ann 2000") == "OK 1 usable 100"
     expect send("lab", "LOOKS ann 1").lines()[2] == "800 900 0 115 - -"
@@ -543,12 +617,12 @@ test "a position on the screen's edge is a look off the text" {
 test "on two lines, a trial is lost if over half of its first second is" {
   with_server(() => {
     (text, lost_from, lost_to, verdict) = each(
-      ("two", 0, 504, "lost 87"),
-      ("two", 0, 500, "usable 87"),
-      ("row", 0, 504, "usable 87"),
-      ("two", 200, 800, "lost 85"),
+      (two, 0, 504, "lost 87"),
+      (two, 0, 500, "usable 87"),
+      (row, 0, 504, "usable 87"),
+      (two, 200, 800, "lost 85"),
     )
-    begin_session("ann", text: text)
+    begin_trial("ann", text)
     send_samples(stare(0, lost_from, "150 115"))
     send_samples(stare(lost_to, 4_100, "150 115"))
     expect send("lab", "END ann 4000") == "OK 1 {verdict}"
@@ -561,9 +635,8 @@ test "on two lines, a trial is lost if over half of its first second is" {
 test "each trial is measured against its own text" {
   with_server(() => {
     // The first text may have as many words as the second, so that only their places differ.
-    first_text = each("row", "short_row")
-    expect send("lab", "TEXT short_row 4\n{row_of(4)}") == "OK 1"
-    begin_session("ann", text: first_text)
+    begin_trial("ann", each(row, grid("short_row", line_count: 1, per_line: 4)))
+    add_text(two)
     send_samples(stare(0, 1_000, "350 115"))
     send_samples(stare(1_000, 1_500, "150 115"))
     send_samples(stare(1_500, 2_100, "150 175"))
@@ -582,8 +655,8 @@ test "each trial is measured against its own text" {
 
 test "the trials that were too poorly tracked are listed, with the reason" {
   with_server(() => {
-    begin_first_trial()
-    send_reading()
+    begin_trial("ann", horse, start: 1_000)
+    send_horse_reading()
     expect send("lab", "END ann 2500") == "OK 1 usable 92"
     expect send("lab", "BEGIN ann horse 3000") == "OK 2"
     send_samples(stare(3_000, 3_600, "900 700"))
@@ -601,7 +674,7 @@ const hard_regions = "REGIONS g row i1 hard 3\n1 2 subject\n3 5 verb\n7 8 end"
 
 test "a definition can be sent again, but not changed, even after a power failure" {
   with_server(() => {
-    add_plain_texts()
+    add_text(row)
     expect send("lab", hard_regions) == "OK 3"
     power_loss()
     start([])
@@ -615,7 +688,7 @@ test "a definition can be sent again, but not changed, even after a power failur
 
 test "bad regions define nothing, and the connection stays in step" {
   with_server(() => {
-    add_plain_texts()
+    add_text(row)
     expect send("lab", "REGIONS h nothing i1 hard 1\n1 1 a").starts_with("ERR missing")
     lines = each(
       "1 3 a\n3 4 b",
@@ -636,7 +709,7 @@ test "bad regions define nothing, and the connection stays in step" {
 
 test "a bad first line of REGIONS is refused at once, and the next is taken for a request" {
   with_server(() => {
-    add_plain_texts()
+    add_text(row)
     expect send("lab", "REGIONS g row i1 hard 0").starts_with("ERR bad")
     reply = write_bytes("lab", "1 2 a\n", 1s)
     expect reply.bytes() == "ERR unknown there's no such command\n"
@@ -646,7 +719,7 @@ test "a bad first line of REGIONS is refused at once, and the next is taken for 
 
 test "when two clients define a text differently at once, only one succeeds" {
   with_server(() => {
-    add_plain_texts()
+    add_text(row)
     for name in ["hard", "easy"] { log_in(name) }
     replies = simulate(only: [], () => {
       tasks.map(["hard", "easy"], name => send(name, hard_regions.replace("hard", name)))
@@ -657,32 +730,9 @@ test "when two clients define a text differently at once, only one succeeds" {
   })
 }
 
-// A step is how long it lasts, and what the tracker reports meanwhile.
-data Step { duration: Int, position: Text }
+const blink = look(". .", 100)
 
-const blink = Step { duration: 100, position: ". ." }
-
-fn look(position: Str, duration: Int = 200) -> Step { Step { duration, position } }
-
-fn words(numbers: [Int]) -> List<Step> { numbers.map(number => look("{100 * number + 50} 115")) }
-
-// Opens a named session, and sends the samples of its first trial. Returns when that ends.
-fn begin_reading(session: Str, steps: [Step], text: Str = "row") -> Int {
-  begin_session(session, text: text, is_named: true)
-  var now = 0
-  for step in steps {
-    send_samples_for(session, stare(now, now + step.duration, step.position))
-    now += step.duration
-  }
-
-  send_samples_for(session, stare(now, now + 20, steps[steps.size - 1].position))
-  now
-}
-
-fn read_row(session: Str, steps: [Step]) {
-  end = begin_reading(session, steps)
-  expect send("lab", "END {session} {end}").starts_with("OK 1")
-}
+fn read_row(session: Str, steps: [Step]) { expect read_text(session, steps).starts_with("OK 1") }
 
 const study_table = """
   ann 1 i1 hard usable subject fixated 400 400 clear 0 600 1
@@ -729,10 +779,10 @@ fn run_study() {
   expect send("lab", "TABLE g") == table_of(9)
   read_row("di", words([1, 3, 2]) + [blink] + words([1, 6, 7]))
 
+  add_text(two)
   expect send("lab", "REGIONS g two i1 easy 1\n2 3 verb") == "OK 1"
   expect send("lab", "MEANS g").lines()[1] == "easy verb 0 0 - 0 - 0"
-  steps = [look("150 115"), look("280 115"), look("220 175", 120), look("150 175"), look("250 175")]
-  end = begin_reading("ed", steps, text: "two")
+  end = begin_reading("ed", short_sweep, two)
   expect send("lab", "TABLE g") == table_of(12)
   expect send("lab", "END ed {end}") == "OK 1 usable 100"
   expect send("lab", "TABLE g") == table_of(13)
@@ -766,7 +816,8 @@ test "another study can divide the same text differently" {
 
 test "a table goes by session and trial, and leaves out the trials on other texts" {
   with_server(() => {
-    add_plain_texts()
+    add_text(row)
+    add_text(two)
     expect send("lab", "REGIONS g2 row i1 hard 1\n1 2 a") == "OK 1"
     expect send("lab", "TABLE g").starts_with("ERR missing")
     expect send("lab", "TABLE g2") == "OK 0"
@@ -786,11 +837,12 @@ test "a table goes by session and trial, and leaves out the trials on other text
 
 test "means pool a condition's texts, are rounded only once, and go in byte order" {
   with_server(() => {
-    add_plain_texts()
+    add_text(row)
+    add_text(two)
     expect send("lab", "REGIONS g row i1 c 3\n1 1 b\n2 2 a9\n3 3 a10") == "OK 3"
     expect send("lab", "REGIONS g two i2 c 2\n1 1 b\n2 2 Z") == "OK 2"
-    for (session, text, end) in [("ann", "row", "200.5"), ("bob", "two", "202.4")] {
-      _ = begin_reading(session, words([1]), text: text)
+    for (session, text, end) in [("ann", row, "200.5"), ("bob", two, "202.4")] {
+      _ = begin_reading(session, words([1]), text)
       expect send("lab", "END {session} {end}") == "OK 1 usable 100"
     }
 
@@ -808,91 +860,64 @@ test "means pool a condition's texts, are rounded only once, and go in byte orde
 
 // ## Flickers
 
-// Runs a named session's one trial, with a sample every 2 ms, and returns the reply to its END. The
-// samples in the ranges, which include both ends, are missing, or have no eye if `is_eyeless`.
-fn read_with_losses(
-  session: Str,
-  steps: [Step],
-  losses: [(Int, Int)],
-  text: Str = "row",
-  is_eyeless: Bool = false,
-) -> Text {
-  add_plain_texts()
-  expect send("lab", "OPEN {session} booth 500 named") == "OK"
-  expect send("lab", "BEGIN {session} {text} 0") == "OK 1"
+// The samples in the ranges, which include both ends, have this position or are missing.
+fn overwrite(steps: [Step], ranges: [(Int, Int)], position: Text?) -> List<Step> {
   positions = steps.flat_map(step => List.filled(step.duration / 2, step.position))
-  var lines = ""
-  for index in 0..positions.size + 10 {
-    time = 2 * index
-    if not losses.any(((from, to)) => from <= time <= to) {
-      lines.add("{time} {positions[min(index, positions.size - 1)]}\n")
-    } else if is_eyeless {
-      lines.add("{time} . .\n")
-    }
-  }
-
-  for datagram in lines.lines().chunks(2_000) { send_samples_for(session, datagram.join("\n")) }
-  send("lab", "END {session} {2 * positions.size}")
+  List.filled_by(positions.size, i => {
+    is_in_range = ranges.any(((from, to)) => from <= 2 * i <= to)
+    Step { duration: 2, position: if is_in_range { position } else { positions[i] } }
+  })
 }
 
-// Returns each word's line, from its status to its returns.
-fn measures_of(session: Str) -> List<Text> {
-  send("lab", "WORDS {session} 1").lines()[1..].map(line => line.words().list()[1..6].join(" "))
+fn lose(steps: [Step], ranges: [(Int, Int)], is_eyeless: Bool = false) -> List<Step> {
+  overwrite(steps, ranges, if is_eyeless { ". ." } else { none })
 }
 
-const read_once = "fixated 200 200 1 0"
-const reread = "fixated 200 400 2 1"
+fn with_spike(steps: [Step], time: Int, position: Text) -> List<Step> {
+  overwrite(steps, [(time, time)], position)
+}
 
 test "a flicker doesn't hide that a sweep fell short, but a longer gap does" {
   with_server(() => {
-    steps = [
-      look("150 115"),
-      look("280 115"),
-      look("220 175", 120),
-      look("150 175"),
-      look("250 175"),
-    ]
-    expect read_with_losses("gus", steps, [(460, 462)], text: "two") == "OK 1 usable 99"
+    expect read_text("gus", lose(short_sweep, [(460, 462)]), two) == "OK 1 usable 99"
     expect send("lab", "GAPS gus 1") == "OK 1\n460 464 lost"
     expect send("lab", "LOOKS gus 1").lines()[3] == "400 520 220 175 2 -"
     expect measures_of("gus") == [read_once, read_once, read_once, read_once]
 
-    expect read_with_losses("hal", steps, [(460, 470)], text: "two") == "OK 1 usable 98"
+    expect read_text("hal", lose(short_sweep, [(460, 470)]), two) == "OK 1 usable 98"
     expect measures_of("hal")[2..] == ["unknown - 200 1 1", "doubtful 120 320 2 1"]
   })
 }
 
 // The words of someone who reads 1, 2, 1 and 4.
 fn measures_with(third: Str) -> List<Text> {
-  seen: List<Text> = ["fixated 200 400 2 1", read_once, "{third} - 0 0 0", read_once]
+  seen: List<Text> = [reread, read_once, "{third} - 0 0 0", read_once]
   seen + unfixated(4, "unreached")
 }
-
-fn unfixated(count: Size, status: Str) -> List<Text> { List.filled(count, "{status} - 0 0 0") }
 
 test "a flicker is still a gap, but doesn't make a word or its region unknown" {
   with_server(() => {
     steps = words([1, 2, 1, 4])
-    expect read_with_losses("ann", steps, [(500, 502)]) == "OK 1 usable 99"
+    expect read_text("ann", lose(steps, [(500, 502)])) == "OK 1 usable 99"
     expect send("lab", "GAPS ann 1") == "OK 1\n500 504 lost"
     expect measures_of("ann") == measures_with(third: "skipped")
 
-    expect read_with_losses("bob", steps, [(500, 508)], is_eyeless: true) == "OK 1 usable 98"
+    expect read_text("bob", lose(steps, [(500, 508)], is_eyeless: true)) == "OK 1 usable 98"
     expect send("lab", "GAPS bob 1") == "OK 1\n500 510 lost"
     expect measures_of("bob") == measures_with(third: "skipped")
 
-    expect read_with_losses("cy", steps, [(500, 510)], is_eyeless: true) == "OK 1 usable 98"
+    expect read_text("cy", lose(steps, [(500, 510)], is_eyeless: true)) == "OK 1 usable 98"
     expect send("lab", "GAPS cy 1") == "OK 1\n500 512 lost"
     expect measures_of("cy") == measures_with(third: "unknown")
 
-    expect read_with_losses("di", steps, [(480, 488), (500, 508)]) == "OK 1 usable 97"
+    expect read_text("di", lose(steps, [(480, 488), (500, 508)])) == "OK 1 usable 97"
     expect send("lab", "GAPS di 1") == "OK 2\n480 490 lost\n500 510 lost"
     expect measures_of("di") == measures_with(third: "skipped")
 
-    expect read_with_losses("ed", steps[..3], [(500, 502)]) == "OK 1 usable 99"
+    expect read_text("ed", lose(steps[..3], [(500, 502)])) == "OK 1 usable 99"
     expect measures_of("ed")[2..] == unfixated(6, "unreached")
 
-    expect read_with_losses("fay", steps[..3], [(596, 598)]) == "OK 1 usable 99"
+    expect read_text("fay", lose(steps[..3], [(596, 598)])) == "OK 1 usable 99"
     expect send("lab", "GAPS fay 1") == "OK 1\n596 600 lost"
     expect measures_of("fay")[2..] == unfixated(6, "unknown")
 
@@ -913,26 +938,18 @@ test "a flicker is still a gap, but doesn't make a word or its region unknown" {
 test "a word or a region that was passed in a flicker isn't called skipped" {
   with_server(() => {
     (loss, is_eyeless) = (each((598, 598), (600, 608)), each(false, true))
-    _ = read_with_losses("ann", words([1, 2, 1, 5]), [loss], is_eyeless: is_eyeless)
+    _ = read_text("ann", lose(words([1, 2, 1, 5]), [loss], is_eyeless))
     expect measures_of("ann")[2..4] == unfixated(2, "unknown")
     expect send("lab", "REGIONS f row i1 hard 1\n3 4 verb") == "OK 1"
     expect send("lab", "TABLE f") == "OK 1\nann 1 i1 hard usable verb unknown - - - - 0 0"
   })
 }
 
-// The look's one sample at `offset` is somewhere else.
-fn with_spike(step: Step, offset: Int, position: Str) -> List<Step> {
-  after = step.duration - offset - 2
-  [look(step.position, offset), look(position, 2), look(step.position, after)]
-}
-
 test "a spike just before a flicker doesn't split a look" {
   with_server(() => {
     is_eyeless = each(false, true)
-    steps = [look("150 115"), look("280 115")]
-      + with_spike(look("220 175", 120), 60, "220 200")
-      + [look("150 175"), look("250 175")]
-    expect read_with_losses("ann", steps, [(462, 462)], "two", is_eyeless) == "OK 1 usable 99"
+    steps = lose(with_spike(short_sweep, 460, "220 200"), [(462, 462)], is_eyeless)
+    expect read_text("ann", steps, two) == "OK 1 usable 99"
     expect send("lab", "GAPS ann 1") == "OK 1\n462 464 lost"
     expect send("lab", "LOOKS ann 1").lines()[3] == "400 520 220 175 2 -"
     expect measures_of("ann") == [read_once, read_once, read_once, read_once]
@@ -942,8 +959,9 @@ test "a spike just before a flicker doesn't split a look" {
 test "nor does it hide a brief one" {
   with_server(() => {
     is_eyeless = each(false, true)
-    steps = words([1, 2]) + with_spike(look("350 115", 90), 44, "350 140") + words([2, 4])
-    expect read_with_losses("ann", steps, [(446, 446)], "row", is_eyeless) == "OK 1 usable 99"
+    reading = words([1, 2]) + [look("350 115", 90)] + words([2, 4])
+    steps = lose(with_spike(reading, 444, "350 140"), [(446, 446)], is_eyeless)
+    expect read_text("ann", steps) == "OK 1 usable 99"
     expect send("lab", "GAPS ann 1") == "OK 1\n446 448 lost"
     expect measures_of("ann")[1..3] == [reread, "fixated 90 90 1 0"]
   })
@@ -952,34 +970,26 @@ test "nor does it hide a brief one" {
 test "flickers alone can make a trial lost" {
   with_server(() => {
     losses = List.filled_by(30, i => (20 * i + 4, 20 * i + 12))
-    expect read_with_losses("ann", words([1, 2, 3]), losses) == "OK 1 lost 50"
+    expect read_text("ann", lose(words([1, 2, 3]), losses)) == "OK 1 lost 50"
     expect send("lab", "GAPS ann 1").starts_with("OK 30\n4 14 lost\n")
   })
 }
 
 // ## Lines
 
-// Defines a text whose boxes are 100 pixels apart along a line, and begin at 100 100.
-fn add_grid(name: Str, line_count: Size, per_line: Size, spacing: Int, height: Int) {
-  boxes = List.filled_by(line_count * per_line, i => {
-    (left, top) = (100 + 100 * (i % per_line), 100 + spacing * (i / per_line))
-    "{left} {top} {left + 90} {top + height} w"
-  })
-
-  expect send("lab", "TEXT {name} {boxes.size}\n{boxes.join("\n")}") == "OK {line_count}"
-}
-
 test "a sweep that lands a little high or low doesn't move the rest of the text" {
   with_server(() => {
-    add_grid("tight", 4, per_line: 6, spacing: 40, height: 40)
+    tight = grid("tight", line_count: 4, per_line: 6, spacing: 40, height: 40)
     var steps = List.filled_by(24, i => look("{150 + 100 * (i % 6)} {120 + 40 * (i / 6)}"))
     (seventh, eighth) = each(("150 172", "250 151"), ("150 148", "250 169"))
     steps[6] = look(seventh)
     steps[7] = look(eighth)
-    expect read_with_losses("ann", steps, [], text: "tight") == "OK 1 usable 100"
+    expect read_text("ann", steps, tight) == "OK 1 usable 100"
     expect measures_of("ann") == List<Text>.filled(24, read_once)
   })
 }
+
+const page = grid("page", line_count: 4, per_line: 10)
 
 // Reads each range of `page`'s words, which includes both ends. The tracker reports each word of a
 // line `slant` pixels lower than the one before.
@@ -994,8 +1004,7 @@ fn page_looks(ranges: [(Int, Int)], slant: Int = 0) -> List<Step> {
 
 // Returns the measures of `page`'s words.
 fn read_page(steps: [Step]) -> List<Text> {
-  add_grid("page", 4, per_line: 10, spacing: 60, height: 30)
-  expect read_with_losses("ann", steps, [], text: "page") == "OK 1 usable 100"
+  expect read_text("ann", steps, page) == "OK 1 usable 100"
   measures_of("ann")
 }
 
@@ -1031,7 +1040,7 @@ test "nor do two just below it" {
 test "a look well below a text of one line has that line, but no word" {
   with_server(() => {
     steps = words([1, 2, 3]) + [look("750 180")] + words([4, 5, 6, 7, 8])
-    expect read_with_losses("ann", steps, []) == "OK 1 usable 100"
+    expect read_text("ann", steps) == "OK 1 usable 100"
     expect send("lab", "LOOKS ann 1").lines()[4] == "600 800 750 180 1 -"
     expect measures_of("ann") == List<Text>.filled(8, read_once)
   })
@@ -1045,7 +1054,7 @@ test "two places 20 pixels apart are two looks, or one if the radius is 25" {
     (["--radius=25"], "OK 1\n0 400 140 115 1 1", "fixated 400 400 1 0"),
   )
   with_server_flags(flags, () => {
-    expect read_with_losses("ann", [look("130 115"), look("150 115")], []) == "OK 1 usable 100"
+    expect read_text("ann", [look("130 115"), look("150 115")]) == "OK 1 usable 100"
     expect send("lab", "LOOKS ann 1") == looks
     expect measures_of("ann")[0] == measure
   })
@@ -1054,7 +1063,7 @@ test "two places 20 pixels apart are two looks, or one if the radius is 25" {
 test "a trial that's mostly jumps is unsteady, though it has no gap" {
   with_server(() => {
     jumps = List.filled_by(20, i => look(if i % 2 == 0 { "250 115" } else { "450 115" }, 20))
-    expect read_with_losses("ann", words([1]) + jumps, []) == "OK 1 unsteady 100"
+    expect read_text("ann", words([1]) + jumps) == "OK 1 unsteady 100"
     expect send("lab", "GAPS ann 1") == "OK 0"
     expect send("lab", "LOOKS ann 1") == "OK 1\n0 200 150 115 1 1"
     expect measures_of("ann")[0] == "doubtful 200 200 1 0"
@@ -1065,9 +1074,10 @@ test "a trial that's mostly jumps is unsteady, though it has no gap" {
 
 test "a look in a wide space goes to a word only if it's within that word's height of it" {
   with_server(() => {
-    expect send("lab", "TEXT wide 2\n100 100 190 130 w\n260 100 350 130 w") == "OK 1"
+    request = "TEXT wide 2\n100 100 190 130 w\n260 100 350 130 w"
+    wide = Passage { name: "wide", request, line_count: 1 }
     steps = [150, 200, 225, 245].map(x => look("{x} 115"))
-    expect read_with_losses("ann", steps, [], text: "wide") == "OK 1 usable 100"
+    expect read_text("ann", steps, wide) == "OK 1 usable 100"
     expect send("lab", "LOOKS ann 1") == """
       OK 4
       0 200 150 115 1 1
@@ -1081,23 +1091,18 @@ test "a look in a wide space goes to a word only if it's within that word's heig
 
 // ## Failures and races
 
-fn send_on_new_connection(request: Str) -> Text {
-  log_in("new")
-  send("new", request)
-}
-
 // This runs many times, each with a different fault inside `simulate`: a crash, a power loss, a
 // full disk or a failed sync, at each write and sync in turn.
 test "whatever fails, a confirmed trial is kept, and another can be ended again" {
   with_server(() => {
-    begin_first_trial()
-    send_reading()
+    begin_trial("ann", horse, start: 1_000)
+    send_horse_reading()
     reply = simulate(() => send("lab", "END ann 2500"))
 
     retry = send_on_new_connection("END ann 2500")
     words = send("new", "WORDS ann 1")
     if retry == "OK 1 usable 92" {
-      expect words == reading_report
+      expect words == horse_report
     } else {
       // The samples went with the process.
       expect retry == "OK 1 lost 0" and not reply.starts_with("OK")
@@ -1115,7 +1120,7 @@ data Sitting { rows: List<Text> = [], looks: List<Text> = [] }
 // Every volunteer's clock starts at 0, so their trials have the same times.
 test "every session keeps each of its trials, with that trial's own analysis" (actions: Actions) {
   with_server(() => {
-    expect send("lab", garden_path) == "OK 2"
+    add_text(horse)
     expect send("lab", "OPEN v0 booth 250") == "OK"
     var sittings: List<Sitting> = [Sitting {}]
     for step, action in actions {
@@ -1156,7 +1161,7 @@ fn run_trial(session: Str, edit sitting: Sitting, action: Action, x: Int) {
 
 test "a trial that's running outlasts a power failure, and the samples that it lost are a gap" {
   with_server(() => {
-    begin_first_trial()
+    begin_trial("ann", horse, start: 1_000)
     send_samples(stare(1_000, 1_200, "150 115"))
     power_loss()
     start([])
@@ -1168,8 +1173,8 @@ test "a trial that's running outlasts a power failure, and the samples that it l
 
 test "while the disk is full, a trial's samples wait for another try" {
   with_server(() => {
-    begin_first_trial()
-    send_reading()
+    begin_trial("ann", horse, start: 1_000)
+    send_horse_reading()
     set_disk_fault(:full)
     expect send("lab", "END ann 2500").starts_with("ERR down")
     set_disk_fault(:ok)
@@ -1179,7 +1184,7 @@ test "while the disk is full, a trial's samples wait for another try" {
 
 test "a shutdown goes on collecting for a trial that is ending" {
   with_server(() => {
-    begin_first_trial()
+    begin_trial("ann", horse, start: 1_000)
     (reply, _, _) = tasks.all(
       () => send("lab", "END ann 2500"),
       () => {
@@ -1188,7 +1193,7 @@ test "a shutdown goes on collecting for a trial that is ending" {
       },
       () => {
         wait(1s)
-        send_reading()
+        send_horse_reading()
       },
     )
     expect reply == "OK 1 usable 92"
@@ -1197,8 +1202,8 @@ test "a shutdown goes on collecting for a trial that is ending" {
 
 test "when two clients send the same end marker at once, there's one trial" {
   with_server(() => {
-    begin_first_trial()
-    send_reading()
+    begin_trial("ann", horse, start: 1_000)
+    send_horse_reading()
     for name in ["a", "b"] { log_in(name) }
 
     replies = simulate(only: [], () => tasks.map(["a", "b"], name => send(name, "END ann 2500")))
@@ -1209,7 +1214,7 @@ test "when two clients send the same end marker at once, there's one trial" {
 
 test "when a trial begins as another session opens on its tracker, only one succeeds" {
   with_server(() => {
-    expect send("lab", garden_path) == "OK 2"
+    add_text(horse)
     expect send("lab", "OPEN ann booth 250") == "OK"
     log_in("other")
     (begun, opened) = simulate(only: [], () => {
