@@ -1,21 +1,26 @@
 import random
 import ./samples { Point }
-import ./timing { ms, Span, Time }
+import ./timing { ms }
 
 // Each volunteer stares at a place of their own, which shows whose a sample is.
 const ann = 100
 const bo = 200
 
-// Returns a sample every 4 ms, from one time up to another.
-fn run(from: Int, to: Int, x: Int) -> List<Sample> {
-  List.filled_by((to - from) / 4, i => Sample {
-    time: (from + 4 * i) * ms,
-    gaze: Point { x, y: 0 },
+// Returns the samples from one time up to another, in milliseconds. If several share each time,
+// each is a pixel to the right of the one before.
+fn stare(from: Int, to: Int, x: Int, rate: Rate = 250, per_time: Int = 1) -> List<Sample> {
+  period = timing.period(rate)
+  List.filled_by((to - from) * ms / period * per_time, i => {
+    Sample { time: from * ms + i / per_time * period, gaze: Point { x: x + i % per_time, y: 0 } }
   })
 }
 
-fn Stream.all_held(self) -> List<Sample> {
-  @timeline().held.samples_in(Span { start: 0, end: 1_000_000_000 * ms })
+fn shifted(samples: [Sample], microseconds: Int) -> List<Sample> {
+  samples.map(sample => Sample { ..sample, time: sample.time + microseconds })
+}
+
+fn in_datagrams(samples: [Sample], size: Int) -> List<List<Sample>> {
+  samples.chunks(size).map(chunk => copy chunk)
 }
 
 fn Stream.add_each(edit self, datagrams: [List<Sample>]) {
@@ -25,57 +30,64 @@ fn Stream.add_each(edit self, datagrams: [List<Sample>]) {
 fn held_after(datagrams: [List<Sample>], rate: Rate = 250, limit: Size = 20_000) -> List<Sample> {
   var stream = Stream(rate, limit, is_named: false)
   stream.add_each(datagrams)
-  stream.all_held()
+  stream.timeline().held.list()
 }
 
+// ## Sessions that aren't named
+
 test "a restarted clock drops the old samples, wherever and in whatever phase it comes back" {
-  fresh = run(each(0, 3_000, 4_500, 5_000, 5_001, 5_002, 5_500, 5_890), 7_000, bo)
-  expect held_after([run(5_000, 6_000, ann), fresh]) == fresh
+  fresh = stare(each(0, 3_000, 4_500, 5_000, 5_001, 5_002, 5_500, 5_890), 7_000, bo)
+  expect held_after([stare(5_000, 6_000, ann), fresh]) == fresh
 }
 
 test "a restart is noticed after a tenth of a second, but fewer suspects are a glitch" {
-  (before, start) = (run(5_000, 6_000, ann), each(0, 5_500))
-  expect held_after([before, run(start, start + 100, bo)]) == run(start, start + 100, bo)
-  expect held_after([before, run(start, start + 96, bo)]).last_items(before.size) == before
+  (before, start) = (stare(5_000, 6_000, ann), each(0, 5_500))
+  expect held_after([before, stare(start, start + 100, bo)]) == stare(start, start + 100, bo)
+  expect held_after([before, stare(start, start + 96, bo)]).last_items(before.size) == before
 }
 
 test "suspects that come far apart don't add up to a restart" {
-  arrivals = List.filled_by(50, i => run(100 * i, 100 * i + 100, ann) + run(4 * i, 4 * i + 4, bo))
-  expect held_after(arrivals) == run(0, 5_000, ann)
+  arrivals =
+    List.filled_by(50, i => stare(100 * i, 100 * i + 100, ann) + stare(4 * i, 4 * i + 4, bo))
+  expect held_after(arrivals) == stare(0, 5_000, ann)
 }
 
 test "a restart drops the old samples that are earlier than the new ones too" {
-  fresh = run(each(2_500, 5_500), 7_000, bo)
-  expect held_after([run(1_000, 2_000, ann), run(5_000, 9_000, ann), fresh]) == fresh
+  fresh = stare(each(2_500, 5_500), 7_000, bo)
+  expect held_after([stare(1_000, 2_000, ann), stare(5_000, 9_000, ann), fresh]) == fresh
 }
 
 test "the old clock's last datagram isn't taken for the new clock's first" {
-  before = [run(5_000, 5_800, ann), run(5_900, 6_000, ann), run(5_800, 5_900, ann)]
-  expect held_after([before.join([]), run(0, 500, bo)]) == run(0, 500, bo)
+  before = [stare(5_000, 5_800, ann), stare(5_900, 6_000, ann), stare(5_800, 5_900, ann)]
+  expect held_after([before.join([]), stare(0, 500, bo)]) == stare(0, 500, bo)
 }
 
 test "a repeat of any size changes nothing" {
-  all = run(0, 5_000, ann)
-  expect held_after([all, run(0, each(4, 100, 5_000), ann)]) == all
+  all = stare(0, 5_000, ann)
+  expect held_after([all, stare(0, each(4, 100, 5_000), ann)]) == all
 }
 
 test "a datagram that fills a hole of up to a second finds its place, however late it is" {
   start = each(0, 1_000, 50_000)
-  late = run(start, start + 1_000, ann)
-  expect held_after([run(0, start, ann), run(start + 1_000, 60_000, ann), late])
-    == run(0, 60_000, ann)
-  expect held_after([run(0, 5_000, ann).reversed()]) == run(0, 5_000, ann)
+  late = stare(start, start + 1_000, ann)
+  expect held_after([stare(0, start, ann), stare(start + 1_000, 60_000, ann), late])
+    == stare(0, 60_000, ann)
+  expect held_after([stare(0, 5_000, ann).reversed()]) == stare(0, 5_000, ann)
 }
 
 test "a pause drops nothing" {
-  arrivals = [run(0, 1_000, ann), run(3_600_000, 3_601_000, ann)]
+  arrivals = [stare(0, 1_000, ann), stare(3_600_000, 3_601_000, ann)]
   expect held_after(arrivals) == arrivals.join([])
 }
 
 test "samples with wild times don't push out the others, even from a full buffer" {
-  arrivals = [run(0, 1_000, ann), run(900_000, each(900_004, 900_400), bo), run(1_000, 3_000, ann)]
-  expect held_after(arrivals) == run(0, 3_000, ann)
-  expect held_after(arrivals, limit: 250) == run(2_000, 3_000, ann)
+  arrivals = [
+    stare(0, 1_000, ann),
+    stare(900_000, each(900_004, 900_400), bo),
+    stare(1_000, 3_000, ann),
+  ]
+  expect held_after(arrivals) == stare(0, 3_000, ann)
+  expect held_after(arrivals, limit: 250) == stare(2_000, 3_000, ann)
 }
 
 fn with_twins(samples: [Sample]) -> List<Sample> {
@@ -83,20 +95,21 @@ fn with_twins(samples: [Sample]) -> List<Sample> {
 }
 
 test "of two samples with the same time the first counts, even when both are repeated" {
-  twins = with_twins(run(0, 1_000, ann))
-  expect held_after([twins, twins]) == run(0, 1_000, ann)
-  expect held_after([run(0, 1_000, ann), run(500, 504, bo)]) == run(0, 1_000, ann)
+  twins = with_twins(stare(0, 1_000, ann))
+  expect held_after([twins, twins]) == stare(0, 1_000, ann)
+  expect held_after([stare(0, 1_000, ann), stare(500, 504, bo)]) == stare(0, 1_000, ann)
 }
 
 test "a datagram from before a restart is ignored if it's repeated, even just when it's due" {
-  (now, echo) = (each(200, 4_600, 5_000, 5_500, 7_000), run(5_000, each(5_020, 5_100, 6_000), ann))
-  expect held_after([run(5_000, 6_000, ann), run(0, now, bo), echo, run(now, 7_000, bo)])
-    == run(0, 7_000, bo)
+  (now, echo) =
+    (each(200, 4_600, 5_000, 5_500, 7_000), stare(5_000, each(5_020, 5_100, 6_000), ann))
+  expect held_after([stare(5_000, 6_000, ann), stare(0, now, bo), echo, stare(now, 7_000, bo)])
+    == stare(0, 7_000, bo)
 }
 
 test "so is one that has twins" {
-  twins = with_twins(run(5_000, 6_000, ann))
-  expect held_after([twins, run(0, 7_000, bo), copy twins[each(0, 1)..]]) == run(0, 7_000, bo)
+  twins = with_twins(stare(5_000, 6_000, ann))
+  expect held_after([twins, stare(0, 7_000, bo), copy twins[each(0, 1)..]]) == stare(0, 7_000, bo)
 }
 
 fn held_in_next_session(last_session: [Sample], datagrams: [List<Sample>]) -> List<Sample> {
@@ -104,35 +117,37 @@ fn held_in_next_session(last_session: [Sample], datagrams: [List<Sample>]) -> Li
   stream.add(last_session)
   stream.begin_session(250, is_named: false)
   stream.add_each(datagrams)
-  stream.all_held()
+  stream.timeline().held.list()
 }
 
 test "so is one from the last session, whether or not the clock has restarted since" {
-  (tail, start) = each((List<Sample>(), 6_000), (run(5_000, 6_000, ann), 0))
-  fresh = run(start, 7_000, bo)
-  expect held_in_next_session(run(0, 5_000, ann), [tail, fresh, run(1_000, 2_000, ann)]) == fresh
+  (tail, start) = each((List<Sample>(), 6_000), (stare(5_000, 6_000, ann), 0))
+  fresh = stare(start, 7_000, bo)
+  expect held_in_next_session(stare(0, 5_000, ann), [tail, fresh, stare(1_000, 2_000, ann)])
+    == fresh
 }
 
 test "that holds for both of its clocks, even if this session's restarts too" {
-  (old_clock, tail) = (run(0, 5_000, ann), run(0, 1_000, ann + 1))
-  fresh = run(0, 7_000, bo)
-  echo = each(run(1_000, 2_000, ann), run(0, 1_000, ann + 1))
-  expect held_in_next_session(old_clock + tail, [run(1_000, 3_000, ann + 1), fresh, echo]) == fresh
+  (old_clock, tail) = (stare(0, 5_000, ann), stare(0, 1_000, ann + 1))
+  fresh = stare(0, 7_000, bo)
+  echo = each(stare(1_000, 2_000, ann), stare(0, 1_000, ann + 1))
+  expect held_in_next_session(old_clock + tail, [stare(1_000, 3_000, ann + 1), fresh, echo])
+    == fresh
 }
 
 test "a sample that matches an old one by chance is kept" {
-  fresh = [run(0, 5_200, bo), run(5_200, 5_400, ann) + run(5_400, 7_000, bo)]
-  expect held_after([run(5_000, 6_000, ann), fresh[0], fresh[1]]) == fresh.join([])
+  fresh = [stare(0, 5_200, bo), stare(5_200, 5_400, ann) + stare(5_400, 7_000, bo)]
+  expect held_after([stare(5_000, 6_000, ann), fresh[0], fresh[1]]) == fresh.join([])
 }
 
 test "so is one that comes in a datagram by itself" {
-  fresh = [run(0, 1_000, ann + 1), run(1_000, 1_004, ann), run(1_004, 2_000, ann + 1)]
-  expect held_in_next_session(run(0, 5_000, ann), fresh) == fresh.join([])
+  fresh = [stare(0, 1_000, ann + 1), stare(1_000, 1_004, ann), stare(1_004, 2_000, ann + 1)]
+  expect held_in_next_session(stare(0, 5_000, ann), fresh) == fresh.join([])
 }
 
 test "a recording that's played again in the next session is taken for repeats" {
-  recorded = [run(0, 1_000, ann), run(2_000, 3_000, ann)]
-  after_restart: List<Sample> = each([], run(0, 500, bo))
+  recorded = [stare(0, 1_000, ann), stare(2_000, 3_000, ann)]
+  after_restart: List<Sample> = each([], stare(0, 500, bo))
   expect held_in_next_session(recorded.join([]) + after_restart, recorded).is_empty()
 }
 
@@ -142,7 +157,7 @@ test "a recording that's played again in the next session is taken for repeats" 
 // overtaken by the next.
 fn deliver(edit rng: random.Rng, samples: [Sample], rate: Rate) -> List<List<Sample>> {
   var datagrams = List<List<Sample>>()
-  for datagram in samples.chunks(rng.between(1, rate / 10)) {
+  for datagram in in_datagrams(samples, rng.between(1, rate / 10)) {
     if rng.below(10) == 0 { continue }
     is_early = not datagrams.is_empty() and rng.below(5) == 0
     datagrams.insert(datagrams.size - if is_early { 1 } else { 0 }, copy datagram)
@@ -159,16 +174,10 @@ fn add_repeats(edit rng: random.Rng, edit datagrams: List<List<Sample>>) {
   }
 }
 
-fn stare(from: Time, duration: Time, rate: Rate, x: Int) -> List<Sample> {
-  List.filled_by(duration / timing.period(rate), i => {
-    Sample { time: from + i * timing.period(rate), gaze: Point { x, y: 0 } }
-  })
-}
-
 test "on one clock, every sample that arrives is held" (seed: Int) {
   var rng = random.new(seed)
   rate: Rate = each(30, 250, 1_000)
-  var datagrams = deliver(edit rng, stare(0, 4_000 * ms, rate, ann), rate)
+  var datagrams = deliver(edit rng, stare(0, 4_000, ann, rate), rate)
   arrived = datagrams.join([]).sorted_by(it => it.time)
   add_repeats(edit rng, edit datagrams)
   expect held_after(datagrams, rate) == arrived
@@ -177,10 +186,11 @@ test "on one clock, every sample that arrives is held" (seed: Int) {
 test "after a restart, only the new volunteer's samples are held" (seed: Int) {
   var rng = random.new(seed)
   rate: Rate = each(30, 250, 1_000)
-  tail = stare(rng.between(0, 3_000 * ms), rng.between(1_000, 2_000) * ms, rate, ann)
+  start = rng.between(0, 3_000 * ms)
+  tail = shifted(stare(0, rng.between(1_000, 2_000), ann, rate), start)
   restart = rng.between(0, tail[tail.size - 1].time - 900 * ms)
   before = deliver(edit rng, tail, rate)
-  after = deliver(edit rng, stare(restart, 6_000 * ms, rate, bo), rate)
+  after = deliver(edit rng, shifted(stare(0, 6_000, bo, rate), restart), rate)
   var datagrams = before + after
   add_repeats(edit rng, edit datagrams)
   held = held_after(datagrams, rate)
@@ -201,8 +211,9 @@ test "the next session holds none of the last one's datagrams, whenever they're 
 ) {
   var rng = random.new(seed)
   rate: Rate = each(30, 250, 1_000)
-  before = deliver(edit rng, stare(0, 3_000 * ms, rate, ann), rate)
-  var after = deliver(edit rng, stare(rng.between(0, 4_000) * ms, 2_000 * ms, rate, bo), rate)
+  before = deliver(edit rng, stare(0, 3_000, ann, rate), rate)
+  start = rng.between(0, 4_000)
+  var after = deliver(edit rng, stare(start, start + 2_000, bo, rate), rate)
   arrived = after.join([]).sorted_by(it => it.time)
   for _ in 0..10 {
     index = if rng.below(3) == 0 { 0 } else { rng.between(0, after.size) }
@@ -220,13 +231,13 @@ test "the next session holds none of the last one's datagrams, whenever they're 
 
   stream.begin_session(rate, is_named: false)
   stream.add_each(after)
-  expect stream.all_held() == arrived
+  expect stream.timeline().held.list() == arrived
 }
 
 // The volunteer looks at a fixation cross for four seconds, and often blinks.
 fn watch_cross(edit rng: random.Rng) -> List<Sample> {
   var samples = List<Sample>()
-  for stretch in run(0, 4_000, 0).chunks(25) {
+  for stretch in stare(0, 4_000, 0).chunks(25) {
     is_blink = not samples.is_empty() and rng.below(3) == 0
     for sample in stretch {
       gaze = Point { x: 500 + rng.between(-2, 2), y: 300 + rng.between(-2, 2) }
@@ -243,7 +254,7 @@ test "a volunteer loses only their first samples to what the last one did at the
   var rng = random.new(seed)
   (earlier, fresh) = (watch_cross(edit rng), watch_cross(edit rng))
   size = each(1, 2, 10)
-  datagrams = fresh.chunks(size).map(chunk => copy chunk)
+  datagrams = in_datagrams(fresh, size)
 
   // A datagram's first sample only tells it from a repeat if it's alone.
   lost_count = datagrams.find_where(
@@ -257,14 +268,14 @@ test "a volunteer loses only their first samples to what the last one did at the
 fn held_if_named(datagrams: [List<Sample>], rate: Rate = 250) -> List<Sample> {
   var stream = Stream(rate, 20_000, is_named: true)
   stream.add_each(datagrams)
-  stream.all_held()
+  stream.timeline().held.list()
 }
 
 // Cuts the samples into datagrams of up to a second and a half, and loses a fifth of those. The
 // rest come in any order.
 fn scatter(edit rng: random.Rng, samples: [Sample], rate: Rate) -> List<List<Sample>> {
-  datagrams = samples.chunks(rng.between(3, rate * 3 / 2))
-  var arrivals = datagrams.filter_map(it => if rng.below(5) == 0 { none } else { some(copy it) })
+  datagrams = in_datagrams(samples, rng.between(3, rate * 3 / 2))
+  var arrivals = datagrams.filter(_ => rng.below(5) != 0)
   rng.shuffle(edit arrivals)
   arrivals
 }
@@ -274,7 +285,7 @@ test "a named session holds every sample that arrives, in any order, whatever th
 ) {
   var rng = random.new(seed)
   rate: Rate = each(30, 250, 1_000)
-  samples = stare(0, 6_000 * ms, rate, ann)
+  samples = stare(0, 6_000, ann, rate)
   var datagrams = scatter(edit rng, samples, rate)
   arrived = datagrams.join([]).sorted_by(it => it.time)
   if not datagrams.is_empty() { add_repeats(edit rng, edit datagrams) }
@@ -283,7 +294,7 @@ test "a named session holds every sample that arrives, in any order, whatever th
   stream.add(samples)
   stream.begin_session(rate, is_named: true)
   stream.add_each(datagrams)
-  expect stream.all_held() == arrived
+  expect stream.timeline().held.list() == arrived
 }
 
 test "so it does if they're taken unevenly" (seed: Int) {
@@ -300,51 +311,47 @@ test "so it does if they're taken unevenly" (seed: Int) {
 }
 
 test "samples that are far behind show no restart in a named session, and nor do they push any out" {
-  arrivals = [run(5_000, 6_000, ann), run(900_000, 900_400, ann), run(0, 1_000, bo).reversed()]
+  arrivals = [
+    stare(5_000, 6_000, ann),
+    stare(900_000, 900_400, ann),
+    stare(0, 1_000, bo).reversed(),
+  ]
   expect held_if_named(arrivals) == arrivals.join([]).sorted_by(it => it.time)
 }
 
 test "a tenth of a second of clashes does show one, wherever and in whatever phase it comes" {
-  before = run(5_000, 6_000, ann)
-  fresh = run(each(0, 4_500, 5_000, 5_001, 5_500), 7_000, bo)
+  before = stare(5_000, 6_000, ann)
+  fresh = stare(each(0, 4_500, 5_000, 5_001, 5_500), 7_000, bo)
   expect held_if_named(each([before, fresh], [before + fresh])) == fresh
-  expect held_if_named([before, run(5_500, 5_600, bo)]) == run(5_500, 5_600, bo)
-  expect held_if_named([before, run(5_500, 5_596, bo)]) == before
+  expect held_if_named([before, stare(5_500, 5_600, bo)]) == stare(5_500, 5_600, bo)
+  expect held_if_named([before, stare(5_500, 5_596, bo)]) == before
 }
 
 test "a repeat from before a named session's restart isn't taken for another restart" {
-  (before, fresh) = (run(0, 1_000, ann), run(0, 2_000, bo))
+  (before, fresh) = (stare(0, 1_000, ann), stare(0, 2_000, bo))
   expect held_if_named([before, fresh, before]) == fresh
 }
 
 test "a named session's restart drops the old clock's late samples too" {
-  (overtaker, late) = (run(2_000, 3_000, ann), run(0, 2_000, ann))
-  fresh = run(0, 4_000, bo)
+  (overtaker, late) = (stare(2_000, 3_000, ann), stare(0, 2_000, ann))
+  fresh = stare(0, 4_000, bo)
   expect held_if_named([overtaker, late, fresh]) == fresh
 }
 
 test "it does in whatever order they came" (seed: Int) {
   var rng = random.new(seed)
   rate: Rate = each(30, 250, 1_000)
-  var before = scatter(edit rng, stare(0, 3_000 * ms, rate, ann), rate)
-  before.insert(rng.between(0, before.size), stare(4_000 * ms, 500 * ms, rate, ann))
-  fresh = stare(0, 5_000 * ms, rate, bo)
-  after = fresh.chunks(rng.between(1, rate)).map(chunk => copy chunk)
+  var before = scatter(edit rng, stare(0, 3_000, ann, rate), rate)
+  before.insert(rng.between(0, before.size), stare(4_000, 4_500, ann, rate))
+  fresh = stare(0, 5_000, bo, rate)
+  after = in_datagrams(fresh, rng.between(1, rate))
   expect held_if_named(before + after, rate) == fresh
 }
 
 // ## Samples that share a time
 
-// A tracker that stamps whole milliseconds, and takes `count` samples in each.
-fn shared_times(from: Int, to: Int, x: Int, count: Int = 2) -> List<Sample> {
-  List.filled_by(count * (to - from), i => {
-    Sample { time: (from + i / count) * ms, gaze: Point { x: x + i % count, y: 0 } }
-  })
-}
-
-fn in_datagrams(samples: [Sample], size: Int) -> List<List<Sample>> {
-  samples.chunks(size).map(chunk => copy chunk)
-}
+// A 2,000 Hz tracker that stamps whole milliseconds.
+fn pairs(from: Int, to: Int, x: Int) -> List<Sample> { stare(from, to, x, 1_000, per_time: 2) }
 
 // Delays some of the datagrams, so that no sample is over 250 ms behind any that overtakes it.
 fn delay(edit rng: random.Rng, datagrams: [List<Sample>]) -> List<List<Sample>> {
@@ -367,13 +374,13 @@ fn first_for_each_time(datagrams: [List<Sample>]) -> List<Sample> {
 
 test "no repeat, and nothing up to 250 ms late, costs a named session a sample" (seed: Int) {
   var rng = random.new(seed)
-  samples = shared_times(1_000, 4_000, ann, count: rng.between(2, 4))
+  samples = stare(1_000, 4_000, ann, 1_000, per_time: rng.between(2, 4))
   var datagrams = delay(edit rng, in_datagrams(samples, each(1, 3, 5)))
 
   // A wild time may be early, a little ahead or far ahead.
   for _ in 0..each(0, 1, 3) {
     time = [rng.below(1_000), rng.between(4_101, 5_000), rng.between(5_000, 900_000)][rng.below(3)]
-    datagrams.insert(rng.below(datagrams.size), shared_times(time, time + 1, bo))
+    datagrams.insert(rng.below(datagrams.size), pairs(time, time + 1, bo))
   }
 
   for _ in 0..3 {
@@ -388,13 +395,13 @@ test "no repeat, and nothing up to 250 ms late, costs a named session a sample" 
 }
 
 test "that holds for a full 250 ms, after a suspect, a burst of wild times or many lone ones" {
-  (firsts, seconds) = (shared_times(0, 4_001, ann, 1), shared_times(3_750, 4_001, ann + 1, 1))
+  (firsts, seconds) = (stare(0, 4_001, ann, 1_000), stare(3_750, 4_001, ann + 1, 1_000))
   odd_ones: List<Sample> = each(
     [],
-    shared_times(1_000, 1_099, bo, 1),
-    shared_times(4_101, 4_102, bo, 1),
-    shared_times(4_118, 4_119, bo, 1) + shared_times(4_213, 4_214, bo, 1),
-    shared_times(9_000, 9_099, bo, 1),
+    stare(1_000, 1_099, bo, 1_000),
+    stare(4_101, 4_102, bo, 1_000),
+    stare(4_118, 4_119, bo, 1_000) + stare(4_213, 4_214, bo, 1_000),
+    stare(9_000, 9_099, bo, 1_000),
     List.filled_by(300, i => Sample { time: (9_000 + 20 * i) * ms, gaze: none }),
   )
   datagrams = in_datagrams(firsts + odd_ones + seconds, each(1, 5_000))
@@ -402,14 +409,14 @@ test "that holds for a full 250 ms, after a suspect, a burst of wild times or ma
 }
 
 test "a clock that goes any further back is noticed, even after a wild time" {
-  wild: List<Sample> = each([], shared_times(99_999, 100_000, ann))
-  fresh = shared_times(4_000 - each(251, 300, 350, 1_000, 4_000), 5_000, bo)
-  datagrams = in_datagrams(shared_times(0, 4_001, ann) + wild + fresh, each(1, 5))
+  wild: List<Sample> = each([], pairs(99_999, 100_000, ann))
+  fresh = pairs(4_000 - each(251, 300, 350, 1_000, 4_000), 5_000, bo)
+  datagrams = in_datagrams(pairs(0, 4_001, ann) + wild + fresh, each(1, 5))
   expect held_if_named(datagrams, 1_000) == first_for_each_time([fresh])
 }
 
 test "repeats from any earlier clock aren't taken for a restart" {
-  clocks = [ann, ann + 10, bo].map(x => in_datagrams(shared_times(0, 2_000, x), 1))
+  clocks = [ann, ann + 10, bo].map(x => in_datagrams(pairs(0, 2_000, x), 1))
   size = each(1, 5)
   repeats = in_datagrams(clocks[each(0..3)].join([]), size)
   arrivals = clocks[0] + clocks[1] + copy clocks[2][..2_000] + copy repeats[..repeats.size / 2]
@@ -419,6 +426,6 @@ test "repeats from any earlier clock aren't taken for a restart" {
 }
 
 test "the late datagram that shows a restart doesn't cost those that overtook it" {
-  fresh = [(0, 60), (280, 310), (60, 280), (310, 2_000)].map(((a, b)) => shared_times(a, b, bo))
-  expect held_if_named([shared_times(0, 1_000, ann)] + fresh, 1_000) == first_for_each_time(fresh)
+  fresh = [(0, 60), (280, 310), (60, 280), (310, 2_000)].map(((a, b)) => pairs(a, b, bo))
+  expect held_if_named([pairs(0, 1_000, ann)] + fresh, 1_000) == first_for_each_time(fresh)
 }
