@@ -1,7 +1,7 @@
 import random
 import ./layout { Word }
 import ./pages { middle_of, page, words_per_line }
-import ./timing { ms }
+import ./readings { looks_at, span_of }
 import ./units { Pixel }
 
 // Drift in pixels: at the start, added with each ten looks, and added across the width of a line.
@@ -17,11 +17,8 @@ fn drifted(words: [Int], drift: Drift) -> List<Point> {
 
 // The looks follow one another from the trial's start.
 fn lines_of(points: [Point], line_count: Size = 4) -> List<Size?> {
-  looks = List.filled_by(points.size, i => {
-    Look { span: Span { start: 250 * i * ms, end: (250 * i + 220) * ms }, at: points[i] }
-  })
-
-  assign_lines(page(line_count), Span { start: 0, end: 60_000 * ms }, looks).map(it => it.line)
+  looks = looks_at(points, pace: 250, duration: 220)
+  assign_lines(page(line_count), span_of(0, 60_000), looks).map(it => it.line)
 }
 
 fn true_lines(words: [Int]) -> List<Size?> { words.map(word => Size.of(word / words_per_line)) }
@@ -304,6 +301,6 @@ test "any looks get a line of the text or none, however narrow or far apart its 
     Look { span: Span { start: i, end: i + 1 }, at: Point { x: places[i].0, y: places[i].1 } }
   })
 
-  found = assign_lines(Layout(words), Span { start: 0, end: 60_000 * ms }, looks)
+  found = assign_lines(Layout(words), span_of(0, 60_000), looks)
   expect found.size == looks.size and found.filter_map(it => it.line).all(line => line < 3)
 }

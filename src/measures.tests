@@ -1,21 +1,16 @@
-import ./looks { Look }
-import ./recording { Gap }
-import ./samples { Point }
+import ./readings { look_on, looks_on, lost, span_of }
 import ./timing { ms }
 
-// Look i is at `words[i]`, from 250 * i ms for 200 ms. Each loss is a start and an end in ms.
+// The trial lasts from 0 to `end`. Each loss is a start and an end, and all are in ms.
+fn measure_among(word: Size, looks: [Placed], end: Int, losses: [(Int, Int)]) -> Measure {
+  trial = span_of(0, end)
+  gaps = losses.map(((from, to)) => lost(from, to))
+  measure(looks, doubts.find(trial, looks, gaps), trial, word)
+}
+
+// Look i is at `words[i]`, from 250 * i ms for 200 ms.
 fn measure_of(word: Size, words: [Size?], losses: [(Int, Int)] = []) -> Measure {
-  placed = List.filled_by(words.size, i => {
-    span = Span { start: 250 * i * ms, end: (250 * i + 200) * ms }
-    Placed { look: Look { span, at: Point { x: 0, y: 0 } }, line: 0, word: words[i] }
-  })
-
-  trial = Span { start: 0, end: (250 * words.size + 50) * ms }
-  gaps = losses.map(((start, end)) => {
-    Gap { span: Span { start: start * ms, end: end * ms }, kind: :lost }
-  })
-
-  measure(placed, doubts.find(trial, placed, gaps), trial, word)
+  measure_among(word, looks_on(words), 250 * words.size + 50, losses)
 }
 
 test "the first pass ends when the eye leaves the word, and later visits are returns" {
@@ -57,16 +52,13 @@ test "so is one that the reader may have gone back to, unseen, after a sweep fel
     (180, 1, 430, 440, :skipped),
     (180, 1, 300, 310, :skipped),
   )
-  placed = [(0, 200, 0, 0), (250, 250 + duration, line, 4), (500, 700, line, 5)].map(
-    ((start, end, own_line, word)) => {
-      look = Look { span: Span { start: start * ms, end: end * ms }, at: Point { x: 0, y: 0 } }
-      Placed { look, line: own_line, word }
-    }
-  )
+  looks = [
+    look_on(0, span_of(0, 200)),
+    look_on(4, span_of(250, 250 + duration), line),
+    look_on(5, span_of(500, 700), line),
+  ]
 
-  trial = Span { start: 0, end: 700 * ms }
-  gap = Gap { span: Span { start: gap_start * ms, end: gap_end * ms }, kind: :lost }
-  expect measure(placed, doubts.find(trial, placed, [gap]), trial, 3).status == status
+  expect measure_among(3, looks, 700, [(gap_start, gap_end)]).status == status
 }
 
 test "or one that's before where the eye began, until the reader is seen at a second word" {
@@ -116,9 +108,5 @@ test "a flicker leaves a word unreached, but a gap as brief at the trial's end d
 
 test "over 120 ms without a look makes a word unknown, even with a flicker in it" {
   (pause, status) = each((120, Status.unreached), (121, :unknown))
-  look = Look { span: Span { start: 0, end: 200 * ms }, at: Point { x: 0, y: 0 } }
-  placed: List<Placed> = [Placed { look, line: 0, word: 0 }]
-  trial = Span { start: 0, end: (200 + pause) * ms }
-  gap = Gap { span: Span { start: 250 * ms, end: 260 * ms }, kind: :lost }
-  expect measure(placed, doubts.find(trial, placed, [gap]), trial, 1).status == status
+  expect measure_among(1, looks_on([0]), 200 + pause, [(250, 260)]).status == status
 }

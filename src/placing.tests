@@ -1,15 +1,8 @@
 import ./pages { middle_of, page }
+import ./readings { looks_at, lost }
 import ./samples { Point }
 
 const trial = Span { start: 0, end: 60_000 * ms }
-
-// The looks all last as long.
-fn looks_at(points: [Point], duration: Int = 150, first_at: Int = 0) -> List<Look> {
-  List.filled_by(points.size, i => {
-    start = (first_at + 300 * i) * ms
-    Look { span: Span { start, end: start + duration * ms }, at: points[i] }
-  })
-}
 
 // Each look is at the middle of a word.
 fn words_of(
@@ -18,7 +11,7 @@ fn words_of(
   first_at: Int = 0,
   gaps: [Gap] = [],
 ) -> List<Size?> {
-  found = looks_at(targets.map(middle_of), duration, first_at)
+  found = looks_at(targets.map(middle_of), 300, duration, first_at)
   place(page(3), trial, found, gaps).map(placed => placed.word)
 }
 
@@ -34,7 +27,7 @@ test "one or two looks over half a line outside the text have its nearest line, 
   reading = List.filled_by(30, word => middle_of(word))
   for index in 1..reading.size - 1 {
     points = copy reading[..index] + copy glances + copy reading[index..]
-    placed = place(page(3), trial, looks_at(points), [])
+    placed = place(page(3), trial, looks_at(points, 300, 150), [])
     expect placed[index..index + glances.size].all(it => it.word is none and it.line == line)
     expect placed.filter_map(it => it.word) == List.filled_by(30, word => word)
   }
@@ -47,7 +40,8 @@ test "but reading that has slipped out there has its words" {
     Point { x, y: if i < first { y } else { y + slip } }
   })
 
-  expect place(page(3), trial, looks_at(points), []).all(placed => placed.word is not none)
+  expect place(page(3), trial, looks_at(points, 300, 150), [])
+    .all(placed => placed.word is not none)
 }
 
 test "a brief stop where a sweep fell short has no word" {
@@ -78,13 +72,13 @@ test "that's so if it took several looks there, or glanced off the text, before 
 
 // The reader takes 300 ms over each word of five lines, but isn't seen until the word `first`.
 fn expect_true_words(first: Int, drift: Int) {
-  found = List.filled_by(50 - first, i => {
-    (start, at) = (300 * (first + i) * ms, middle_of(first + i))
-    Look { span: Span { start, end: start + 250 * ms }, at: Point { x: at.x, y: at.y + drift } }
+  points = List.filled_by(50 - first, i => {
+    Point { x, y } = middle_of(first + i)
+    Point { x, y: y + drift }
   })
 
-  gap = Gap { span: Span { start: 0, end: 300 * first * ms }, kind: :lost }
-  expect place(page(5), trial, found, [gap]).map(placed => placed.word)
+  found = looks_at(points, pace: 300, duration: 250, first_at: 300 * first)
+  expect place(page(5), trial, found, [lost(0, 300 * first)]).map(placed => placed.word)
     == List.filled_by(found.size, i => Size.of(first + i))
 }
 
@@ -101,20 +95,16 @@ test "so is a larger one, if a few words of the first line were seen" {
 }
 
 test "a look that a gap may have cut short isn't taken for a stop" {
-  start = each(450, 750) * ms
-  gap = Gap { span: Span { start, end: start + 100 * ms }, kind: :lost }
-  expect words_of([0, 9, 11, 10], gaps: [gap]) == [0, 9, 11, 10]
-}
-
-fn gap_at(start: Int, duration: Int) -> Gap {
-  Gap { span: Span { start: start * ms, end: (start + duration) * ms }, kind: :lost }
+  start = each(450, 750)
+  expect words_of([0, 9, 11, 10], gaps: [lost(start, start + 100)]) == [0, 9, 11, 10]
 }
 
 // The stop is from 600 to 750 ms.
 test "flickers in or beside a stop don't hide it, nor a longer gap among them" {
-  var gaps = [450, 590, 650, 750, 890].map(start => gap_at(start, 10))
+  starts = [450, 590, 650, 750, 890]
+  var gaps = starts.map(start => lost(start, start + 10))
   expect words_of([0, 9, 11, 10], gaps: gaps) == [0, 9, none, 10]
   longer = each(0..gaps.size)
-  gaps[longer] = gap_at(gaps[longer].span.start / ms, 11)
+  gaps[longer] = lost(starts[longer], starts[longer] + 11)
   expect words_of([0, 9, 11, 10], gaps: gaps) == [0, 9, 11, 10]
 }

@@ -1,12 +1,11 @@
-import ./looks { Look }
-import ./samples { Point }
+import ./readings { look_on }
 
-// The trial lasts 1,000 units. It has four looks, and then one gap.
+// The trial lasts 1,000 microseconds, so that each threshold is tried to the last one. It has four
+// looks, and then one gap.
 fn judge_trial(look_time: Int = 150, off_text_count: Int = 0, lost_time: Int = 1) -> Quality {
   placed = List.filled_by(4, i => {
     span = Span { start: i * look_time, end: (i + 1) * look_time }
-    line: Size? = if i < off_text_count { none } else { 0 }
-    Placed { look: Look { span, at: Point { x: 0, y: 0 } }, line, word: none }
+    look_on(none, span, line: if i < off_text_count { none } else { 0 })
   })
 
   gap = Gap { span: Span { start: 1_000 - lost_time, end: 1_000 }, kind: :blink }

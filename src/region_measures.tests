@@ -1,8 +1,7 @@
 import random
-import ./looks { Look }
 import ./quality { Quality }
+import ./readings { look_on, looks_on, lost, span_of }
 import ./recording { Gap }
-import ./samples { Point }
 import ./timing { ms }
 
 // The text has three lines of three words.
@@ -10,14 +9,11 @@ const word_count = 9
 
 data Reading { trial: Span, analysis: Analysis }
 
-fn span_of(start: Int, end: Int) -> Span { Span { start: start * ms, end: end * ms } }
-
-fn look_at(word: Size?, span: Span) -> Placed {
-  Placed { look: Look { span, at: Point { x: 0, y: 0 } }, line: word.map(it => it / 3), word }
+fn on_its_line(placed: Placed) -> Placed {
+  Placed { ..placed, line: placed.word.map(it => it / 3) }
 }
 
-fn reading_from(trial: Span, looks: [Placed], losses: [Span]) -> Reading {
-  gaps = losses.map(span => Gap { span, kind: :lost })
+fn reading_from(trial: Span, looks: [Placed], gaps: [Gap]) -> Reading {
   unseen = doubts.find(trial, looks, gaps)
   words = List.filled_by(word_count, word => measures.measure(looks, unseen, trial, word))
   quality = Quality { verdict: :usable, tracked_percent: 100 }
@@ -25,9 +21,8 @@ fn reading_from(trial: Span, looks: [Placed], losses: [Span]) -> Reading {
 }
 
 // Look i is at `words[i]`, from 250 * i ms for 200 ms.
-fn reading_of(words: [Size?], losses: [Span] = []) -> Reading {
-  looks = List.filled_by(words.size, i => look_at(words[i], span_of(250 * i, 250 * i + 200)))
-  reading_from(span_of(0, 250 * words.size), looks, losses)
+fn reading_of(words: [Size?], gaps: [Gap] = []) -> Reading {
+  reading_from(span_of(0, 250 * words.size), looks_on(words).map(on_its_line), gaps)
 }
 
 fn Reading.measure(self, first: Size, last: Size) -> RegionMeasure {
@@ -58,17 +53,17 @@ test "one look with no word doesn't end a visit, if the eye is changing lines" {
 
 test "a path is doubtful if a gap of over 40 ms is before the first look beyond the region" {
   (loss, path) = each(
-    (span_of(700, 741), Clarity.doubtful),
-    (span_of(700, 740), Clarity.clear),
-    (span_of(959, 1_000), Clarity.doubtful),
-    (span_of(1_200, 1_250), Clarity.clear),
+    (lost(700, 741), Clarity.doubtful),
+    (lost(700, 740), Clarity.clear),
+    (lost(959, 1_000), Clarity.doubtful),
+    (lost(1_200, 1_250), Clarity.clear),
   )
   measure = reading_of([0, 3, 1, 2, 6, 7], [loss]).measure(3, 4)
   expect measure.status is :fixated and measure.first_pass?.path == path
 }
 
 test "a region that may have been entered unseen is unknown, though its last word was skipped" {
-  reading = reading_of([0, 1, 0, 2, 8], [span_of(350, 550)])
+  reading = reading_of([0, 1, 0, 2, 8], [lost(350, 550)])
   expect reading.analysis.words[5].status is :skipped
   expect reading.measure(3, 5).status is :unknown
   expect reading.measure(4, 5).status is :skipped
@@ -82,7 +77,7 @@ test "a single word keeps the status that an earlier version saved" {
 }
 
 test "a region keeps the unknown that an earlier version saved for a flicker" {
-  var reading = reading_of([1, 0, 4], [span_of(300, 304)])
+  var reading = reading_of([1, 0, 4], [lost(300, 304)])
   expect reading.measure(2, 3).status is :skipped
   reading.analysis.words[2].status = :unknown
   expect reading.measure(2, each(2, 3)).status is :unknown
@@ -92,17 +87,17 @@ test "a region keeps the unknown that an earlier version saved for a flicker" {
 
 // The lengths of the looks, jumps and gaps are on both sides of each threshold.
 fn random_reading(edit rng: random.Rng) -> Reading {
-  var looks = List<Placed>(), losses = List<Span>(), now = 0, word = 0
+  var looks = List<Placed>(), losses = List<Gap>(), now = 0, word = 0
   count = rng.below(12)
   for index in 0..=count {
     pause = [0, 0, 0, 20, 20, 40, 41, 120, 121, 300][rng.below(10)]
-    if pause > 0 and rng.below(3) == 0 { losses.push(span_of(now, now + pause)) }
+    if pause > 0 and rng.below(3) == 0 { losses.push(lost(now, now + pause)) }
     now += pause
     if index == count { break }
 
     word = (word + rng.between(-2, 3)).clamp(0, word_count - 1)
     duration = [60, 180, 181, 250][rng.below(4)]
-    var placed = look_at(word, span_of(now, now + duration))
+    var placed = on_its_line(look_on(word, span_of(now, now + duration)))
     if rng.below(4) == 0 { placed.word = none }
     if placed.word is none and rng.below(2) == 0 { placed.line = none }
     looks.push(placed)
