@@ -48,6 +48,17 @@ class Client:
         return [line.split() for line in self.lines(request)]
 
 
+def wait_for_status(client, session, count, latest=None, deadline=None):
+    """Waits until the session holds `count` samples, and the last to arrive has the time `latest`
+    if that's given. Waiting for each datagram like this means that the system drops none."""
+    deadline = deadline or time.monotonic() + 20
+    while True:
+        status = client.ask(f"STATUS {session}")
+        if status[0] == str(count) and (latest is None or status[1] == str(latest)):
+            return
+        assert time.monotonic() < deadline, f"STATUS {session} gave {status}, not {count} {latest}"
+
+
 def send_samples(tracker, lines, session=None):
     heading = f"{TRACKERS[tracker]} {session}" if session else TRACKERS[tracker]
     udp.sendto("\n".join([heading, *lines]).encode(), ("127.0.0.1", PORT + 1))
@@ -78,12 +89,9 @@ def run_largest_trial(client, name, per_line, rate, word_at, drift_at=lambda i: 
         x, y = middles[word_at(i)]
         return f"{i * 1000 / rate:.3f} {x} {y + drift_at(i)}"
 
-    # Each datagram waits for the last to be taken, so that the system drops none.
     for first in range(0, MAX_SAMPLES, 2_000):
         send_samples("booth", map(sample, range(first, first + 2_000)))
-        deadline = time.monotonic() + 20
-        while int(client.ask(f"STATUS {name}")[0]) < first + 2_000:
-            assert time.monotonic() < deadline, "a datagram was lost"
+        wait_for_status(client, name, first + 2_000)
 
     began = time.monotonic()
     _, verdict, _ = client.ask(f"END {name} {(MAX_SAMPLES - 1) * 1000 / rate:.3f}")
@@ -125,9 +133,7 @@ def check_full_buffer(client):
 
     def deliver(first, x, count):
         send_samples("booth", (f"{t} {x} 50" for t in range(first, first + 1_000)))
-        deadline = time.monotonic() + 20
-        while client.ask("STATUS full") != [str(count), str(first + 999)]:
-            assert time.monotonic() < deadline, f"the datagram from {first} had the wrong effect"
+        wait_for_status(client, "full", count, first + 999)
 
     middle = MAX_SAMPLES // 2
     on_time = [first for first in range(0, MAX_SAMPLES, 1_000) if first != middle]
@@ -156,8 +162,7 @@ def check_backlog(client):
     began = time.monotonic()
     for index, first in enumerate(firsts):
         send_samples("booth", (f"{t} 100 50" for t in range(first, first + 2_000)), "backlog")
-        while client.ask("STATUS backlog") != [str(2_000 * (index + 1)), str(first + 1_999)]:
-            assert time.monotonic() < began + 30, f"the datagram from {first} wasn't taken in time"
+        wait_for_status(client, "backlog", 2_000 * (index + 1), first + 1_999, began + 30)
 
     print(f"backlog: took it in {time.monotonic() - began:.1f} s")
     assert client.ask(f"END backlog {MAX_SAMPLES - 1}") == ["1", "usable", "100"]
@@ -173,21 +178,17 @@ def check_shared_times(client):
         pairs = (f"{t} {x} 50" for t in range(first, first + 1_000) for x in (100, 101))
         send_samples("booth", pairs, "shared")
 
-    def wait_for(count, latest):
-        while client.ask("STATUS shared") != [str(count), str(latest)]:
-            assert time.monotonic() < began + 60, f"the sample for {latest} had the wrong effect"
-
     began = time.monotonic()
     for first in firsts:
         send_pairs(first)
-        wait_for(first + 1_000, first + 999)
+        wait_for_status(client, "shared", first + 1_000, first + 999, began + 60)
 
     # A repeat doesn't show in STATUS, so each is followed by another sample for the newest times.
     for index, first in enumerate(reversed(firsts)):
         send_pairs(first)
         latest = MAX_SAMPLES - 2 + index % 2
         send_samples("booth", [f"{latest} {200 + index} 50"], "shared")
-        wait_for(MAX_SAMPLES, latest)
+        wait_for_status(client, "shared", MAX_SAMPLES, latest, began + 60)
 
     print(f"shared: took them twice in {time.monotonic() - began:.1f} s")
     assert client.ask(f"END shared {MAX_SAMPLES - 1}") == ["1", "usable", "100"]
@@ -237,9 +238,7 @@ def check_large_study(client):
         client.ask(f"OPEN {name} {name} 50 named")
         for first in range(0, len(samples), 3_500):
             send_samples(name, samples[first : first + 3_500], name)
-        deadline = time.monotonic() + 20
-        while int(client.ask(f"STATUS {name}")[0]) < len(samples):
-            assert time.monotonic() < deadline, "a datagram was lost"
+        wait_for_status(client, name, len(samples))
 
     def run_trials(name, own_client):
         for item in range(100):
