@@ -242,7 +242,9 @@ test "words of any size, second looks and short sweeps are measured as they happ
 
 // A look has so few samples here that, in about one reading in 30,000, noise takes part of one
 // beyond the radius. So the seeds are fixed.
-test "so they are at 60 samples a second" { expect_true_analysis(each(0..200), 60) }
+test "ordinary readings are measured as they happened at 60 samples a second" {
+  expect_true_analysis(each(0..200), 60)
+}
 
 // Whether the reader leapt to this word or beyond at over ten words a second, during the blink, and
 // came straight back. NOTES.md says that this can't be told from staying put.
@@ -278,7 +280,7 @@ test "a blink is listed, and a word that it spoils isn't called fixated or skipp
   }
 }
 
-test "nor is one that a few lost samples spoil" {
+test "a word that a few lost samples spoil isn't called fixated or skipped" {
   var rng = random.new(each(0..300))
   text = make_text(edit rng)
   reading = read_text(edit rng, text)

@@ -78,7 +78,7 @@ test "a look away from the text has no line, and doesn't disturb the drift" {
   expect lines_of([away, middle_of(0), away, middle_of(1)]) == [none, 0, none, 0]
 }
 
-test "nor does a glance just below the last line, before it's read again" {
+test "a glance just below the last line doesn't disturb the rereading of that line" {
   glance = Point { x: 250, y: middle_of(31).y + 40 }
   points = drifted(through(0, 39), Drift {}) + [glance] + drifted(through(30, 39), Drift {})
   expect lines_of(points)[41..] == true_lines(through(30, 39))
@@ -100,7 +100,7 @@ test "no glances above or below the text move the reading around them to other l
   }
 }
 
-test "but a slip that lifts the first line's reading out of the text is followed" {
+test "a slip that lifts the first line's reading out of the text is followed" {
   points = drifted(through(0, 3), Drift {}) + drifted(through(4, 39), Drift { start: -40 })
   expect lines_of(points) == true_lines(through(0, 39))
 }
@@ -124,7 +124,7 @@ test "a slip of under half a line is followed wherever it comes, and so is one o
   }
 }
 
-test "so is a larger one, if it takes the first or last line out of the text" {
+test "a slip of over half a line is followed if it takes the first or last line out of the text" {
   words = through(0, 39) + through(0, 39)
   (index, direction) = each((2, -1), (7, -1), (30, 1), (35, 1), (40, -1))
   points = slipped(drifted(words, Drift {}), index, direction * each(35, 40, 45))
@@ -153,7 +153,7 @@ test "a long stay at a question below the text doesn't move the text to meet it"
     == true_lines(words) + List<Size?>.filled(question.size, none) + true_lines(words)
 }
 
-test "a text of one line is followed too" {
+test "drift is followed on a text of one line" {
   points = drifted(through(0, 9), Drift { start: 50, slant: 80 })
   expect lines_of(points, line_count: 1).all(line => line == 0)
   expect lines_of([], line_count: 1).is_empty()
@@ -210,7 +210,7 @@ fn wander(edit rng: random.Rng, word_count: Int) -> List<Int> {
   words
 }
 
-test "nor do more, if the reader goes back and the tracker drifts as well" {
+test "with scatter, rereading and drift together, at most 10 trials in 500 go wrong" {
   var rng = random.new(2), wrong_count = 0
   for _ in 0..500 {
     (words, drift) = (wander(edit rng, 80), everyday_drift(edit rng))
@@ -251,7 +251,7 @@ test "two looks at any height, at any point in a reading, move none of it" {
   }
 }
 
-test "nor do one or two anywhere, while the reader wanders and the tracker drifts" {
+test "one or two outliers move no later reading, while the reader wanders and the tracker drifts" {
   var rng = random.new(each(0..500))
   words = wander(edit rng, 40)
   points = drifted(words, everyday_drift(edit rng))
@@ -262,7 +262,7 @@ test "nor do one or two anywhere, while the reader wanders and the tracker drift
   expect lines[index..] == true_lines(words[index..])
 }
 
-test "nor do two at the start, when the drift is over a line" {
+test "two outliers at the start move none of the reading, when the drift is over a line" {
   words = through(0, 39)
   drift = each(-120, -70, 70, 120)
   y = middle_of(0).y + drift + each(-70, -40, 40, 220)

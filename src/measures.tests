@@ -42,7 +42,7 @@ test "a doubt before or after the passing leaves a skip a skip" {
   expect measure_of(1, [0, 2], [(190, 200), (250, 260)]).status is :skipped
 }
 
-test "so is one that the reader may have gone back to, unseen, after a sweep fell short" {
+test "a word is unknown if the reader may have gone back to it, unseen, after a sweep fell short" {
   (duration, line, gap_start, gap_end, status) = each(
     (180, 1, 430, 450, Status.unknown),
     (181, 1, 431, 451, :skipped),
@@ -61,7 +61,7 @@ test "so is one that the reader may have gone back to, unseen, after a sweep fel
   expect measure_among(3, looks, 700, [(gap_start, gap_end)]).status == status
 }
 
-test "or one that's before where the eye began, until the reader is seen at a second word" {
+test "a word before where the eye began is unknown if a gap comes before a second word is seen" {
   (gap_start, status) =
     each((100, Status.unknown), (450, :unknown), (749, :unknown), (750, :skipped))
   expect measure_of(1, [3, none, 3, 4], [(gap_start, gap_start + 1)]).status == status

@@ -33,7 +33,7 @@ test "one or two looks over half a line outside the text have its nearest line, 
   }
 }
 
-test "but reading that has slipped out there has its words" {
+test "reading that has slipped over half a line outside the text has its words" {
   (first, slip) = (each(20..30), each(31, 38, 45))
   points = List.filled_by(40, i => {
     Point { x, y } = middle_of(if i < 30 { i } else { i - 10 })
@@ -52,7 +52,7 @@ test "a brief stop where a sweep fell short has no word" {
   expect words_of([0, 9, 1, 0]) == [0, 9, 1, 0]
 }
 
-test "that's so however short it fell, if it went left and down" {
+test "a brief stop has no word however short its sweep fell, if that went left and down" {
   expect words_of([0, 9, 15, 10, 11]) == [0, 9, none, 10, 11]
   expect words_of([0, 3, 12, 10, 11]) == [0, 3, none, 10, 11]
   expect words_of([0, 3, 15, 10]) == [0, 3, 15, 10]
@@ -64,7 +64,7 @@ test "where the eye happened to be when the text appeared has no word" {
   expect words_of([15, 0, 1], first_at: 80) == [15, 0, 1]
 }
 
-test "that's so if it took several looks there, or glanced off the text, before it went back" {
+test "where the eye waited has no word, even after several looks there or a look off the text" {
   expect words_of([15, 15, 0, 1]) == [none, none, 0, 1]
   expect words_of([15, 95, 0, 1]) == [none, none, 0, 1]
   expect words_of([15, 15, 16, 0]) == [15, 15, 16, 0]
@@ -90,7 +90,7 @@ test "however much of the start was lost, a drift of under half a line is correc
   expect_true_words(each(1..45), each(-29, -16, 0, 16, 29))
 }
 
-test "so is a larger one, if a few words of the first line were seen" {
+test "a drift of over half a line is corrected, if a few words of the first line were seen" {
   expect_true_words(each(1..=7), each(-45, -36, 36, 45))
 }
 
@@ -100,7 +100,7 @@ test "a look that a gap may have cut short isn't taken for a stop" {
 }
 
 // The stop is from 600 to 750 ms.
-test "flickers in or beside a stop don't hide it, nor a longer gap among them" {
+test "flickers in or beside a stop don't hide it, but a longer gap among them does" {
   starts = [450, 590, 650, 750, 890]
   var gaps = starts.map(start => lost(start, start + 10))
   expect words_of([0, 9, 11, 10], gaps: gaps) == [0, 9, none, 10]

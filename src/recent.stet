@@ -21,7 +21,7 @@ pub fn Recent.add(edit self, sample: Sample, limit: Size) {
   _ = @newer.add(sample)
 }
 
-test "the last samples are known, and at most as many again" {
+test "the last samples that were added are known, and at most as many again" {
   samples = List.filled_by(each(1..20), x => Sample { time: 0, gaze: Point { x, y: 0 } })
   var recent = Recent()
   for sample in samples { recent.add(sample, 4) }

@@ -107,7 +107,7 @@ test "a datagram from before a restart is ignored if it's repeated, even just wh
     == stare(0, 7_000, bo)
 }
 
-test "so is one that has twins" {
+test "a repeat from before a restart is ignored even if its samples share their times" {
   twins = with_twins(stare(5_000, 6_000, ann))
   expect held_after([twins, stare(0, 7_000, bo), copy twins[each(0, 1)..]]) == stare(0, 7_000, bo)
 }
@@ -120,14 +120,14 @@ fn held_in_next_session(last_session: [Sample], datagrams: [List<Sample>]) -> Li
   stream.timeline().held.list()
 }
 
-test "so is one from the last session, whether or not the clock has restarted since" {
+test "a repeat from the last session is ignored, whether or not the clock has restarted since" {
   (tail, start) = each((List<Sample>(), 6_000), (stare(5_000, 6_000, ann), 0))
   fresh = stare(start, 7_000, bo)
   expect held_in_next_session(stare(0, 5_000, ann), [tail, fresh, stare(1_000, 2_000, ann)])
     == fresh
 }
 
-test "that holds for both of its clocks, even if this session's restarts too" {
+test "a repeat from either of the last session's clocks is ignored, even after another restart" {
   (old_clock, tail) = (stare(0, 5_000, ann), stare(0, 1_000, ann + 1))
   fresh = stare(0, 7_000, bo)
   echo = each(stare(1_000, 2_000, ann), stare(0, 1_000, ann + 1))
@@ -140,7 +140,7 @@ test "a sample that matches an old one by chance is kept" {
   expect held_after([stare(5_000, 6_000, ann), fresh[0], fresh[1]]) == fresh.join([])
 }
 
-test "so is one that comes in a datagram by itself" {
+test "a sample that matches the last session's by chance is kept, even in a datagram by itself" {
   fresh = [stare(0, 1_000, ann + 1), stare(1_000, 1_004, ann), stare(1_004, 2_000, ann + 1)]
   expect held_in_next_session(stare(0, 5_000, ann), fresh) == fresh.join([])
 }
@@ -297,7 +297,7 @@ test "a named session holds every sample that arrives, in any order, whatever th
   expect stream.timeline().held.list() == arrived
 }
 
-test "so it does if they're taken unevenly" (seed: Int) {
+test "a named session holds every sample that arrives, even if they're taken unevenly" (seed: Int) {
   var rng = random.new(seed)
   rate: Rate = each(30, 250)
   var samples = List<Sample>(), time = 0
@@ -319,7 +319,7 @@ test "samples that are far behind show no restart in a named session, and nor do
   expect held_if_named(arrivals) == arrivals.join([]).sorted_by(it => it.time)
 }
 
-test "a tenth of a second of clashes does show one, wherever and in whatever phase it comes" {
+test "a tenth of a second of clashes shows a named session's restart, anywhere and in any phase" {
   before = stare(5_000, 6_000, ann)
   fresh = stare(each(0, 4_500, 5_000, 5_001, 5_500), 7_000, bo)
   expect held_if_named(each([before, fresh], [before + fresh])) == fresh
@@ -338,7 +338,9 @@ test "a named session's restart drops the old clock's late samples too" {
   expect held_if_named([overtaker, late, fresh]) == fresh
 }
 
-test "it does in whatever order they came" (seed: Int) {
+test "a named session's restart drops the old clock's samples, in whatever order they came" (
+  seed: Int,
+) {
   var rng = random.new(seed)
   rate: Rate = each(30, 250, 1_000)
   var before = scatter(edit rng, stare(0, 3_000, ann, rate), rate)
@@ -394,7 +396,7 @@ test "no repeat, and nothing up to 250 ms late, costs a named session a sample" 
   expect held_if_named(datagrams, 1_000) == first_for_each_time(datagrams)
 }
 
-test "that holds for a full 250 ms, after a suspect, a burst of wild times or many lone ones" {
+test "samples a full 250 ms late cost a named session nothing, even after suspects or wild times" {
   (firsts, seconds) = (stare(0, 4_001, ann, 1_000), stare(3_750, 4_001, ann + 1, 1_000))
   odd_ones: List<Sample> = each(
     [],
@@ -408,7 +410,7 @@ test "that holds for a full 250 ms, after a suspect, a burst of wild times or ma
   expect held_if_named(datagrams, 1_000) == first_for_each_time(datagrams)
 }
 
-test "a clock that goes any further back is noticed, even after a wild time" {
+test "a named session notices a clock that goes back over 250 ms, even after a wild time" {
   wild: List<Sample> = each([], pairs(99_999, 100_000, ann))
   fresh = pairs(4_000 - each(251, 300, 350, 1_000, 4_000), 5_000, bo)
   datagrams = in_datagrams(pairs(0, 4_001, ann) + wild + fresh, each(1, 5))

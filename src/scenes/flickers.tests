@@ -103,7 +103,7 @@ test "a spike just before a flicker doesn't split a look" {
   })
 }
 
-test "nor does it hide a brief one" {
+test "a spike just before a flicker doesn't hide a brief look" {
   with_server(() => {
     is_eyeless = each(false, true)
     reading = words([1, 2]) + [look("350 115", 90)] + words([2, 4])

@@ -58,7 +58,7 @@ test "two looks just above the text don't move the reading that follows" {
   })
 }
 
-test "nor do two just below it" {
+test "two looks just below the text don't move the rereading that follows" {
   with_server(() => {
     steps = page_looks([(1, 40)]) + [look("150 335"), look("250 335")] + page_looks([(11, 40)])
     (found, expected) = (read_page(steps), page_with_reread(11, 40))

@@ -29,7 +29,7 @@ test "a named session takes only datagrams that name it, even after a power fail
   })
 }
 
-test "another session also takes those that name none" {
+test "a session that isn't named takes datagrams that name it, and those that name none" {
   with_server(() => {
     expect send("lab", "OPEN ann booth 250 named") == "OK"
     begin_trial("bob", start: 1_000)
@@ -117,7 +117,7 @@ test "repeats of samples that share their times aren't taken for a restart" {
   })
 }
 
-test "nor are such samples that come a little late" {
+test "samples that share their times and come a little late aren't taken for a restart" {
   with_server(() => {
     begin_trial("ann", rate: 1_000, is_named: true)
     send_each(pairs_until(3_900))
@@ -127,7 +127,7 @@ test "nor are such samples that come a little late" {
   })
 }
 
-test "that's so after a sample with a wild time too" {
+test "after a wild time, late samples that share their times aren't taken for a restart" {
   with_server(() => {
     begin_trial("ann", rate: 1_000, is_named: true)
     var samples = pairs_until(4_000)
@@ -139,7 +139,7 @@ test "that's so after a sample with a wild time too" {
   })
 }
 
-test "but such a tracker's restart is still noticed" {
+test "a restart is noticed though the tracker's samples share their times" {
   with_server(() => {
     begin_trial("ann", rate: 1_000, is_named: true)
     send_each(in_fives(pairs_until(1_000, x: 750) + pairs_until(2_100)))

@@ -28,7 +28,7 @@ test "a word that was passed while the samples were noise isn't called skipped" 
   })
 }
 
-test "nor is one that was read unseen, just after the text appeared with the eye beyond it" {
+test "a word that was read unseen, after the text appeared with the eye beyond it, is unknown" {
   with_server(() => {
     begin_trial("ann", horse, start: 1_000)
     send_samples(stare(1_000, 1_200, "350 115") + stare(1_800, 3_600, "450 115"))

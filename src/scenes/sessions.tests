@@ -140,7 +140,7 @@ test "samples from before the clock restarted aren't in the next volunteer's tri
   })
 }
 
-test "nor is a repeat of them, if the clock restarted before the next session was opened" {
+test "a repeat from a clock that restarted before a session opened isn't in that session's trial" {
   with_server(() => {
     add_text(horse)
     expect send("lab", "OPEN ann booth 250") == "OK"
@@ -156,7 +156,7 @@ test "nor is a repeat of them, if the clock restarted before the next session wa
   })
 }
 
-test "nor is a repeat that's the next session's first datagram" {
+test "a repeat of the last volunteer's gaze is ignored, even as the next session's first datagram" {
   with_server(() => {
     expect send("lab", "OPEN ann booth 250") == "OK"
     send_samples(stare(0, 1_000, "750 115"))
