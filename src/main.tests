@@ -9,9 +9,10 @@ pub const booth_token = "the-token-of-the-booth"
 pub const annex_token = "the token of the annex"
 
 // Starts the server, and signs in on the connection named "lab".
-pub fn with_server(scenario: fn()) { with_server_flags([], scenario) }
+pub fn with_server(scenario: fn()) { with_server_settings([], scenario) }
 
-pub fn with_server_flags(flags: [Text], scenario: fn()) {
+// Each extra setting is a flag, or an environment variable that replaces the usual one.
+pub fn with_server_settings(extra: [Text], scenario: fn()) {
   settings: List<Text> = [
     "--listen=127.0.0.1:8090",
     "--udp=127.0.0.1:8091",
@@ -19,7 +20,7 @@ pub fn with_server_flags(flags: [Text], scenario: fn()) {
     "TRACKERS=booth:{booth_token},annex:{annex_token}",
   ]
 
-  scenarios.run(main, settings: settings + flags, () => {
+  scenarios.run(main, settings: settings + extra, () => {
     udp_connect_to("tracker", 8091)
     log_in("lab")
     scenario()

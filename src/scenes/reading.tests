@@ -3,7 +3,7 @@ import server/scenarios
 import ../main {
   add_text, begin_trial, grid, horse, horse_report, look, measures_of, Passage, read_once,
   read_text, row, send, send_horse_reading, send_samples, stare, two, unfixated, with_server,
-  with_server_flags, words,
+  with_server_settings, words,
 }
 
 with scenarios
@@ -126,11 +126,11 @@ test "the trials that were too poorly tracked are listed, with the reason" {
 // ## Looks and words
 
 test "two places 20 pixels apart are two looks, or one if the radius is 25" {
-  (flags, looks, measure) = each(
+  (settings, looks, measure) = each(
     (List<Text>(), "OK 2\n0 200 130 115 1 1\n200 400 150 115 1 1", "fixated 400 400 2 0"),
     (["--radius=25"], "OK 1\n0 400 140 115 1 1", "fixated 400 400 1 0"),
   )
-  with_server_flags(flags, () => {
+  with_server_settings(settings, () => {
     expect read_text("ann", [look("130 115"), look("150 115")]) == "OK 1 usable 100"
     expect send("lab", "LOOKS ann 1") == looks
     expect measures_of("ann")[0] == measure
