@@ -1,16 +1,21 @@
 # Which Word Was Being Read
 
-A server for reading studies. Eye trackers stream gaze to it over UDP, and the experiment sends word positions and trial markers over TCP. It separates steady looks from jumps and blinks, assigns them to lines despite vertical drift, and saves each word's first-pass time, skips and return visits. It also flags the trials that were too poorly tracked to use, and compares regions of several words between a study's conditions.
+This is a server for labs that study reading with an eye tracker. The tracker streams gaze positions to it over UDP, and the experiment tells it over TCP where the words are and when each trial begins and ends. The server finds the steady looks (fixations) among the jumps and blinks, and puts each on its line and word even though the tracker drifts up or down.
 
-## Running it
+Researchers can then read each word's first-pass time, whether it was skipped and how often the reader came back to it. They can also list the trials that were too poorly tracked to use, and compare regions of several words between a study's conditions.
+
+It has been tested on made-up readings, and **hasn't been compared with real recordings**.
+
+## Running a trial
+Build the server and start it:
 
     stet build
     TOKENS=lab:change-this-lab-token TRACKERS=booth:change-this-booth-token \
       tmp/main --listen 127.0.0.1:7000 --udp 127.0.0.1:7001
 
-`TOKENS` is for the experiment and the researchers, and `TRACKERS` names the trackers. Each is a list of `name:token`, with commas between. Make the tokens random. Nothing is encrypted, so keep the server on the lab's own network. Results are saved in `--data` (./data by default). `--radius` is how far gaze may stray within a steady look (15 pixels by default): set it to about one letter's width.
+`TOKENS` is for the experiment and the researchers, and `TRACKERS` names the trackers. Each is a list of `name:token`, with commas between. Results are saved in the folder `--data`, which is ./data by default. `--radius` is how far gaze may move within a steady look, and is 15 pixels by default.
 
-This Python plays both the experiment and the tracker:
+Then run this Python in another terminal. It plays both the experiment and the tracker, while a volunteer called Ann reads five words.
 
 ```python
 import socket
@@ -47,12 +52,152 @@ for _ in range(7): print(replies.readline(), end="")
     4 fixated 200 200 1 0 and
     5 fixated 200 200 1 0 fell.
 
+The trial was usable, and 100% tracked. Each word's line gives its number, status, first-pass time, total time, looks and returns. So Ann skipped "horse", and came back once to "raced".
+
+## Comparing regions
+A study divides each of its texts into regions, and gives the text an item and a condition. This carries on from the Python above:
+
+```python
+lab.sendall(b"""REGIONS garden horse item1 hard 3
+1 2 subject
+3 4 verb
+5 5 end
+TABLE garden
+MEANS garden
+""")
+for _ in range(9): print(replies.readline(), end="")
+```
+
+    OK 3
+    OK 3
+    ann 1 item1 hard usable subject fixated 200 200 clear 0 200 0
+    ann 1 item1 hard usable verb fixated 400 400 clear 0 600 1
+    ann 1 item1 hard usable end fixated 200 400 clear 1 200 0
+    OK 3
+    hard end 1 0 200 1 400 1
+    hard subject 1 0 200 1 200 0
+    hard verb 1 0 400 1 400 0
+
+Ann went back from "fell." to "raced". So `end` regressed, and that look counts toward its go-past time, and toward the total of `verb` as a return.
+
+## Setting up a lab
+These five habits avoid the worst of the [limits](#limits):
+1. Open every session as `named`, and have the tracker put the session's name after its token.
+2. If the tracker's clock has to restart, do that first, and then open a new session.
+3. Put the fixation cross on the text's first word, and keep prompts over two lines from the text.
+4. Set `--radius` to about one letter's width, and to at least four times the tracker's noise.
+5. Make the tokens random, with no spaces, and keep the server on the lab's own network.
+
+## What the results mean
+A word's **first-pass time** is its gaze duration: the time of the looks on it from first entering it until first leaving it. It has one only if no later word was looked at before. **Returns** are the visits to it other than its first pass, so they include coming back to a skipped word.
+
+A word's **status** says what happened when the reader first came to it:
+- `fixated`: it was looked at before any later word.
+- `doubtful`: the same, but tracking was lost around then, so its first-pass time may be wrong.
+- `skipped`: the eye was seen to jump over it.
+- `unknown`: tracking was lost when it was passed, or may have been.
+- `unreached`: the trial ended first.
+
+A trial's **verdict** is the first of these that applies:
+- `lost`: over a quarter of its time wasn't tracked, or the text has two or more lines and over 500 ms of the trial's first second wasn't. Blinks count as untracked.
+- `unsteady`: under half of its time was steady looks.
+- `off_text`: over a quarter of its looks were off the text.
+- `usable`: none of those.
+
+A **gap** is a time when samples were missing or had no eye. A **flicker** is a gap of 10 ms or less that doesn't touch the trial's start or end, and each gap is judged alone. Nobody reads a word that quickly, so a flicker makes a word `unknown` only if the eye was passing that word then. It still counts like any gap in `GAPS`, the tracked percentage, the verdict and whether a word is `doubtful`.
+
+NOTES.md has the other thresholds. Trials that an earlier version saved keep their answers.
+
+## Limits
+### Wrong answers in a trial that's called `usable`
+| Limit | What a lab can do |
+|-|-|
+| A small move right onto the next word, while the volunteer waits for the text, counts as reading. The words before it are then `skipped`. | Put the fixation cross on the first word, and not in the middle of the text. |
+| The word where the eye happened to be is discounted only if the trial's very first look is on a word, and starts within 80 ms. After even a brief look off the text, it counts as reading, and the words before it are `skipped`. | Begin the trial as the text appears, with the eye steady on the cross. |
+| Noise of around half the radius can break up a look, and so shorten a first pass that's still `fixated`. | Measure the noise, as a standard deviation, and set `--radius` to at least four times that. |
+| A space belongs to the next word only as far as that word is tall. A look further back goes to the word before, or to none, so the next word may be `skipped`. | In justified or widely spaced text, stretch each box over the space before it. |
+| A look's line is a guess. With more scatter or drift than [has been tested](#what-is-only-tested), looks can go to the wrong lines. | Space the lines widely, and recalibrate often. |
+| A long stay at something within about a line of the text can put looks on the wrong lines too. | Keep prompts and questions over two lines away. |
+| If the start of a trial is lost, and the drift is over half a line when the reader is first seen, every look may go to the wrong line. | Correct the tracker's drift before each trial, and check `GAPS` for a loss at the start. |
+| If a sweep to the next line stops twice, or stops on the line that it came from, the new line's first words are `skipped`. Noise that splits one stop in two does the same. | Keep the words that matter away from the start of a line. |
+| A reader who leaps ahead unseen at over ten words a second, and comes back, can't be told from one who didn't. One blink can hide that, and the word may be called `skipped`. | Check `GAPS` in the trials where a skip matters. |
+| A look that a flicker shortens to under 50 ms may be missed, and its word called `skipped`. | Check `GAPS` for those too. |
+
+### Lost or mixed samples
+| Limit | What a lab can do |
+|-|-|
+| A session that isn't named can hold **the wrong volunteer's gaze, with no warning.** The last one's samples get in if they first arrive after the next session opens, if a restart of the clock goes unnoticed, or if they came late just before one. So can a repeat of them, if the server has restarted since, it's from an earlier session than the last, or it comes just when it's due and fits where the eye was. | Use named sessions. |
+| A session that isn't named can take late or repeated datagrams for a restarted clock, and lose its samples so far. That happens in a hole of over a second, or when many samples share their times. | Use named sessions. |
+| A session that isn't named may ignore samples that match the last session's. That can be its first few, or all of a recording that's played again. | Use named sessions. |
+| A session's name doesn't say which clock a sample is on. After a restart, the old clock's samples stay until the new one's clash with them, and a late one from the old clock can cost the new one's. | Restart the clock before the tracker starts to use the name, and open a new session whenever it restarts. |
+| Even in a named session, samples that share a time and first arrive over 250 ms late may be taken for a restart. It then loses its samples so far. | Use a wired network, or give each sample its own time. |
+| A sample that's over half a period late leaves a gap, and of those that share a time only the first to arrive counts. | Give `OPEN` the true rate. Open a 2,000 Hz tracker that stamps whole milliseconds as 1,000. |
+| Only each tracker's latest 600,000 samples are held, and only in memory. A longer trial loses its start, and a restart of the server loses the running trial's samples so far. Either counts as lost tracking. | Keep a trial under ten minutes at 1,000 samples a second, and restart the server between trials. |
+| The server can't see who is in the chair. A trial that was abandoned also blocks its tracker from having another trial or session. | End the trial before the next volunteer sits down. |
+
+### Texts, data and access
+| Limit | What a lab can do |
+|-|-|
+| Text has to run left to right, and a line is as tall as its first word's box. | Give a line's boxes much the same height, and check the count of lines in the reply to `TEXT`. |
+| Raw samples aren't saved, so a trial can't be analyzed again. Its looks, gaps and measures are, but not the radius that they were found with. | Keep the tracker's own files, and note the radius. |
+| Nothing can be changed or deleted, even if a volunteer withdraws or an `END` has the wrong time. | Name sessions by codes, and try an experiment on a separate `--data` folder. |
+| A trial that begins at the latest time allowed, 4000000000000, can't be ended. It blocks its tracker for good. | Never send that time. If it has been sent, give the tracker a new name in `TRACKERS`. |
+| Nothing is encrypted, and anyone with a token in `TOKENS` may read and write everything. | Use the lab's own network, and share those tokens with care. |
+| A token in `TOKENS` can't log in if it has spaces, though a tracker's may have them. | Leave spaces out. |
+| There's room for 2,000 words in a text, 2,000 trials in a session, 10,000 sessions, 100,000 texts and 100,000 `REGIONS` definitions. | Split a long text or session, and start a new `--data` folder when one is full. |
+| A study's table is built in memory, which takes about three times its size. The connection is closed if there isn't room. | Give the server more memory, or split the study. |
+
+## What is proved
+The compiler proves these for every input. They're about the looks as they were found and placed, which is only tested. So a look that's missed, or put on the wrong line, can still make a word `skipped` that was read.
+
+**Words and trials**
+- Each look belongs to at most one word, and never spans two trials.
+- A word that was passed while tracking was lost is never called skipped, however brief the loss.
+- A word's times, looks and returns are exactly what its looks add up to, and its first-pass time never exceeds its total.
+- A word is `fixated` or `doubtful` exactly if it was looked at before any later word. It's `skipped` only if a later word was looked at first, and `unreached` only if the reader was never seen to get that far.
+- A word is `doubtful` or `unknown` only if a gap, or a long time without a look, could have hidden something. A first pass that such a time could have spoiled is always `doubtful`. NOTES.md says how long and how near it has to be.
+- The gaps are exactly the time that wasn't tracked, and whether a trial is `usable` or `lost` follows the thresholds above.
+
+**Regions**
+- A region's go-past time and total are exactly what its looks add up to, and its first-pass time never exceeds either. It has a first pass exactly if it was looked at before any later word.
+- In a trial that this version analyzed, a region of one word has that word's measures, and a region that was passed while tracking was lost is never called skipped.
+- A mean is rounded correctly.
+
+**Samples**
+- A trial is analyzed against its own text, and only from samples inside its time that came from its session's tracker. A named session's samples all bore its name, and no session takes those that name another.
+- One tracker can't disturb another's samples, and `0 0` or a coordinate of -32768 is never taken for a position.
+- A datagram that only repeats samples that are held leaves them as they are. So does one that only repeats samples that the session remembers, unless it comes just when the next sample is due. A named session starts out remembering nothing, and any other remembers what the last one held.
+- Until a session holds 600,000 samples, however many trials have ended, those that are each later than all before them are kept, unless one is identical to a sample that it remembers.
+- Until then, a late datagram costs a named session no other sample, if it's in order and fills holes. If its samples are all new, they find their places, apart from one that has the time of the sample that arrived just before it. Nor does a datagram that's up to 250 ms late cost anything, unless a restart is already suspected.
+- A session that isn't named notices a clock that has gone far back. Once a tenth of a second of new samples arrive in order, each over a second before the next one held, all that's later is dropped.
+
+**Saved data**
+- No command changes or removes a text, a study's definition or an ended trial.
+- A trial's end and its analysis are only saved together, and a study's regions are always inside their text.
+
+That an analysis fits its trial's time and its text is checked at every write.
+
+## What is only tested
+- **Finding the looks, their lines and their words.** That includes sweeps that fall short, and that a flicker gives the same looks whether its samples were missing or had no eye.
+- **Telling** a blink from another gap, and `unsteady` from `off_text`.
+- **The rest of a study.** That's a region's path and whether it regressed, a longer region's exact first-pass time, returns and doubt, which trials are in `TABLE`, and what `MEANS` counts.
+- **The rest of taking samples.** That's whether a good datagram reaches its session, with the right rate and the rules for its kind, and waiting for a trial's last ones. It's also what a session remembers once it has begun, any other late datagram or restart, and what's kept after 600,000 samples.
+- **Surviving crashes** and a full disk, since the proofs take the store's word for what it does.
+- **The rest of the protocol,** including reading samples and writing the numbers in replies.
+
+Accuracy is tested on made-up readings with noise, drift, words of many sizes, second looks, short sweeps, glances away, blinks and lost samples. There, a look gains the ends of the jumps beside it, which is about 7 ms if words are far apart, and more if they're close. In about one reading in 30,000 at 60 samples a second, noise splits a look or hides a very brief one. On lines 60 pixels apart, the tests cover this much:
+- **Scatter:** looks land high or low with a standard deviation of 10 pixels, and by at most 29. At most 10 trials in 500 then have five or more looks on the wrong line, even with rereading and a slant of up to 36 pixels.
+- **Slant:** the drift changes by up to 45 pixels either way across the text, and the reader goes back from any word to any other.
+- **Other drift,** without scatter: it starts up to two lines off, grows by 45 pixels a line, or slips by 25 pixels on every line.
+
 ## The protocol
 Times are milliseconds **on the tracker's clock**, in markers too. Positions are pixels from the screen's top left. Both may have decimals. Names have up to 64 letters, digits, `-`, `_` and `.`. Trials, lines and words are numbered from 1.
 
-**UDP.** A datagram's first line is the tracker's token, which may be followed by a space and a session's name. If it is, the datagram is dropped unless that's the session open on that tracker. Each other line is `time x y`, or `time . .` if the eye wasn't seen. A position that rounds to `0 0`, or has a coordinate that rounds to -32768, means the same as `. .`. Datagrams may be lost, repeated or reordered. There's no reply. If the tracker's clock is seen to go back, its samples so far are dropped.
+### Samples, over UDP
+A datagram's first line is the tracker's token, which may be followed by a space and a session's name. If it is, the datagram is dropped unless that's the session open on that tracker. Each other line is `time x y`, or `time . .` if the eye wasn't seen. A position that rounds to `0 0`, or has a coordinate that rounds to -32768, means the same as `. .`. Datagrams may be lost, repeated or reordered. There's no reply. If the tracker's clock is seen to go back, its samples so far are dropped.
 
-**TCP.** A request is a line, and the reply is `OK …` or `ERR word explanation`. Every write is safe to send again straight away, and is on disk before its `OK`. The connection is closed after `ERR login`, `ERR unknown` or `ERR down`.
+### Requests, over TCP
+A request is a line, and the reply is `OK …` or `ERR word explanation`. Every write is safe to send again straight away, and is on disk before its `OK`. The connection is closed after `ERR login`, `ERR unknown` or `ERR down`, and after an hour of silence.
 
 | Request | What it does | Reply |
 |-|-|-|
@@ -78,55 +223,8 @@ These reply with `OK n`, and then `n` lines. A `-` stands for none.
 | `TABLE study` | `session trial item condition verdict region status first-pass go-past path regressed total returns` |
 | `MEANS study` | `condition region fixated skipped first-pass clear go-past regressed` |
 
-A word's **status** says what happened when the reader first came to it:
-- `fixated`: it was looked at before any later word.
-- `doubtful`: the same, but tracking was lost around then, so its first-pass time may be wrong.
-- `skipped`: the eye was seen to jump over it.
-- `unknown`: tracking was lost when it was passed, or may have been.
-- `unreached`: the trial ended first.
-
-**Returns** are the visits to a word other than its first pass, so they include coming back to a skipped word. A trial's **verdict** is `usable`, `lost` (over a quarter of its time wasn't tracked, or the text has two or more lines and over 500 ms of the trial's first second wasn't, blinks included), `unsteady` (under half was steady looks) or `off_text` (over a quarter of its looks were off the text). NOTES.md has the other thresholds.
-
-**A look's line is a guess,** which is made from the whole reading. One or two looks that are out of place don't move the reading that carries on after them. If they're over half a line above or below the text, they get no word, unless they end the trial and could be a slip in the drift. On lines 60 pixels apart, this much has been tested:
-- **Scatter:** looks that land high or low with a standard deviation of 10 pixels, and by at most 29. At most 10 trials in 500 have five or more looks on the wrong line, even with rereading and a slant of up to 36 pixels.
-- **Slant:** up to 45 pixels either way across the text, with the reader going back from any word to any other.
-- **Other drift,** without scatter: a start that's up to two lines off, a growth of 45 pixels a line, and a slip of 25 pixels on every line.
-
-**Beyond those, a `usable` trial can have looks on the wrong lines,** with no warning. So can a long stay at something that's within about a line of the text, so keep prompts further away.
-
-A loss at the start that's too short to make the trial `lost` can mislead too. If the drift is over half a line when the reader is first seen, the looks may all go to the wrong line, in a trial that's called `usable`.
-
-A **flicker** is a gap of 10 ms or less, whether its samples were missing or had no eye. Each gap is judged alone, and one that touches the trial's start or end is never a flicker. Nobody reads a word that quickly, so a flicker leaves a word `skipped` or `unreached`, as it would be without that gap, and regions follow. Nor does it stop a sweep that fell short from being recognized, so that look still gets no word. A look carries on through a flicker, even one just after a spike, which is one sample that's somewhere else. But **a look that a flicker shortens to under 50 ms may be missed,** and its word called `skipped`.
-
-**A word that was being passed during a flicker is still `unknown`,** since a word passed during lost tracking is never called skipped. That's from the end of the last look at an earlier word, or else the trial's start, until the first look at a later one. If the trial's first look is beyond the word, it's until the eye is at another word. Flickers also count like any gap in `GAPS`, the tracked percentage, the verdict and whether a word is `doubtful`. Trials that an earlier version saved keep their answers.
-
-The limits are 2,000 words in a text, 2,000 trials in a session, 10,000 sessions, 100,000 texts and 100,000 `REGIONS` definitions. Each tracker's latest 600,000 samples are held in memory, so a longer trial loses its start, and a restart loses the running trial's samples so far. Either counts as lost tracking. An `END` can't be undone.
-
-## Studies
-A study divides each of its texts into regions, which must be in reading order, inside the text, not overlapping and differently named. They may span lines and leave words out. A definition can be sent again but not changed, though another study may divide the same text differently. This carries on from the Python above:
-
-```python
-lab.sendall(b"""REGIONS garden horse item1 hard 3
-1 2 subject
-3 4 verb
-5 5 end
-TABLE garden
-MEANS garden
-""")
-for _ in range(9): print(replies.readline(), end="")
-```
-
-    OK 3
-    OK 3
-    ann 1 item1 hard usable subject fixated 200 200 clear 0 200 0
-    ann 1 item1 hard usable verb fixated 400 400 clear 0 600 1
-    ann 1 item1 hard usable end fixated 200 400 clear 1 200 0
-    OK 3
-    hard end 1 0 200 1 400 1
-    hard subject 1 0 200 1 200 0
-    hard verb 1 0 400 1 400 0
-
-Ann went back from "fell." to "raced". So `end` regressed, and that look counts toward its go-past time, and toward the total of `verb` as a return.
+### Studies
+A text's regions must be in reading order, inside the text, not overlapping and differently named. They may span lines and leave words out. A study has one definition for each text, which can be sent again but not changed. Texts may share an item or a condition, and another study may divide the same text differently. A study with no definitions is `ERR missing`. Samples are still received while one is read.
 
 `TABLE` has a line for each region of every ended trial on the study's texts, usable or not, by session, trial and reading order.
 - **Status, first-pass, total and returns** are as for a word, as if the region were one word. But a single look with no word, between looks in the region on different lines, doesn't end a visit and adds no time. It's usually a sweep that fell short.
@@ -139,65 +237,16 @@ Ann went back from "fell." to "raced". So `end` regressed, and that look counts 
 - **Fixated** and **skipped** count the lines with that status, and **first-pass** is the mean of the fixated ones.
 - **Clear** counts those with a clear path, **go-past** is their mean, and **regressed** counts those of them that regressed.
 
-A study with no definitions is `ERR missing`. Samples are still received while one is read. A table is built in memory, which takes about three times its size, and the connection is closed if there isn't room.
-
-## Use named sessions
-Open each session with `named`, and have the tracker put the session's name after its token. Its trials then hold only what was sent under that name. A sample that fills a hole, or is earlier than all those held, finds its place however late it is. Nothing is ignored for matching another session's samples, so a recording can be played again. Only a tenth of a second of samples that clash with those held, starting over 250 ms back, shows a restarted clock. So restart the clock before the tracker starts to use the name, or the old clock's samples stay until the new one's clash with them. **A tracker needs a new session whenever its clock restarts.** The promise about late datagrams covers one clock, and one from the old clock can cost the new one's samples.
-
-Samples may share a time, as when a 2,000 Hz tracker stamps whole milliseconds and is opened as 1,000. The first to arrive counts. A repeat is never taken for a restart, however late it is. Nor is a sample that's up to 250 ms behind those that overtook it, even after one with a wild time. But **samples that share a time, and first arrive later than that, may be taken for a restart,** and then the session loses its samples so far.
-
-In any other session, the server has to guess from the times whose samples they are. A wrong guess can cost you:
-- **A good trial.** A late datagram in a hole of over a second can be taken for a restarted clock. The samples so far are dropped, and the trial comes out `lost`.
-- **The wrong volunteer's gaze, with no warning.** The last volunteer's samples can get into a trial if they first arrive after the next session opens, if a restart of the clock goes unnoticed, or if they came late just before one. So can a repeat of them, if the server has restarted since, or it's from an earlier session than the last, or it comes just when it's due and fits where the eye was.
-- **Real samples.** Those that match the last session's can be taken for repeats, and ignored. That can be a session's first few samples, or all of a replay.
-
-## What's proved
-**The analysis,** for any samples and any text:
-- No moment is in two looks, and a look has at most one word. Every look lies inside its trial, and a session's trials never overlap.
-- A word's first-pass time, total, count of looks and returns are exactly what its looks make them, and its first-pass time never exceeds its total.
-- A word is `fixated` or `doubtful` exactly if it was looked at before any later word. It's `skipped` only if a later word was looked at first, and `unreached` only if neither it nor a later word was looked at.
-- If a word is called skipped, the eye was tracked, without even a flicker, from the end of the last look at an earlier word until the first look at a later one. If the trial began with the eye beyond it, it was tracked until it moved to another word. Nor could the reader have reached it, at ten words a second, in an earlier gap.
-- If a word is `unreached`, the eye was tracked from the last look at any word to the trial's end, apart from flickers.
-- A first pass is `doubtful` exactly if a gap of over 40 ms, or over 120 ms without a look, touches it or the jumps beside it, or could hide an earlier reading of the word. If it begins with a look of up to 180 ms on a new line, a gap of any length counts.
-- A word is `unknown` only if a gap, or over 120 ms without a look, could have hidden a first look at it. A flicker counts for that only if the word was being passed in it. A trial with no gap, and never over 120 ms without a look, has no `unknown` or `doubtful` word.
-- The gaps are exactly the untracked time, and a trial is 100% tracked exactly if it has none. A moment is tracked only if it's within one and a half periods of a sample that has a position. It's untracked only if a sample was missing there, or one that near had no position.
-- Given a trial's looks and gaps, it's judged `usable` or `lost` exactly by the thresholds above.
-
-**These proofs take the looks as they were found.** Finding the looks, their lines and their words is only tested, and so is recognizing a sweep that fell short. If a look is missed or put on the wrong line, a word that was read can still be called `skipped`, in a `usable` trial. A flicker can shorten a look to under 50 ms, and so hide it. Telling a blink from another gap, or `unsteady` from `off_text`, is only tested too.
-
-**Regions,** for any samples and any regions:
-- A region has a first pass exactly if it was looked at before any later word. Its go-past time and total are exactly what its looks make them, and its first-pass time never exceeds either.
-- A region of one word has the status, first-pass time, total and returns that were saved for that word.
-- If a region is called skipped, the eye was tracked all the while that it passed any of its words.
-- A mean is its total over its count, to the nearest millisecond, halves up.
-
-The proofs about a single word and a skipped region take the trial to have been analyzed by this version. Path and regressed are only tested, against a plain model, and so are a longer region's exact first-pass time, its returns and whether it's `doubtful`. Which trials are in `TABLE`, and what `MEANS` counts, are only tested too.
-
-**Keeping volunteers apart:**
-- A trial's saved analysis is made against the trial's own text, and only from samples that have times inside the trial, and bore the token of a tracker on which its session was then open. One tracker's datagrams never change what's held for another.
-- A datagram that only repeats samples that are held leaves them as they are. So does one that only repeats samples remembered from the last session or clock, unless it comes just when the next sample is due. A session that isn't named starts out remembering all that the last one held, and a named one starts out remembering nothing.
-- New samples that are each later than all before them are all held, while there's room, unless one is identical to a sample that's remembered from the last session or an earlier clock, or as left out.
-- A named session's samples all came in datagrams that named it, and no session takes one that names another.
-- While there's room, a datagram costs a named session no sample, if its own are in order and each is a repeat, fills a hole, or is earlier or later than all those held. If they're all new, they're all held, unless one is identical to a sample that's remembered, or has the time of the one that arrived just before it.
-- While there's room, a datagram costs a named session no sample if none of its own is over 250 ms behind another, or behind any that's held. That's so even if they share times, unless a sample that suggests a restart has arrived since the newest did.
-- A datagram that only repeats what a named session holds or remembers changes nothing, unless it comes just when the next sample is due.
-- In a session that isn't named, once a tenth of a second's worth of new samples arrive in order, each over a second earlier than the next one held, all that's later than them is dropped.
-
-These leave out three things:
-- **Who was in the chair.** The last volunteer's samples may still be arriving when a session opens.
-- **Long sessions.** "While there's room" means until a session has sent 600,000 samples, which is ten minutes at 1,000 a second, however many trials have ended. After that the earliest make way, and keeping the rest is only tested.
-- **Samples that share a time.** That a named session remembers those that it leaves out is only tested, and so is a late one after a wild time. In any other session, many that come late or again look like a restarted clock, and it can lose all its samples.
-
-That a good datagram reaches its session at all is only tested, and so is waiting for a trial's last samples. Noticing any other restart of the clock, dropping the earlier samples too, fitting in other late datagrams and telling an old repeat from a chance match are only tested too. So are what a session remembers once it has begun, that its samples get the rules for its kind, named or not, and that they're analyzed at its rate. NOTES.md says what can't be noticed at all.
-
-**Saved data,** for every command:
-- A study's regions are inside their text.
-- A text, a study's definition or an analysis is never changed or removed, and a session never loses or changes an ended trial.
-- A trial's end and its analysis are only saved together. Ending the running trial adds it to its session, with the analysis that was just made.
-
-That an analysis fits its trial's time and has its text's number of words is checked at every write. These proofs take the store's word for what it does, so surviving crashes is only tested.
-
-**The protocol** never takes `0 0`, or a coordinate of -32768, for a position. The rest of it is only tested, including reading samples and writing the numbers in replies. So is accuracy, on made-up readings with noise, drift, words of many sizes, second looks, short sweeps, glances away, blinks and lost samples. It **hasn't been compared with real recordings**. The scatter and slant that have been tested are given above. In the tests a look gains the ends of the jumps beside it, which is about 7 ms if words are far apart, and more if they're close. In about one reading in 30,000 at 60 samples a second, noise splits a look or hides a very brief one.
-
 ## The code
-In src/, `collector` receives samples into `feeds`, which has a `stream` for each tracker and holds its samples in a `track`, and those that it leaves out in `recent`. `talk` serves connections by way of `protocol`, `ending` and `reports`. `state`, `sessions` and `regions` hold what's saved. `analysis` runs `recording`, `looks`, `drift`, `placing`, `doubts`, `measures` and `quality`, in that order, and `drift` uses `estimate`. `studies` gathers `region_measures` from the saved analyses, and sums them up in `means`.
+The code is in src/, and NOTES.md has the rules that it keeps.
+
+| Job | Modules |
+|-|-|
+| Taking samples | `collector` receives them into `feeds`, which has a `stream` for each tracker. That's a `named_stream` or an `unnamed_stream`, and either keeps its samples in a `timeline`, which is made of `track`s. A named one also remembers what it left out, in `recent`. |
+| Serving requests | `talk` handles a connection, by way of `protocol`, `ending` and `reports`. |
+| Saving | `state` holds the `layout`s of texts, the `sessions`, the analyses and the `regions`. |
+| Analyzing a trial | `analysis` runs `recording`, `looks`, `drift`, `placing`, `doubts`, `measures` and `quality`, in that order. |
+| Following drift | `drift` runs `onset`, `line_search` and `glances`, which share `geometry` and `estimate`. |
+| Measuring a study | `studies` gathers `region_measures` from the saved analyses, and sums them up in `means`. |
+
+A module's tests are in it or beside it. Those in src/scenes/ run the whole server on a simulated machine, with the helpers in src/main.tests, and test/run.py runs the built one at its largest sizes. To check a change, run `stet prove --thorough` and then `stet test --thorough --scripts`.

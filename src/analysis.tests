@@ -247,7 +247,7 @@ test "ordinary readings are measured as they happened at 60 samples a second" {
 }
 
 // Whether the reader leapt to this word or beyond at over ten words a second, during the blink, and
-// came straight back. NOTES.md says that this can't be told from staying put.
+// came straight back. README.md says that this can't be told from staying put.
 fn leapt_unseen(reading: [TrueLook], blink: Span, word: Int) -> Bool {
   index = reading.find_where(look => look.word >= word) else return false
   furthest = reading[..index].map(look => look.word).max() else -1
