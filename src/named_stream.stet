@@ -100,7 +100,10 @@ pub fn NamedStream.add(edit self, datagram: [Sample]) {
     invariant @timeline.comes_from(start.timeline, datagram[..index])
     invariant @timeline.latest
       == if index == 0 { start.timeline.latest } else { some(datagram[index - 1].time) }
+
+    // Stream.add's claim about new samples rests on this.
     invariant if is_in_order { @timeline.has_appended(start.timeline, datagram, index) }
+
     invariant if start.is_timely(datagram) { @timeline.last_suspect is none }
     invariant if start.can_fit(datagram) or start.is_timely(datagram) {
       @timeline.held.all().size <= start.timeline.held.all().size + index

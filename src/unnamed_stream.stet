@@ -76,7 +76,10 @@ pub fn UnnamedStream.add(edit self, datagram: [Sample]) {
     invariant @timeline.comes_from(start.timeline, datagram[..index])
     invariant @timeline.latest
       == if index == 0 { start.timeline.latest } else { some(datagram[index - 1].time) }
+
+    // Stream.add's claim about new samples rests on this.
     invariant if is_in_order { @timeline.has_appended(start.timeline, datagram, index) }
+
     invariant if is_far_behind {
       every held in @timeline.held.all() {
         held.time < datagram[0].time
